@@ -1,0 +1,27 @@
+// These tests run the real main on a simulated machine.
+import server/scenarios { CommandResult, run_command }
+import ./samples { textbook_json }
+
+fn with_tool(scene: fn()) {
+  scenarios.run(main, autostart: false, files: [("pipe.json", textbook_json)], scene)
+}
+
+test "a description comes from a file or from standard input" with scenarios {
+  with_tool(() => {
+    expect run_command("pipe.json") == CommandResult { stdout: "1 section\n" }
+    expect run_command("-", input: textbook_json) == run_command("pipe.json")
+  })
+}
+
+test "bad input exits with 2" with scenarios {
+  with_tool(() => {
+    expect run_command("x")
+      == CommandResult { exit_code: 2, stderr: "hammer: \"x\": no such file or folder\n" }
+    expect run_command("-", input: textbook_json.replace("200", "0")) == CommandResult {
+      exit_code: 2,
+      stderr: "hammer: \"sections[0].diameter_mm\": must be above 0\n",
+    }
+
+    expect run_command("").exit_code == 2
+  })
+}

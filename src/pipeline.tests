@@ -1,0 +1,32 @@
+import ./samples { textbook_json }
+
+// Says why the textbook description is refused after one change to it.
+fn refusal(before: Str, after: Str) -> Text {
+  _ = parse(textbook_json.replace(before, after)) catch e { return "{e}" }
+  "accepted"
+}
+
+test "what's left out takes its default" {
+  line = parse(textbook_json)
+  expect line.closing_times_s == [8.0, 0.0, 4.0]
+  expect line.water_temperature_c == 20.0
+  expect line.air_pressure_bar == 1.01325
+  expect line.sections[0].min_pressure_bar == 0
+}
+
+test "a mistake is refused by its place" {
+  expect refusal("200", "0") == `"sections[0].diameter_mm": must be above 0`
+  expect refusal("[8, 0, 4]", "[]") == `"closing_times_s": can't be empty`
+  expect refusal("[8, 0, 4]", "[8, -1]") == `"closing_times_s[1]": can't be negative`
+  expect refusal("150", "-1") == `"tank": has its water level below its outlet`
+  expect refusal("20 }", "0 }")
+    == `"sections[0]": needs a max_pressure_bar above its min_pressure_bar`
+}
+
+test "a misspelled limit is refused" {
+  expect refusal("20 }", `20, "min_presure_bar": 1 }`).contains("min_presure_bar")
+}
+
+test "a number that isn't finite is refused" {
+  expect refusal("150", each("1e999", `"NaN"`, `"Infinity"`)).contains("water_level_m")
+}
