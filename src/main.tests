@@ -8,7 +8,7 @@ fn with_tool(scene: fn()) {
 
 test "a description comes from a file or from standard input" with scenarios {
   with_tool(() => {
-    expect run_command("pipe.json") == CommandResult { stdout: "1 section\n" }
+    expect run_command("pipe.json").stdout.contains("The time step is 0.002 s.")
     expect run_command("-", input: textbook_json) == run_command("pipe.json")
   })
 }

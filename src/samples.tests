@@ -1,4 +1,5 @@
 // Descriptions that several modules' tests share.
+import ./pipeline { Pipeline, Section }
 
 // A level pipe with no friction, whose answers can be worked out by hand. Water moves at 1 m/s
 // under a head of 150 m, and a wave takes 1 s to pass along it.
@@ -13,3 +14,29 @@ pub const textbook_json = """
     "closing_times_s": [8, 0, 4]
   }
   """
+
+pub fn textbook() -> Pipeline { pipeline.parse(textbook_json) }
+
+const village_json: [u8] = embed "../examples/village.json"
+
+pub fn village() -> Pipeline { pipeline.parse(village_json) }
+
+// The makings of a generated section, which may be level, rough or very short.
+pub data Shape { length: u8, diameter: u8, height: u8, wave_speed: u8, friction: u8 }
+
+fn Shape.section(self) -> Section {
+  Section {
+    length_m: 20.0 + 7.0 * F64(@length),
+    diameter_mm: 150.0 + F64(@diameter),
+    end_height_m: F64(@height) / 4.0,
+    wave_speed_m_s: 300.0 + 4.0 * F64(@wave_speed),
+    friction_factor: F64(@friction) / 10_000.0,
+    max_pressure_bar: 20,
+  }
+}
+
+pub type Shapes = List<Shape> where 1 <= it.size <= 4
+
+pub fn generated(shapes: Shapes) -> Pipeline {
+  Pipeline { ..textbook(), sections: shapes.map(shape => shape.section()), flow_l_s: 15.0 }
+}

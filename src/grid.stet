@@ -1,0 +1,99 @@
+// Divides a pipeline into cells that a wave crosses in exactly one time step.
+import math { pi }
+import ./pipeline { Pipeline, Section }
+import ./water { gravity }
+
+// What a time step that we choose has to achieve.
+const wanted_cells = 500.0
+const wanted_adjustment = 0.01
+const wanted_friction_per_step = 0.01
+
+// If friction takes a larger share of the flow than this in one step, the method is unstable.
+const max_friction_per_step = 0.5
+
+pub type Cells = Size where it >= 1
+
+// A section in cells. It has a point at each end of each cell, so a joint has one on either side.
+pub data Reach {
+  cells: Cells,
+  wave_speed: F64,  // After it's been adjusted to suit the cells.
+  adjustment: F64,  // As a fraction of the given wave speed.
+  impedance: F64,   // The head that it takes to change the flow by 1 m³/s at once.
+  resistance: F64,  // One cell's loss of head, divided by the square of the flow.
+}
+
+pub data Grid {
+  time_step: F64,
+  is_coarse: Bool,  // The description asked for a longer step than we'd have chosen.
+  reaches: List<Reach>,
+}
+
+pub table Problem | message: Str {
+  too_many_cells  | "the sections need more cells than can be counted"
+  unstable_step   | "time_step_s is too long for the friction in this pipe"
+}
+
+pub fn area(section: Section) -> F64 { pi / 4.0 * (section.diameter_mm / 1000.0).powi(2) }
+
+// Returns the steady flow in m³/s.
+pub fn flow(line: Pipeline) -> F64 { line.flow_l_s / 1000.0 }
+
+fn travel_time(section: Section) -> F64 { section.length_m / section.wave_speed_m_s }
+
+// Returns the largest share of the steady flow that friction takes in a second, in any section.
+fn friction_rate(line: Pipeline) -> F64 {
+  rates = line.sections.map(section => {
+    section.friction_factor * flow(line) / area(section) / (2.0 * section.diameter_mm / 1000.0)
+  })
+
+  rates.max() else panic("a pipeline has a section")
+}
+
+fn divide(section: Section, time_step: F64) -> Reach {
+  exact = travel_time(section) / time_step
+  cells = max(exact.round(), 1.0).to_int(1, 1 << 40) else fail Problem.too_many_cells
+  cell_length = section.length_m / F64(cells)
+  wave_speed = cell_length / time_step
+  diameter = section.diameter_mm / 1000.0
+  Reach {
+    cells,
+    wave_speed,
+    adjustment: wave_speed / section.wave_speed_m_s - 1.0,
+    impedance: wave_speed / (gravity * area(section)),
+    resistance: section.friction_factor * cell_length
+      / (2.0 * gravity * diameter * area(section).powi(2)),
+  }
+}
+
+// Gives the quickest section one more cell at a time, until the others fit too. They always do by
+// the time that it has 51, as none is then rounded by as much as 1%.
+fn choose_time_step(line: Pipeline) -> F64 {
+  times = line.sections.map(section => travel_time(section))
+  quickest = times.min() else panic("a pipeline has a section")
+  needed = max(
+    wanted_cells * (quickest / times.sum()),
+    quickest * friction_rate(line) / wanted_friction_per_step,
+  )
+
+  var cells = max(needed.ceil(), 1.0).to_int(1, 1 << 40) else fail Problem.too_many_cells
+  loop {
+    time_step = quickest / F64(cells)
+    reaches = line.sections.map(section => divide(section, time_step))
+    if reaches.all(reach => reach.adjustment.abs() <= wanted_adjustment) { return time_step }
+    if cells > 51 { fail Problem.too_many_cells }  // The numbers are too extreme for a float.
+    cells += 1
+  }
+}
+
+pub fn Grid.new(line: Pipeline) -> Grid {
+  claim if succeeds { result.reaches.size == line.sections.size }
+
+  chosen = choose_time_step(line)
+  time_step = line.time_step_s else chosen
+  if time_step * friction_rate(line) > max_friction_per_step { fail Problem.unstable_step }
+  Grid {
+    time_step,
+    is_coarse: time_step > chosen,
+    reaches: line.sections.map(section => divide(section, time_step)),
+  }
+}

@@ -1,0 +1,50 @@
+import ./samples { Shapes, generated, textbook }
+
+test "a chosen time step gives fine cells, and changes no wave speed by over 1%" (shapes: Shapes) {
+  line = generated(shapes)
+  grid = Grid(line)
+  expect not grid.is_coarse
+  expect grid.reaches.sum(reach => Int(reach.cells)) >= 495
+  for index, section in line.sections {
+    expect grid.reaches[index].wave_speed.is_near(
+      section.wave_speed_m_s,
+      0.0101 * section.wave_speed_m_s,
+    )
+  }
+}
+
+test "with any time step, the cells fill the section at the reported speed" (
+  shapes: Shapes,
+  milliseconds: u8,
+) {
+  line = Pipeline { ..generated(shapes), time_step_s: (1.0 + F64(milliseconds)) / 1000.0 }
+  grid = Grid(line)
+  for index, section in line.sections {
+    reach = grid.reaches[index]
+    expect (F64(reach.cells) * reach.wave_speed * grid.time_step).is_near(section.length_m, 1e-9)
+    expect (section.wave_speed_m_s * (1.0 + reach.adjustment)).is_near(reach.wave_speed, 1e-9)
+  }
+}
+
+test "a section gets the nearest number of cells, and at least one" {
+  (time_step, cells) = each((0.1, 10), (0.3, 3), (0.26, 4), (50.0, 1))
+  grid = Grid(Pipeline { ..textbook(), time_step_s: time_step })
+  expect grid.reaches[0].cells == cells
+  expect grid.is_coarse
+}
+
+test "heavy friction shortens a chosen step, and refuses a long one" {
+  var line = textbook()
+  line.sections[0].friction_factor = 4.0  // This takes 10% of the flow in 0.01 s.
+  expect Grid(line).time_step <= 0.001
+  line.time_step_s = 0.06
+  expect Grid(line) fails Problem.unstable_step
+}
+
+test "absurd sizes are refused" {
+  expect Grid(Pipeline { ..textbook(), time_step_s: 1e-300 }) fails Problem.too_many_cells
+
+  var line = textbook()
+  line.sections.push(Section { ..line.sections[0], length_m: each(1e-300, 5e-324, 1e300) })
+  expect Grid(line) fails Problem.too_many_cells
+}
