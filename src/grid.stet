@@ -28,9 +28,13 @@ pub data Grid {
   reaches: List<Reach>,
 }
 
-pub table Problem | message: Str {
+pub table Problem | message: LogLine {
   too_many_cells  | "the sections need more cells than can be counted"
   unstable_step   | "time_step_s is too long for the friction in this pipe"
+}
+
+Problem is Shown {
+  fn text(self) -> LogLine { @message }
 }
 
 pub fn area(section: Section) -> F64 { pi / 4.0 * (section.diameter_mm / 1000.0).powi(2) }

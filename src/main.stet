@@ -2,9 +2,9 @@
 import cli
 import io
 import system
-import ./grid { Grid }
 import ./pipeline
 import ./report
+import ./route { Route }
 
 const exit_bad_input: u8 = 2
 const exit_output_lost: u8 = 3
@@ -26,8 +26,8 @@ fn main() -> u8 {
     return complain(exit_bad_input, "{e}")
   }
 
-  cells = Grid(line) catch problem { return complain(exit_bad_input, problem.message) }
-  io.write_stdout(report.cells(line, cells)) catch e {
+  route = Route(line) catch e { return complain(exit_bad_input, "{e}") }
+  io.write_stdout(report.cells(line, route.grid)) catch e {
     return complain(exit_output_lost, "the report is incomplete: {e}")
   }
 

@@ -1,0 +1,60 @@
+// The points along a pipeline, and their state while the flow is steady.
+import ./grid { Grid }
+import ./pipeline { Pipeline }
+import ./waves { Start }
+
+// `section` is an index, and `distance` is along the pipe from the tank.
+pub data Place { section: Size, distance: F64, height: F64 }
+
+pub data Route {
+  line: Pipeline,
+  grid: Grid,
+  places: List<Place>,
+  steady: List<Start>,      // One for each place.
+  last_points: List<Size>,  // Where each section ends. The next one starts at the point after.
+}
+
+pub data FlowTooLarge {}
+
+FlowTooLarge is Shown {
+  fn text(self) -> LogLine { "the tank is too low to drive flow_l_s out of the valve" }
+}
+
+pub fn Route.new(line: Pipeline) -> Route {
+  cells = Grid(line)
+  flow = grid.flow(line)
+  var places = List<Place>(), steady = List<Start>(), last_points = List<Size>()
+  var distance = 0.0, height = line.tank.outlet_height_m, head = line.tank.water_level_m
+  for index, section in line.sections {
+    reach = cells.reaches[index]
+    section_loss = F64(reach.cells) * reach.resistance * flow * flow
+    for point in 0..=reach.cells {
+      share = F64(point) / F64(reach.cells)
+      places.push(Place {
+        section: index,
+        distance: distance + share * section.length_m,
+        height: height + share * (section.end_height_m - height),
+      })
+
+      steady.push(Start {
+        head: head - share * section_loss,
+        flow,
+        impedance: reach.impedance,
+        resistance: reach.resistance,
+      })
+    }
+
+    last_points.push(places.size - 1)
+    distance += section.length_m
+    height = section.end_height_m
+    head -= section_loss
+  }
+
+  if not head > height { fail FlowTooLarge {} }
+  Route { line, grid: cells, places, steady, last_points }
+}
+
+// Returns the head that a point has above its own height while the flow is steady.
+pub fn Route.steady_pressure_head(self, point: Size) -> F64 {
+  @steady[point].head - @places[point].height
+}
