@@ -1,0 +1,117 @@
+// Follows the waves through one closing of the valve.
+import math { tau }
+import ./grid
+import ./joints { Beyond, Joint }
+import ./route { Route }
+import ./waves { Waves }
+
+// Once the valve has shut, a run goes on in rounds of this many of the pipeline's slowest swings.
+// It ends after a round in which no point's highest or lowest head moved by more than this much.
+// Echoes from several joints can line up late: rounds of five swings missed up to 2% of a surge.
+const swings_per_round = 20.0
+const settled_meters = 0.01
+
+// The most and the least head that each point had, over `duration` seconds.
+pub data Surge { duration: F64, highest: List<F64>, lowest: List<F64> }
+
+pub table Problem | message: LogLine {
+  too_many_steps  | "a run would take more time steps than can be counted"
+  out_of_range    | "the pressures grew too large to calculate"
+}
+
+Problem is Shown {
+  fn text(self) -> LogLine { @message }
+}
+
+type Simulation {
+  route: read Route,
+  closing_time: F64,
+  open_coefficient: F64,  // The valve's, before it starts to close.
+  waves: Waves,
+  steps: Int = 0,
+}
+
+fn Simulation.new(route: Route, closing_time: F64) -> Simulation {
+  valve = route.places.size - 1
+  Simulation {
+    route,
+    closing_time,
+    open_coefficient: grid.flow(route.line) / route.steady_pressure_head(valve).sqrt(),
+    waves: Waves(route.steady),
+  }
+}
+
+fn Simulation.time(self) -> F64 { F64(@steps) * @route.grid.time_step }
+
+fn Simulation.joint_at(self, point: Size, time: F64) -> Joint {
+  beyond: Beyond = if point + 1 < @route.steady.size {
+    :pipe(@waves.backward_at(point + 1), @route.steady[point + 1].impedance)
+  } else {
+    :valve(@open_coefficient * joints.opening(time, @closing_time), @route.places[point].height)
+  }
+
+  Joint { wave: @waves.forward_at(point), impedance: @route.steady[point].impedance, beyond }
+}
+
+fn Simulation.step(edit self) {
+  @steps += 1
+  @waves.set_first(0, @route.line.tank.water_level_m)
+  for point in @route.last_points {
+    joint = @joint_at(point, @time())
+    head = joint.balanced_head()
+    @waves.set_last(point, head)
+    if joint.beyond is :pipe(_, _) { @waves.set_first(point + 1, head) }
+  }
+
+  @waves.advance()
+}
+
+fn Simulation.run_for(edit self, seconds: F64) {
+  steps = (seconds / @route.grid.time_step).ceil().to_int() else fail Problem.too_many_steps
+  for _ in 0..steps { @step() }
+  if not (@waves.highest + @waves.lowest).all(head => head.is_finite()) {
+    fail Problem.out_of_range
+  }
+}
+
+// Returns a time that's at least the period of the slowest swing, by Dunkerley's rule: each place
+// that can store water swings against the inertia of all the water between it and the tank.
+pub fn slowest_swing(route: Route) -> F64 {
+  var inertia = 0.0, total = 0.0
+  for reach in route.grid.reaches {
+    travel_time = F64(reach.cells) * route.grid.time_step
+    own_inertia = travel_time * reach.impedance
+    total += travel_time / reach.impedance * (inertia + own_inertia / 2.0)
+    inertia += own_inertia
+  }
+
+  tau * total.sqrt()
+}
+
+fn is_settled(before: [F64], after: [F64]) -> Bool {
+  for point, head in after {
+    if not head.is_near(before[point], settled_meters) { return false }
+  }
+
+  true
+}
+
+pub fn follow(route: Route, closing_time: F64) -> Surge {
+  var simulation = Simulation(route, closing_time)
+  simulation.run_for(closing_time)
+  loop {
+    highest = copy simulation.waves.highest
+    lowest = copy simulation.waves.lowest
+    simulation.run_for(swings_per_round * slowest_swing(route))
+    if is_settled(highest, simulation.waves.highest)
+        and is_settled(lowest, simulation.waves.lowest) {
+      break
+    }
+  }
+
+  Surge {
+    duration: simulation.time(),
+    highest: simulation.waves.highest,
+    lowest: simulation.waves.lowest,
+  }
+}

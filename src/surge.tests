@@ -1,0 +1,73 @@
+import ./pipeline { Pipeline, Section }
+import ./samples { textbook, village }
+
+const joukowsky = 1000.0 / 9.80665  // The textbook pipe's aV/g.
+
+fn coarse_textbook() -> Pipeline { Pipeline { ..textbook(), time_step_s: 0.05 } }
+
+test "a valve that shuts before the echo returns gives Joukowsky's surge" {
+  surge = follow(Route(coarse_textbook()), each(0.0, 1.0, 2.0))
+  expect surge.highest[20].is_near(150.0 + joukowsky, 1e-6)
+  expect surge.lowest[20].is_near(150.0 - joukowsky, 1e-6)
+  expect surge.highest[0].is_near(150.0, 1e-9) and surge.lowest[0].is_near(150.0, 1e-9)
+}
+
+test "a slower closing follows Allievi's chain of equations" {
+  // With z² as the head over its steady value, z² - 1 + (z'² - 1) = 2p (t'z' - tz), where the
+  // marked values are from one echo earlier, t is the opening, and p is aV/2gH.
+  p = joukowsky / 300.0
+  var simulation = Simulation(Route(coarse_textbook()), 8.0), z = 1.0, opening = 1.0
+  for next_opening in [0.75, 0.5, 0.25, 0.0, 0.0] {
+    known = 2.0 - z * z + 2.0 * p * opening * z
+    z = ((p * next_opening).powi(2) + known).sqrt() - p * next_opening
+    opening = next_opening
+    for _ in 0..39 { simulation.step() }
+    expect simulation.joint_at(20, simulation.time() + 0.05)
+      .balanced_head()
+      .is_near(150.0 * z * z, 1e-6)
+    simulation.step()
+  }
+}
+
+test "a wave that enters a pipe of four times the area keeps two fifths of its height" {
+  var line = coarse_textbook()
+  line.sections.insert(0, Section { ..line.sections[0], diameter_mm: 400.0 })
+  var simulation = Simulation(Route(line), 0.0)
+  simulation.run_for(1.9)
+  expect simulation.waves.highest[10].is_near(150.0 + 0.4 * joukowsky, 1e-6)
+}
+
+test "nothing moves while the valve stays open" {
+  route = Route(Pipeline { ..village(), time_step_s: 0.05 })
+  var simulation = Simulation(route, 1e300)
+  simulation.run_for(30.0)
+  for point, start in route.steady {
+    expect simulation.waves.highest[point].is_near(start.head, 1e-9)
+    expect simulation.waves.lowest[point].is_near(start.head, 1e-9)
+  }
+}
+
+fn largest_gap(a: [F64], b: [F64]) -> F64 {
+  List.filled_by(a.size, point => (a[point] - b[point]).abs()).max() else panic("there are points")
+}
+
+test "a peak that comes many swings after the valve has shut is caught" {
+  pipe = Section { ..textbook().sections[0], friction_factor: 0.015 }
+  sections: List<Section> = [
+    Section { ..pipe, length_m: 1700.0, diameter_mm: 300.0 },
+    Section { ..pipe, length_m: 300.0, diameter_mm: 150.0 },
+  ]
+
+  route = Route(Pipeline { ..textbook(), sections, flow_l_s: 10.0, time_step_s: 0.1 })
+  surge = follow(route, 1.0)
+  var simulation = Simulation(route, 1.0)
+  simulation.run_for(10.0 * slowest_swing(route))
+  expect largest_gap(surge.highest, simulation.waves.highest) > 1.0
+  simulation.run_for(200.0 * slowest_swing(route))
+  expect largest_gap(surge.highest, simulation.waves.highest) < 0.02
+  expect largest_gap(surge.lowest, simulation.waves.lowest) < 0.02
+}
+
+// A plain pipe's true period is 4L/a.
+expect 4.0 <= slowest_swing(Route(coarse_textbook())) <= 4.5
+expect follow(Route(coarse_textbook()), 1e300) fails Problem.too_many_steps

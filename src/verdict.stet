@@ -1,0 +1,77 @@
+// Judges each run, and chooses the closing time to recommend.
+import ./pipeline { Bar }
+
+// The pressures that one point had during a run, beside those that it's allowed.
+pub data Point { lowest: Bar, highest: Bar, min_allowed: Bar, max_allowed: Bar }
+
+// The water vaporizes at or below `vapor_pressure`.
+pub data Run { closing_time: F64, vapor_pressure: Bar, points: List<Point> }
+
+// Each field is the index of the point where that fault is worst, or none if no point has it.
+pub data Faults { vaporizes: Size?, too_high: Size?, too_low: Size? }
+
+pub spec fn vaporizes(run: Run) -> Bool {
+  any point in run.points { point.lowest <= run.vapor_pressure }
+}
+
+pub spec fn is_within_limits(run: Run) -> Bool {
+  every point in run.points {
+    point.min_allowed <= point.lowest and point.highest <= point.max_allowed
+  }
+}
+
+pub spec fn is_acceptable(run: Run) -> Bool { is_within_limits(run) and not vaporizes(run) }
+
+// Returns the index of the point with the least margin, if that margin is negative.
+inline fn worst_breach(points: [Point], margin: fn(Point) -> i128) -> Size? {
+  at = try points.find_min_by(point => margin(point))
+  if margin(points[at]) < 0 { at } else { none }
+}
+
+fn difference(a: Bar, b: Bar) -> i128 { i128(a.units) - i128(b.units) }
+
+pub fn Run.faults(self) -> Faults {
+  claim (result.vaporizes is not none) == vaporizes(self)
+  claim (result.too_high is none and result.too_low is none) == is_within_limits(self)
+
+  Faults {
+    vaporizes: worst_breach(@points, point => difference(point.lowest, @vapor_pressure) - 1),
+    too_high: worst_breach(@points, point => difference(point.max_allowed, point.highest)),
+    too_low: worst_breach(@points, point => difference(point.lowest, point.min_allowed)),
+  }
+}
+
+pub fn Run.passes(self) -> Bool {
+  claim result == is_acceptable(self)
+
+  faults = @faults()
+  faults.vaporizes is none and faults.too_high is none and faults.too_low is none
+}
+
+// Returns the index of the run to recommend. The runs may be in any order.
+pub fn recommend(runs: [Run]) -> Size? {
+  // The recommended run never bursts the pipe, falls below its limit or vaporizes the water.
+  claim if result is some(chosen) {
+    chosen < runs.size and every point in runs[chosen].points {
+      point.highest <= point.max_allowed
+        and point.lowest >= point.min_allowed
+        and point.lowest > runs[chosen].vapor_pressure
+    }
+  }
+
+  // No shorter time would have done, and none is recommended only if none would do.
+  claim every run in runs {
+    if is_acceptable(run) {
+      result is some(chosen) and not run.closing_time < runs[chosen].closing_time
+    }
+  }
+
+  var best: Size? = none
+  for index, run in runs {
+    if not run.passes() { continue }
+    if best is some(chosen) and not run.closing_time < runs[chosen].closing_time { continue }
+    best = index
+  }
+
+  best
+}

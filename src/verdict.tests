@@ -1,0 +1,33 @@
+// A run whose middle point has these pressures, and may have from `min_allowed` to 10 bar.
+fn run(closing_time: F64, lowest: Bar, highest: Bar, min_allowed: Bar = 0) -> Run {
+  calm = Point { lowest: 4, highest: 12, min_allowed: 0, max_allowed: 16 }
+  Run {
+    closing_time,
+    vapor_pressure: -0.99,
+    points: [calm, Point { lowest, highest, min_allowed, max_allowed: 10 }, calm],
+  }
+}
+
+test "a pressure may reach a limit, but not pass it" {
+  expect run(1.0, 0, 10).passes()
+  expect run(1.0, 0, 10.00001).faults() == Faults { vaporizes: none, too_high: 1, too_low: none }
+  expect run(1.0, -0.00001, 10).faults() == Faults { vaporizes: none, too_high: none, too_low: 1 }
+}
+
+test "a run that vaporizes is never recommended, however low the pipe's limit is" {
+  boiling = run(1.0, -0.99, 5, min_allowed: -5)
+  expect boiling.faults() == Faults { vaporizes: 1, too_high: none, too_low: none }
+  expect recommend([boiling, run(2.0, -0.98999, 5, min_allowed: -5)]) == 1
+}
+
+test "the shortest time that passes is chosen, in any order, and the first of a tie" {
+  expect recommend([
+    run(9.0, 1, 5),
+    run(1.0, 1, 11),
+    run(3.0, 1, 5),
+    run(5.0, 1, 11),
+    run(3.0, 1, 5),
+  ]) == 2
+  expect recommend([run(1.0, 1, 11)]) is none
+  expect recommend([]) is none
+}
