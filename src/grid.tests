@@ -1,7 +1,7 @@
 import ./samples { Shapes, generated, textbook }
 
 test "a chosen time step gives fine cells, and changes no wave speed by over 1%" (shapes: Shapes) {
-  line = generated(shapes)
+  line = Pipeline { ..generated(shapes), time_step_s: none }
   grid = Grid(line)
   expect not grid.is_coarse
   expect grid.reaches.sum(reach => Int(reach.cells)) >= 495
@@ -34,7 +34,7 @@ test "a section gets the nearest number of cells, and at least one" {
 }
 
 test "heavy friction shortens a chosen step, and refuses a long one" {
-  var line = textbook()
+  var line = Pipeline { ..textbook(), time_step_s: none }
   line.sections[0].friction_factor = 4.0  // This takes 10% of the flow in 0.01 s.
   expect Grid(line).time_step <= 0.001
   line.time_step_s = 0.06
@@ -44,7 +44,7 @@ test "heavy friction shortens a chosen step, and refuses a long one" {
 test "absurd sizes are refused" {
   expect Grid(Pipeline { ..textbook(), time_step_s: 1e-300 }) fails Problem.too_many_cells
 
-  var line = textbook()
+  var line = Pipeline { ..textbook(), time_step_s: none }
   line.sections.push(Section { ..line.sections[0], length_m: each(1e-300, 5e-324, 1e300) })
   expect Grid(line) fails Problem.too_many_cells
 }

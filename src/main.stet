@@ -5,7 +5,9 @@ import system
 import ./pipeline
 import ./report
 import ./route { Route }
+import ./study { Study }
 
+const exit_none_safe: u8 = 1
 const exit_bad_input: u8 = 2
 const exit_output_lost: u8 = 3
 
@@ -20,16 +22,22 @@ fn complain(exit_code: u8, message: Str) -> u8 {
   io.report(exit_code, "hammer: {system.unquoted_line(message)}")
 }
 
+fn read_and_study(file: cli.FileOrDash) -> Study {
+  Study(Route(pipeline.parse(io.reader_or_stdin(file.path()).read_all())))
+}
+
 fn main() -> u8 {
   options = cli.read<Options>("hammer") catch e { return cli.report(e) }
-  line = pipeline.parse(io.reader_or_stdin(options.file.path()).read_all()) catch e {
-    return complain(exit_bad_input, "{e}")
-  }
+  study = read_and_study(options.file) catch e { return complain(exit_bad_input, "{e}") }
+  parts = [
+    report.cells(study.route.line, study.route.grid),
+    report.runs(study),
+    report.recommendation(study),
+  ]
 
-  route = Route(line) catch e { return complain(exit_bad_input, "{e}") }
-  io.write_stdout(report.cells(line, route.grid)) catch e {
+  io.write_stdout(parts.join("\n")) catch e {
     return complain(exit_output_lost, "the report is incomplete: {e}")
   }
 
-  0
+  if study.recommended is none { exit_none_safe } else { 0 }
 }

@@ -8,7 +8,7 @@ fn with_tool(scene: fn()) {
 
 test "a description comes from a file or from standard input" with scenarios {
   with_tool(() => {
-    expect run_command("pipe.json").stdout.contains("The time step is 0.002 s.")
+    expect run_command("pipe.json").stdout.contains("Recommended closing time: 4 s,")
     expect run_command("-", input: textbook_json) == run_command("pipe.json")
   })
 }
@@ -23,5 +23,14 @@ test "bad input exits with 2" with scenarios {
     }
 
     expect run_command("").exit_code == 2
+  })
+}
+
+test "the exit code says whether a time is recommended" with scenarios {
+  with_tool(() => {
+    expect run_command("pipe.json").exit_code == 0
+    result = run_command("-", input: textbook_json.replace("[8, 0, 4]", "[0, 1]"))
+    expect result.exit_code == 1
+    expect result.stdout.contains("No tried closing time keeps the pipe within its limits.")
   })
 }

@@ -1,7 +1,10 @@
 // The report's tables and sentences.
 import unicode
 import ./grid { Grid }
-import ./pipeline { Pipeline }
+import ./pipeline { Bar, Pipeline }
+import ./route { Route }
+import ./study { Study }
+import ./verdict { Run }
 
 // Writes a number to a few significant digits, with no exponent.
 fn rounded(number: F64, digits: Int) -> Text {
@@ -38,6 +41,69 @@ pub fn cells(line: Pipeline, grid: Grid) -> Text {
   var text = "{right_aligned(rows, 6)}The time step is {rounded(grid.time_step, 4)} s.\n"
   if grid.is_coarse {
     text.add("Caution: that's coarse, and may miss peaks. Leave out time_step_s for a finer one.\n")
+  }
+
+  text
+}
+
+pub fn seconds(time: F64) -> Text { "{time.abs().without_exponent()} s" }
+
+// Pressures are rounded outward, so that one that's past a limit never looks as if it's within it.
+fn bar(pressure: Bar, rounding: Round) -> Text {
+  hundredths = Hundredths.from_decimal(pressure, rounding) else panic("fewer places always fit")
+  "{hundredths} bar"
+}
+
+type Hundredths = Decimal(2)
+
+fn distance(route: Route, point: Size) -> Text { "{route.places[point].distance.to_fixed(0)} m" }
+
+// Says that a run passes, or where each of its faults is worst.
+pub fn outcome(route: Route, run: Run) -> Text {
+  if run.passes() { return "within limits" }
+  faults = run.faults()
+  var parts = List<Text>()
+  if faults.vaporizes is some(point) {
+    parts.push("VAPORIZES at {distance(route, point)}")
+  } else if faults.too_low is some(point) {
+    parts.push("too low at {distance(route, point)}")
+  }
+
+  if faults.too_high is some(point) { parts.push("too high at {distance(route, point)}") }
+  parts.join(", ")
+}
+
+pub fn runs(study: Study) -> Text {
+  var rows: List<List<Text>> = [["Closing", "Highest", "at", "Lowest", "at", "Result"]]
+  for run in study.runs {
+    peak = run.points.find_max_by(point => point.highest) else panic("a route has points")
+    dip = run.points.find_min_by(point => point.lowest) else panic("a route has points")
+    rows.push([
+      seconds(run.closing_time),
+      bar(run.points[peak].highest, :ceiling),
+      distance(study.route, peak),
+      bar(run.points[dip].lowest, :floor),
+      distance(study.route, dip),
+      outcome(study.route, run),
+    ])
+  }
+
+  var text = right_aligned(rows, 5)
+  if study.runs.any(run => run.faults().vaporizes is not none) {
+    text.add("Where water vaporizes, the real pressures differ, and the peaks may be far higher.\n")
+  }
+
+  text
+}
+
+pub fn recommendation(study: Study) -> Text {
+  chosen = study.recommended else return "No tried closing time keeps the pipe within its limits.\n"
+  time = seconds(study.runs[chosen].closing_time)
+  var text =
+    "Recommended closing time: {time}, with the valve's opening shrinking at an even rate.\n"
+  failures = study.longer_failures().map(longer => seconds(longer))
+  if not failures.is_empty() {
+    text.add("Caution: slower isn't always safer here. These fail: {failures.join(", ")}.\n")
   }
 
   text

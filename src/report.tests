@@ -20,3 +20,31 @@ test "even a tiny adjustment is reported" {
   expect cells(line, Grid(line)).contains(" -0.00001%\n")
   expect cells(textbook(), Grid(textbook())).contains(" none\n")
 }
+
+expect bar(10.00001, :ceiling) == "10.01 bar"
+expect bar(-0.00001, :floor) == "-0.01 bar"
+
+test "each run has a row, and one that vaporizes is flagged" {
+  var line = textbook()
+  line.tank.water_level_m = 50.0
+  line.sections[0].max_pressure_bar = 12
+  study = Study(Route(line))
+  expect runs(study) == """
+    Closing    Highest      at     Lowest      at  Result
+        0 s  14.91 bar    50 m  -5.10 bar    50 m  VAPORIZES at 50 m, too high at 50 m
+        4 s   8.67 bar  1000 m   1.83 bar  1000 m  within limits
+        8 s   6.42 bar  1000 m   3.48 bar  1000 m  within limits
+    Where water vaporizes, the real pressures differ, and the peaks may be far higher.
+
+    """
+  expect recommendation(study)
+    == "Recommended closing time: 4 s, with the valve's opening shrinking at an even rate.\n"
+}
+
+test "a longer time that fails gets a caution" {
+  // With no friction, a closing that lasts a whole swing leaves less of a dip than a longer one.
+  var line = Pipeline { ..textbook(), closing_times_s: [4.0, 5.0, 6.0, 20.0] }
+  line.sections[0].min_pressure_bar = 13
+  expect runs(Study(Route(line))).count("too low at 1000 m") == 2
+  expect recommendation(Study(Route(line))).contains("These fail: 5 s, 6 s.")
+}

@@ -3,10 +3,8 @@ import ./samples { textbook, village }
 
 const joukowsky = 1000.0 / 9.80665  // The textbook pipe's aV/g.
 
-fn coarse_textbook() -> Pipeline { Pipeline { ..textbook(), time_step_s: 0.05 } }
-
 test "a valve that shuts before the echo returns gives Joukowsky's surge" {
-  surge = follow(Route(coarse_textbook()), each(0.0, 1.0, 2.0))
+  surge = follow(Route(textbook()), each(0.0, 1.0, 2.0))
   expect surge.highest[20].is_near(150.0 + joukowsky, 1e-6)
   expect surge.lowest[20].is_near(150.0 - joukowsky, 1e-6)
   expect surge.highest[0].is_near(150.0, 1e-9) and surge.lowest[0].is_near(150.0, 1e-9)
@@ -16,7 +14,7 @@ test "a slower closing follows Allievi's chain of equations" {
   // With z² as the head over its steady value, z² - 1 + (z'² - 1) = 2p (t'z' - tz), where the
   // marked values are from one echo earlier, t is the opening, and p is aV/2gH.
   p = joukowsky / 300.0
-  var simulation = Simulation(Route(coarse_textbook()), 8.0), z = 1.0, opening = 1.0
+  var simulation = Simulation(Route(textbook()), 8.0), z = 1.0, opening = 1.0
   for next_opening in [0.75, 0.5, 0.25, 0.0, 0.0] {
     known = 2.0 - z * z + 2.0 * p * opening * z
     z = ((p * next_opening).powi(2) + known).sqrt() - p * next_opening
@@ -30,7 +28,7 @@ test "a slower closing follows Allievi's chain of equations" {
 }
 
 test "a wave that enters a pipe of four times the area keeps two fifths of its height" {
-  var line = coarse_textbook()
+  var line = textbook()
   line.sections.insert(0, Section { ..line.sections[0], diameter_mm: 400.0 })
   var simulation = Simulation(Route(line), 0.0)
   simulation.run_for(1.9)
@@ -69,5 +67,5 @@ test "a peak that comes many swings after the valve has shut is caught" {
 }
 
 // A plain pipe's true period is 4L/a.
-expect 4.0 <= slowest_swing(Route(coarse_textbook())) <= 4.5
-expect follow(Route(coarse_textbook()), 1e300) fails Problem.too_many_steps
+expect 4.0 <= slowest_swing(Route(textbook())) <= 4.5
+expect follow(Route(textbook()), 1e300) fails Problem.too_many_steps

@@ -21,7 +21,7 @@ expect_text() {
 examples=$(dirname "$0")/../examples
 
 expect_exit 0 "$PROGRAM" "$examples/village.json"
-expect_text out 'Adjustment'
+expect_text out 'Recommended closing time: '
 
 expect_exit 2 "$PROGRAM" missing
 expect_text err 'no such file or folder'

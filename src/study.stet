@@ -1,0 +1,61 @@
+// Tries every closing time on a route, and holds the results for the report and the plots.
+import parallel
+import ./pipeline { Bar }
+import ./route { Route }
+import ./surge
+import ./verdict { Point, Run }
+import ./water
+
+pub type Study {
+  pub readonly route: Route,
+  pub readonly runs: List<Run>,  // From the shortest time to the longest.
+  pub readonly recommended: Size?,
+}
+  claim if @recommended is some(chosen) {
+    chosen < @runs.size and verdict.is_acceptable(@runs[chosen])
+  }
+  claim every run in @runs {
+    if verdict.is_acceptable(run) {
+      @recommended is some(chosen) and not run.closing_time < @runs[chosen].closing_time
+    }
+  }
+
+fn pressure_at(route: Route, point: Size, head: F64) -> Bar {
+  water.pressure_under(head - route.places[point].height) else fail surge.Problem.out_of_range
+}
+
+// Turns each point's heads into pressures, and sets them beside its section's limits.
+fn to_points(route: Route, lowest: [F64], highest: [F64]) -> List<Point> {
+  List.filled_by(route.places.size, point => {
+    section = route.line.sections[route.places[point].section]
+    Point {
+      lowest: pressure_at(route, point, lowest[point]),
+      highest: pressure_at(route, point, highest[point]),
+      min_allowed: section.min_pressure_bar,
+      max_allowed: section.max_pressure_bar,
+    }
+  })
+}
+
+fn try_closing(route: Route, closing_time: F64) -> Run {
+  heads = surge.follow(route, closing_time)
+  Run {
+    closing_time,
+    vapor_pressure: water.vapor_pressure(route.line.water_temperature_c)
+      - route.line.air_pressure_bar,
+    points: to_points(route, heads.lowest, heads.highest),
+  }
+}
+
+pub fn Study.new(take route: Route) -> Study {
+  var times: List<F64> = route.line.closing_times_s.sorted_by(time => time)
+  times.dedup()
+  runs = parallel.map(times, time => try_closing(route, time))
+  Study { route, recommended: verdict.recommend(runs), runs }
+}
+
+// Returns the times that fail although they're longer than the recommended one.
+pub fn Study.longer_failures(self) -> List<F64> {
+  chosen = @recommended else return []
+  @runs[chosen..].filter_map(run => if run.passes() { none } else { run.closing_time })
+}

@@ -1,0 +1,55 @@
+import ./pipeline { Pipeline, Section, Tank }
+import ./samples { textbook }
+
+test "each time is tried once, from the shortest" {
+  study = Study(Route(Pipeline { ..textbook(), closing_times_s: [8.0, 0.0, 4.0, 8.0] }))
+  expect study.runs.map(run => run.closing_time) == [0.0, 4.0, 8.0]
+
+  // The tank gives 14.71 bar, and stopping 1 m/s at once adds 10.
+  expect study.runs[0].points[20].highest == 24.70998
+  expect study.runs[0].points[20].lowest == 4.70997
+  expect study.recommended == 1
+}
+
+test "a joint has to meet the limits of both its sections" {
+  // The joint is the lowest place on the route, so only it gets over 24.5 bar.
+  var line = Pipeline { ..textbook(), closing_times_s: [1000.0] }
+  line.sections.insert(0, Section { ..line.sections[0], end_height_m: -100.0 })
+  for edit section in line.sections { section.max_pressure_bar = 30 }
+  expect Study(Route(line)).recommended == 0
+
+  weak = each(0, 1)
+  line.sections[weak].max_pressure_bar = 24.5
+  study = Study(Route(line))
+  expect study.recommended is none
+  expect study.runs[0].faults().too_high == 20 + weak
+}
+
+test "water vaporizes at a summit sooner when it's hot, or the air is thin" {
+  // A sudden closing takes the head down to 48 m, which is 8 m or 0.78 bar below this summit.
+  var line = Pipeline { ..textbook(), closing_times_s: [0.0] }
+  line.sections[0] = Section { ..line.sections[0], min_pressure_bar: -5, max_pressure_bar: 30 }
+  line.sections.insert(0, Section { ..line.sections[0], end_height_m: 56.0 })
+  expect Study(Route(line)).recommended == 0
+
+  study = Study(
+    Route(
+      each(
+        Pipeline { ..line, water_temperature_c: 70.0 },
+        Pipeline { ..line, air_pressure_bar: 0.8 },
+      )
+    )
+  )
+  expect study.recommended is none
+  expect study.runs[0].faults().vaporizes == 20
+}
+
+test "a tank that's level with its outlet isn't below a limit of 0 by rounding" (level: u8) {
+  var line = Pipeline { ..textbook(), closing_times_s: [20.0] }
+  line.tank = Tank {
+    water_level_m: 150.0 + F64(level) / 7.0,
+    outlet_height_m: 150.0 + F64(level) / 7.0,
+  }
+
+  expect Study(Route(line)).recommended == 0
+}
