@@ -36,6 +36,17 @@ pub fn Joint.surplus(self, head: F64) -> F64 {
   (@wave - head) / @impedance - leaving
 }
 
+// Returns how fast `surplus` changes with the head, which is always downward.
+pub fn Joint.surplus_slope(self, head: F64) -> F64 {
+  leaving = match @beyond {
+    :pipe(_, impedance) => 1.0 / impedance
+    :valve(coefficient, height) if head > height => 0.5 * coefficient / (head - height).sqrt()
+    :valve(_, _) => 0.0
+  }
+
+  -1.0 / @impedance - leaving
+}
+
 // Returns the share of the valve's effective opening that's left at `time`.
 pub fn opening(time: F64, closing_time: F64) -> F64 {
   if time >= closing_time { 0.0 } else { 1.0 - time / closing_time }

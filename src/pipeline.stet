@@ -9,6 +9,7 @@ pub type Positive = F64 where it > 0.0, "must be above 0"
 pub type NotNegative = F64 where it >= 0.0, "can't be negative"
 pub type AirPressure = Bar where it > 0, "must be above 0"
 pub type Celsius = F64 where 0.0 <= it <= 100.0, "must be 0 to 100"
+pub type GasExponent = F64 where 1.0 <= it <= 1.4, "must be 1 to 1.4"
 pub type Sections = List<Section> where it.size > 0, "can't be empty"
 pub type ClosingTimes = List<NotNegative> where it.size > 0, "can't be empty"
 
@@ -35,11 +36,17 @@ pub data Section {
   friction_factor: NotNegative,  // Darcy's, which is four times Fanning's.
   max_pressure_bar: Bar,
   min_pressure_bar: Bar = 0,
+  air_vessel: AirVessel? = none,  // It stands at the section's end.
 } where min_pressure_bar < max_pressure_bar, "needs a max_pressure_bar above its min_pressure_bar"
+
+// `air_l` is how much of it is air while the flow is steady.
+pub data AirVessel { volume_l: Positive, air_l: Positive, gas_exponent: GasExponent = 1.2 }
+  where air_l < volume_l, "needs a volume_l above its air_l"
 
 pub Pipeline is Json
 pub Tank is Json
 pub Section is Json
+pub AirVessel is Json
 
 // An unknown name is refused, since a misspelled limit would otherwise take its default.
 pub fn parse(source: [u8]) -> Pipeline {

@@ -70,6 +70,7 @@ pub fn outcome(route: Route, run: Run) -> Text {
   }
 
   if faults.too_high is some(point) { parts.push("too high at {distance(route, point)}") }
+  if faults.empties is some(point) { parts.push("air vessel empties at {distance(route, point)}") }
   parts.join(", ")
 }
 

@@ -1,3 +1,4 @@
+import ./pipeline { AirVessel }
 import ./samples { textbook }
 
 expect rounded(0.0048319, 4) == "0.004832"
@@ -39,6 +40,14 @@ test "each run has a row, and one that vaporizes is flagged" {
     """
   expect recommendation(study)
     == "Recommended closing time: 4 s, with the valve's opening shrinking at an even rate.\n"
+}
+
+test "a vessel cushions a sudden closing, unless it's so small that it empties" {
+  var line = Pipeline { ..textbook(), closing_times_s: [0.0] }
+  line.sections[0].air_vessel = AirVessel { volume_l: 700.0, air_l: 500.0 }
+  expect runs(Study(Route(line))).contains("within limits")
+  line.sections[0].air_vessel = AirVessel { volume_l: 550.0, air_l: 500.0 }
+  expect runs(Study(Route(line))).contains("  air vessel empties at 1000 m\n")
 }
 
 test "a longer time that fails gets a caution" {

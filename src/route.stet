@@ -1,6 +1,8 @@
 // The points along a pipeline, and their state while the flow is steady.
 import ./grid { Grid }
 import ./pipeline { Pipeline }
+import ./vessel { Vessel }
+import ./water
 import ./waves { Start }
 
 // `section` is an index, and `distance` is along the pipe from the tank.
@@ -11,6 +13,7 @@ pub data Route {
   grid: Grid,
   places: List<Place>,
   steady: List<Start>,      // One for each place.
+  vessels: List<Vessel?>,   // One for each section's end.
   last_points: List<Size>,  // Where each section ends. The next one starts at the point after.
 }
 
@@ -24,6 +27,7 @@ pub fn Route.new(line: Pipeline) -> Route {
   cells = Grid(line)
   flow = grid.flow(line)
   var places = List<Place>(), steady = List<Start>(), last_points = List<Size>()
+  var vessels = List<Vessel?>()
   var distance = 0.0, height = line.tank.outlet_height_m, head = line.tank.water_level_m
   for index, section in line.sections {
     reach = cells.reaches[index]
@@ -48,10 +52,12 @@ pub fn Route.new(line: Pipeline) -> Route {
     distance += section.length_m
     height = section.end_height_m
     head -= section_loss
+    vacuum_head = height - water.to_meters(line.air_pressure_bar)
+    vessels.push(section.air_vessel.map(given => Vessel(given, head, vacuum_head)))
   }
 
   if not head > height { fail FlowTooLarge {} }
-  Route { line, grid: cells, places, steady, last_points }
+  Route { line, grid: cells, places, steady, vessels, last_points }
 }
 
 // Returns the head that a point has above its own height while the flow is steady.

@@ -3,7 +3,8 @@ import parallel
 import ./pipeline { Bar }
 import ./route { Route }
 import ./surge
-import ./verdict { Point, Run }
+import ./vessel { Vessel }
+import ./verdict { Point, Run, VesselUse }
 import ./water
 
 pub type Study {
@@ -37,13 +38,29 @@ fn to_points(route: Route, lowest: [F64], highest: [F64]) -> List<Point> {
   })
 }
 
+fn vessel_uses(route: Route, vessels: [Vessel?]) -> List<VesselUse> {
+  var found = List<VesselUse>()
+  for index, section in route.line.sections {
+    given = section.air_vessel else continue
+    vessel = vessels[index] else panic("each vessel that's described is followed")
+    found.push(VesselUse {
+      point: route.last_points[index],
+      most_air_l: 1000.0 * vessel.most_air,
+      volume_l: given.volume_l,
+    })
+  }
+
+  found
+}
+
 fn try_closing(route: Route, closing_time: F64) -> Run {
-  heads = surge.follow(route, closing_time)
+  followed = surge.follow(route, closing_time)
   Run {
     closing_time,
     vapor_pressure: water.vapor_pressure(route.line.water_temperature_c)
       - route.line.air_pressure_bar,
-    points: to_points(route, heads.lowest, heads.highest),
+    points: to_points(route, followed.lowest, followed.highest),
+    vessels: vessel_uses(route, followed.vessels),
   }
 }
 

@@ -3,6 +3,7 @@ import math { tau }
 import ./grid
 import ./joints { Beyond, Joint }
 import ./route { Route }
+import ./vessel { Vessel }
 import ./waves { Waves }
 
 // Once the valve has shut, a run goes on in rounds of this many of the pipeline's slowest swings.
@@ -11,8 +12,9 @@ import ./waves { Waves }
 const swings_per_round = 20.0
 const settled_meters = 0.01
 
-// The most and the least head that each point had, over `duration` seconds.
-pub data Surge { duration: F64, highest: List<F64>, lowest: List<F64> }
+// The most and the least head that each point had, over `duration` seconds, and how that left each
+// vessel.
+pub data Surge { duration: F64, highest: List<F64>, lowest: List<F64>, vessels: List<Vessel?> }
 
 pub table Problem | message: LogLine {
   too_many_steps  | "a run would take more time steps than can be counted"
@@ -28,6 +30,7 @@ type Simulation {
   closing_time: F64,
   open_coefficient: F64,  // The valve's, before it starts to close.
   waves: Waves,
+  vessels: List<Vessel?>,
   steps: Int = 0,
 }
 
@@ -38,6 +41,7 @@ fn Simulation.new(route: Route, closing_time: F64) -> Simulation {
     closing_time,
     open_coefficient: grid.flow(route.line) / route.steady_pressure_head(valve).sqrt(),
     waves: Waves(route.steady),
+    vessels: route.vessels,
   }
 }
 
@@ -56,9 +60,14 @@ fn Simulation.joint_at(self, point: Size, time: F64) -> Joint {
 fn Simulation.step(edit self) {
   @steps += 1
   @waves.set_first(0, @route.line.tank.water_level_m)
-  for point in @route.last_points {
+  for section, point in @route.last_points {
     joint = @joint_at(point, @time())
-    head = joint.balanced_head()
+    head = if edit @vessels[section] is some(vessel) {
+      vessel.step(joint, @route.grid.time_step)
+    } else {
+      joint.balanced_head()
+    }
+
     @waves.set_last(point, head)
     if joint.beyond is :pipe(_, _) { @waves.set_first(point + 1, head) }
   }
@@ -78,11 +87,12 @@ fn Simulation.run_for(edit self, seconds: F64) {
 // that can store water swings against the inertia of all the water between it and the tank.
 pub fn slowest_swing(route: Route) -> F64 {
   var inertia = 0.0, total = 0.0
-  for reach in route.grid.reaches {
+  for section, reach in route.grid.reaches {
     travel_time = F64(reach.cells) * route.grid.time_step
     own_inertia = travel_time * reach.impedance
     total += travel_time / reach.impedance * (inertia + own_inertia / 2.0)
     inertia += own_inertia
+    if route.vessels[section] is some(vessel) { total += vessel.capacity() * inertia }
   }
 
   tau * total.sqrt()
@@ -113,5 +123,6 @@ pub fn follow(route: Route, closing_time: F64) -> Surge {
     duration: simulation.time(),
     highest: simulation.waves.highest,
     lowest: simulation.waves.lowest,
+    vessels: simulation.vessels,
   }
 }

@@ -1,4 +1,4 @@
-import ./pipeline { Pipeline, Section }
+import ./pipeline { AirVessel, Pipeline, Section }
 import ./samples { textbook, village }
 
 const joukowsky = 1000.0 / 9.80665  // The textbook pipe's aV/g.
@@ -43,6 +43,19 @@ test "nothing moves while the valve stays open" {
     expect simulation.waves.highest[point].is_near(start.head, 1e-9)
     expect simulation.waves.lowest[point].is_near(start.head, 1e-9)
   }
+}
+
+test "a large vessel's air takes up all the energy of the moving water" {
+  // At a gas exponent of 1, squeezing the air from V to v against a steady absolute head H takes
+  // HV ln(V/v) - H(V - v). The water brings LAV²/2g, and the pipe's own give is too small to
+  // matter.
+  var line = textbook()
+  line.sections[0].air_vessel = AirVessel { volume_l: 9000.0, air_l: 4000.0, gas_exponent: 1.0 }
+  surge = follow(Route(line), 0.0)
+  steady = 150.0 + 10.3323
+  ratio = (each(surge.highest[20], surge.lowest[20]) + 10.3323) / steady
+  work = steady * 4.0 * (ratio.ln() - 1.0 + 1.0 / ratio)
+  expect (work / (31.41592654 / (2.0 * 9.80665))).is_near(1.0, 0.015)
 }
 
 fn largest_gap(a: [F64], b: [F64]) -> F64 {

@@ -4,11 +4,24 @@ import ./pipeline { Bar }
 // The pressures that one point had during a run, beside those that it's allowed.
 pub data Point { lowest: Bar, highest: Bar, min_allowed: Bar, max_allowed: Bar }
 
+// The most air that the vessel at a point held during a run, beside the room that it has.
+pub data VesselUse { point: Size, most_air_l: F64, volume_l: F64 }
+
 // The water vaporizes at or below `vapor_pressure`.
-pub data Run { closing_time: F64, vapor_pressure: Bar, points: List<Point> }
+pub data Run {
+  closing_time: F64,
+  vapor_pressure: Bar,
+  points: List<Point>,
+  vessels: List<VesselUse>,
+}
 
 // Each field is the index of the point where that fault is worst, or none if no point has it.
-pub data Faults { vaporizes: Size?, too_high: Size?, too_low: Size? }
+pub data Faults {
+  vaporizes: Size? = none,
+  too_high: Size? = none,
+  too_low: Size? = none,
+  empties: Size? = none,
+}
 
 pub spec fn vaporizes(run: Run) -> Bool {
   any point in run.points { point.lowest <= run.vapor_pressure }
@@ -20,7 +33,14 @@ pub spec fn is_within_limits(run: Run) -> Bool {
   }
 }
 
-pub spec fn is_acceptable(run: Run) -> Bool { is_within_limits(run) and not vaporizes(run) }
+// A vessel that runs out of water lets its air into the pipe, and cushions nothing from then on.
+pub spec fn keeps_its_air(run: Run) -> Bool {
+  every vessel in run.vessels { vessel.most_air_l < vessel.volume_l }
+}
+
+pub spec fn is_acceptable(run: Run) -> Bool {
+  is_within_limits(run) and not vaporizes(run) and keeps_its_air(run)
+}
 
 // Returns the index of the point with the least margin, if that margin is negative.
 inline fn worst_breach(points: [Point], margin: fn(Point) -> i128) -> Size? {
@@ -33,19 +53,20 @@ fn difference(a: Bar, b: Bar) -> i128 { i128(a.units) - i128(b.units) }
 pub fn Run.faults(self) -> Faults {
   claim (result.vaporizes is not none) == vaporizes(self)
   claim (result.too_high is none and result.too_low is none) == is_within_limits(self)
+  claim (result.empties is none) == keeps_its_air(self)
 
   Faults {
     vaporizes: worst_breach(@points, point => difference(point.lowest, @vapor_pressure) - 1),
     too_high: worst_breach(@points, point => difference(point.max_allowed, point.highest)),
     too_low: worst_breach(@points, point => difference(point.lowest, point.min_allowed)),
+    empties: @vessels.first_where(vessel => not vessel.most_air_l < vessel.volume_l)?.point,
   }
 }
 
 pub fn Run.passes(self) -> Bool {
   claim result == is_acceptable(self)
 
-  faults = @faults()
-  faults.vaporizes is none and faults.too_high is none and faults.too_low is none
+  @faults() == Faults {}
 }
 
 // Returns the index of the run to recommend. The runs may be in any order.

@@ -5,18 +5,19 @@ fn run(closing_time: F64, lowest: Bar, highest: Bar, min_allowed: Bar = 0) -> Ru
     closing_time,
     vapor_pressure: -0.99,
     points: [calm, Point { lowest, highest, min_allowed, max_allowed: 10 }, calm],
+    vessels: [],
   }
 }
 
 test "a pressure may reach a limit, but not pass it" {
   expect run(1.0, 0, 10).passes()
-  expect run(1.0, 0, 10.00001).faults() == Faults { vaporizes: none, too_high: 1, too_low: none }
-  expect run(1.0, -0.00001, 10).faults() == Faults { vaporizes: none, too_high: none, too_low: 1 }
+  expect run(1.0, 0, 10.00001).faults() == Faults { too_high: 1 }
+  expect run(1.0, -0.00001, 10).faults() == Faults { too_low: 1 }
 }
 
 test "a run that vaporizes is never recommended, however low the pipe's limit is" {
   boiling = run(1.0, -0.99, 5, min_allowed: -5)
-  expect boiling.faults() == Faults { vaporizes: 1, too_high: none, too_low: none }
+  expect boiling.faults() == Faults { vaporizes: 1 }
   expect recommend([boiling, run(2.0, -0.98999, 5, min_allowed: -5)]) == 1
 }
 
@@ -30,4 +31,10 @@ test "the shortest time that passes is chosen, in any order, and the first of a 
   ]) == 2
   expect recommend([run(1.0, 1, 11)]) is none
   expect recommend([]) is none
+}
+
+test "a run that empties an air vessel doesn't pass" {
+  (most_air_l, passes) = each((99.9, true), (100.0, false), (F64.nan(), false))
+  vessel = VesselUse { point: 2, most_air_l, volume_l: 100.0 }
+  expect Run { ..run(1.0, 1, 5), vessels: [vessel] }.passes() == passes
 }

@@ -10,6 +10,8 @@ pub fn pressure_under(meters: F64) -> Bar? { Bar.from_float(meters / meters_per_
 
 pub fn to_float(pressure: Bar) -> F64 { F64(pressure.units) / 1e5 }
 
+pub fn to_meters(pressure: Bar) -> F64 { to_float(pressure) * meters_per_bar }
+
 // Returns the absolute pressure at which water boils, by Buck's formula.
 pub fn vapor_pressure(celsius: Celsius) -> Bar {
   bar = 0.0061121 * ((18.678 - celsius / 234.5) * celsius / (257.14 + celsius)).exp()

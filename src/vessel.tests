@@ -1,0 +1,31 @@
+import ./joints { Beyond }
+
+fn vessel_with(air_l: F64) -> Vessel { Vessel(AirVessel { volume_l: 1e9, air_l }, 40.0, -10.0) }
+
+test "the air keeps the gas law, and gives up just the room that the water takes" (
+  waves: List<i8>,
+  size: u8,
+  is_valve: Bool,
+) {
+  air_l = (10.0).powi(Int(size) % 9 - 3)  // From a bubble of 1 ml to a tank of 100 m³.
+  var vessel = vessel_with(air_l)
+  for wave in waves {
+    beyond: Beyond = if is_valve { :valve(0.01, 0.0) } else { :pipe(40.0, 2000.0) }
+    joint = Joint { wave: 3.0 * F64(wave), impedance: 900.0, beyond }
+    before = copy vessel
+    head = vessel.step(joint, 0.01)
+    expect ((head + 10.0) * (1000.0 * vessel.air / air_l).pow(1.2)).is_near(50.0, 1e-4)
+    taken = 0.01 * (before.inflow + joint.surplus(head)) / 2.0
+    expect (before.air - vessel.air).is_near(taken, 1e-9)
+    expect vessel.most_air == max(before.most_air, vessel.air)
+  }
+}
+
+test "a wave that isn't finite ends the search" {
+  var vessel = vessel_with(10.0)
+  wave = each(F64.nan(), F64.infinity(), -F64.infinity())
+  expect not vessel.step(Joint { wave, impedance: 900.0, beyond: :valve(0.0, 0.0) }, 0.01)
+    .is_finite()
+}
+
+expect Vessel(AirVessel { volume_l: 2.0, air_l: 1.0 }, 5.0, 5.0) fails InVacuum {}
