@@ -7,6 +7,7 @@ import ./water { gravity }
 const wanted_cells = 500.0
 const wanted_adjustment = 0.01
 const wanted_friction_per_step = 0.01
+const wanted_steps_per_response = 2.0
 
 // If friction takes a larger share of the flow than this in one step, the method is unstable.
 const max_friction_per_step = 0.5
@@ -53,6 +54,24 @@ fn friction_rate(line: Pipeline) -> F64 {
   rates.max() else panic("a pipeline has a section")
 }
 
+fn impedance(section: Section, wave_speed: F64) -> F64 { wave_speed / (gravity * area(section)) }
+
+// Returns 1 over the time that the quickest air vessel takes to respond to a wave, or 0 if there's
+// none.
+fn response_rate(line: Pipeline) -> F64 {
+  var fastest = 0.0
+  for index, section in line.sections {
+    vessel = section.air_vessel else continue
+    pressure =
+      line.tank.water_level_m - section.end_height_m + water.to_meters(line.air_pressure_bar)
+    pipes = line.sections[index..].first_items(2)
+    conductance = pipes.sum(pipe => 1.0 / impedance(pipe, pipe.wave_speed_m_s))
+    fastest = max(fastest, conductance * vessel.gas_exponent * pressure / (vessel.air_l / 1000.0))
+  }
+
+  fastest
+}
+
 fn divide(section: Section, time_step: F64) -> Reach {
   exact = travel_time(section) / time_step
   cells = max(exact.round(), 1.0).to_int(1, 1 << 40) else fail Problem.too_many_cells
@@ -63,7 +82,7 @@ fn divide(section: Section, time_step: F64) -> Reach {
     cells,
     wave_speed,
     adjustment: wave_speed / section.wave_speed_m_s - 1.0,
-    impedance: wave_speed / (gravity * area(section)),
+    impedance: impedance(section, wave_speed),
     resistance: section.friction_factor * cell_length
       / (2.0 * gravity * diameter * area(section).powi(2)),
   }
@@ -74,10 +93,11 @@ fn divide(section: Section, time_step: F64) -> Reach {
 fn choose_time_step(line: Pipeline) -> F64 {
   times = line.sections.map(section => travel_time(section))
   quickest = times.min() else panic("a pipeline has a section")
-  needed = max(
-    wanted_cells * (quickest / times.sum()),
-    quickest * friction_rate(line) / wanted_friction_per_step,
+  steps_per_second = max(
+    friction_rate(line) / wanted_friction_per_step,
+    response_rate(line) * wanted_steps_per_response,
   )
+  needed = max(wanted_cells * (quickest / times.sum()), quickest * steps_per_second)
 
   var cells = max(needed.ceil(), 1.0).to_int(1, 1 << 40) else fail Problem.too_many_cells
   loop {

@@ -1,3 +1,4 @@
+import ./pipeline { AirVessel }
 import ./samples { Shapes, generated, textbook }
 
 test "a chosen time step gives fine cells, and changes no wave speed by over 1%" (shapes: Shapes) {
@@ -39,6 +40,13 @@ test "heavy friction shortens a chosen step, and refuses a long one" {
   expect Grid(line).time_step <= 0.001
   line.time_step_s = 0.06
   expect Grid(line) fails Problem.unstable_step
+}
+
+test "a small air vessel shortens a chosen step" {
+  // 50 ml at 160 m takes in 0.26 ml for each meter, so at 3246 s/m² it responds in 0.84 ms.
+  var line = Pipeline { ..textbook(), time_step_s: none }
+  line.sections[0].air_vessel = AirVessel { volume_l: 1.0, air_l: 0.05 }
+  expect Grid(line).time_step.is_near(0.00042, 0.00001)
 }
 
 test "absurd sizes are refused" {

@@ -58,6 +58,21 @@ test "a large vessel's air takes up all the energy of the moving water" {
   expect (work / (31.41592654 / (2.0 * 9.80665))).is_near(1.0, 0.015)
 }
 
+test "a pocket of air that's quicker than the time step adds no energy" {
+  var line = textbook()
+  line.sections[0].air_vessel = AirVessel { volume_l: 10.0, air_l: each(0.01, 0.3, 2.0) }
+  var simulation = Simulation(Route(line), 0.0)
+  simulation.run_for(1000.0)
+
+  // The waves' energy goes by the sum of their squares, which starts at 20 cells of 2 (aV/g)².
+  squares = List.filled_by(20, cell => {
+    (simulation.waves.forward_at(cell + 1) - 150.0).powi(2)
+      + (simulation.waves.backward_at(cell) - 150.0).powi(2)
+  })
+
+  expect squares.sum() <= 40.0 * joukowsky * joukowsky * 1.000001
+}
+
 fn largest_gap(a: [F64], b: [F64]) -> F64 {
   List.filled_by(a.size, point => (a[point] - b[point]).abs()).max() else panic("there are points")
 }

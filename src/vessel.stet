@@ -14,7 +14,6 @@ pub type Vessel {
   steady_air: F64,
   pressure: F64,
   air: F64,
-  inflow: F64 = 0.0,
   pub readonly most_air: F64,
 }
 
@@ -45,40 +44,49 @@ pub fn Vessel.new(given: AirVessel, steady_head: F64, vacuum_head: F64) -> Vesse
 // swing.
 pub fn Vessel.capacity(self) -> F64 { @air / (@exponent * @pressure) }
 
-fn Vessel.air_at(self, pressure: F64) -> F64 {
-  @steady_air * (@steady_pressure / pressure).pow(1.0 / @exponent)
+// Returns (e^x - 1) / x, which is 1 at 0.
+fn growth(x: F64) -> F64 {
+  if x == 0.0 { 1.0 } else { x.expm1() / x }
 }
 
-// Returns the pressure and the air's volume at which the gas law agrees with the water that comes
-// in. `excess` falls as the pressure rises, so there's just one, and it's between `low` and `high`.
-fn Vessel.solve(self, joint: Joint, time_step: F64) -> (F64, F64) {
-  half_step = 0.5 * time_step
-  var pressure = @pressure, air = @air, low = 0.0, high = F64.infinity(), tries = 0
-  loop {
-    head = @vacuum_head + pressure
-    excess = air - @air + half_step * (@inflow + joint.surplus(head))
-    slope = half_step * joint.surplus_slope(head) - air / (@exponent * pressure)
-    change = -excess / slope
-    if change.is_nan() { return (change, change) }  // The run then fails as out of range.
-    if min(change.abs(), high - low) <= tolerance * pressure { return (pressure, air) }
+// Returns the air's mean pressure while its volume is multiplied by `ratio`. The pipe sees this for
+// the whole step, so the work that the water does is exactly the energy that the air gains. With
+// the usual trapezoid rule, a small vessel makes energy, and its waves grow without end.
+fn Vessel.mean_pressure(self, ratio: F64) -> F64 {
+  if ratio == 1.0 { return @pressure }
+  logarithm = ratio.ln()
+  @pressure * growth((1.0 - @exponent) * logarithm) * logarithm / (ratio - 1.0)
+}
 
-    if excess > 0.0 { low = pressure } else { high = pressure }
-    pressure = if tries < newton_tries and low < pressure + change < high {
-      pressure + change
+// Returns the ratio by which the air's volume changes in a step, and the joint's head meanwhile.
+// `excess` rises with the ratio, so there's just one answer, which stays between `low` and `high`.
+fn Vessel.solve(self, joint: Joint, time_step: F64) -> (F64, F64) {
+  var ratio = 1.0, low = 0.0, high = F64.infinity(), tries = 0
+  loop {
+    pressure = @mean_pressure(ratio)
+    head = @vacuum_head + pressure
+    excess = @air * (ratio - 1.0) + time_step * joint.surplus(head)
+    pressure_slope = -0.5 * @exponent * pressure / ratio  // This is close enough to steer by.
+    change = -excess / (@air + time_step * joint.surplus_slope(head) * pressure_slope)
+    if change.is_nan() { return (change, change) }  // The run then fails as out of range.
+    if min(change.abs(), high - low) <= tolerance * ratio { return (ratio, head) }
+
+    if excess < 0.0 { low = ratio } else { high = ratio }
+    ratio = if tries < newton_tries and low < ratio + change < high {
+      ratio + change
     } else {
-      min(0.5 * (low + high), 2.0 * pressure)
+      min(0.5 * (low + high), 2.0 * ratio)
     }
 
-    air = @air_at(pressure)
     tries += 1
   }
 }
 
 // Takes one time step, and returns the joint's head.
 pub fn Vessel.step(edit self, joint: Joint, time_step: F64) -> F64 {
-  (@pressure, @air) = @solve(joint, time_step)
-  head = @vacuum_head + @pressure
-  @inflow = joint.surplus(head)
+  (ratio, head) = @solve(joint, time_step)
+  @air *= ratio
+  @pressure = @steady_pressure * (@steady_air / @air).pow(@exponent)
   @most_air = max(@most_air, @air)
   head
 }

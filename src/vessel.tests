@@ -2,7 +2,10 @@ import ./joints { Beyond }
 
 fn vessel_with(air_l: F64) -> Vessel { Vessel(AirVessel { volume_l: 1e9, air_l }, 40.0, -10.0) }
 
-test "the air keeps the gas law, and gives up just the room that the water takes" (
+// The energy of air that started at 50 m, and keeps PV^1.2 the same, is PV / 0.2.
+fn energy(air: F64, air_l: F64) -> F64 { 50.0 * (air_l / 1000.0 / air).pow(1.2) * air / 0.2 }
+
+test "the air gives up just the room that the water takes, and gains just the work that it does" (
   waves: List<i8>,
   size: u8,
   is_valve: Bool,
@@ -14,9 +17,12 @@ test "the air keeps the gas law, and gives up just the room that the water takes
     joint = Joint { wave: 3.0 * F64(wave), impedance: 900.0, beyond }
     before = copy vessel
     head = vessel.step(joint, 0.01)
-    expect ((head + 10.0) * (1000.0 * vessel.air / air_l).pow(1.2)).is_near(50.0, 1e-4)
-    taken = 0.01 * (before.inflow + joint.surplus(head)) / 2.0
+    taken = 0.01 * joint.surplus(head)
     expect (before.air - vessel.air).is_near(taken, 1e-9)
+    expect (energy(vessel.air, air_l) - energy(before.air, air_l)).is_near(
+      (head + 10.0) * taken,
+      1e-7,
+    )
     expect vessel.most_air == max(before.most_air, vessel.air)
   }
 }
