@@ -1,5 +1,5 @@
 // Descriptions that several modules' tests share.
-import ./pipeline { Pipeline, Section }
+import ./pipeline { AirVessel, Pipeline, Section }
 
 // A level pipe with no friction, whose answers can be worked out by hand. Water moves at 1 m/s
 // under a head of 150 m, and a wave takes 1 s to pass along its 20 cells.
@@ -23,7 +23,7 @@ const village_json: [u8] = embed "../examples/village.json"
 pub fn village() -> Pipeline { pipeline.parse(village_json) }
 
 // The makings of a generated section, which may be level, rough or very short.
-pub data Shape { length: u8, diameter: u8, height: u8, wave_speed: u8, friction: u8 }
+pub data Shape { length: u8, diameter: u8, height: u8, wave_speed: u8, friction: u8, air: u8? }
 
 fn Shape.section(self) -> Section {
   Section {
@@ -33,6 +33,7 @@ fn Shape.section(self) -> Section {
     wave_speed_m_s: 300.0 + 4.0 * F64(@wave_speed),
     friction_factor: F64(@friction) / 10_000.0,
     max_pressure_bar: 20,
+    air_vessel: @air.map(air => AirVessel { volume_l: 900.0, air_l: 40.0 + F64(air) }),
   }
 }
 

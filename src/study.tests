@@ -1,5 +1,6 @@
-import ./pipeline { Pipeline, Section, Tank }
-import ./samples { textbook }
+import ./model
+import ./pipeline { AirVessel, Pipeline, Section, Tank }
+import ./samples { textbook, village }
 
 test "each time is tried once, from the shortest" {
   study = Study(Route(Pipeline { ..textbook(), closing_times_s: [8.0, 0.0, 4.0, 8.0] }))
@@ -9,6 +10,18 @@ test "each time is tried once, from the shortest" {
   expect study.runs[0].points[20].highest == 24.70998
   expect study.runs[0].points[20].lowest == 4.70997
   expect study.recommended == 1
+}
+
+test "the pressures that are judged are the plain model's, at every point of a hilly route" {
+  var line = Pipeline { ..village(), closing_times_s: [6.0], time_step_s: 0.1 }
+  line.sections[1].air_vessel = each(none, AirVessel { volume_l: 900.0, air_l: 300.0 })
+  points = Study(Route(line)).runs[0].points
+  expected = model.pressures(line, 6.0, 2000)
+  expect points.size == expected.size
+  for index, point in points {
+    expect water.to_float(point.lowest).is_near(expected[index].0, 2e-5)
+    expect water.to_float(point.highest).is_near(expected[index].1, 2e-5)
+  }
 }
 
 test "a joint has to meet the limits of both its sections" {

@@ -1,5 +1,6 @@
+import ./model
 import ./pipeline { AirVessel, Pipeline, Section }
-import ./samples { textbook, village }
+import ./samples { Shapes, generated, textbook, village }
 
 const joukowsky = 1000.0 / 9.80665  // The textbook pipe's aV/g.
 
@@ -71,6 +72,25 @@ test "a pocket of air that's quicker than the time step adds no energy" {
   })
 
   expect squares.sum() <= 40.0 * joukowsky * joukowsky * 1.000001
+}
+
+test "any pipeline's pressures are those of the plain model" (shapes: Shapes, tenths: u8) {
+  route = Route(generated(shapes))
+  closing_time = F64(tenths) / 10.0
+  var simulation = Simulation(route, closing_time)
+  for _ in 0..300 { simulation.step() }
+  expected = model.pressures(route.line, closing_time, 300)
+  expect expected.size == route.places.size
+  for point, place in route.places {
+    expect ((simulation.waves.lowest[point] - place.height) * 0.0980665).is_near(
+      expected[point].0,
+      1e-5,
+    )
+    expect ((simulation.waves.highest[point] - place.height) * 0.0980665).is_near(
+      expected[point].1,
+      1e-5,
+    )
+  }
 }
 
 fn largest_gap(a: [F64], b: [F64]) -> F64 {
