@@ -6,6 +6,7 @@ import ./pipeline
 import ./report
 import ./route { Route }
 import ./study { Study }
+import ./text_plot
 
 const exit_none_safe: u8 = 1
 const exit_bad_input: u8 = 2
@@ -14,6 +15,7 @@ const exit_output_lost: u8 = 3
 // Finds the shortest valve closing time that keeps a pipeline within its pressure limits.
 data Options {
   file: cli.FileOrDash,  // the pipeline's description in JSON, or - for standard input
+  plot_all: Bool,        // print a plot for every closing time, and not just one
 }
 
 Options is cli.Cli { file as "FILE" }
@@ -26,16 +28,22 @@ fn read_and_study(file: cli.FileOrDash) -> Study {
   Study(Route(pipeline.parse(io.reader_or_stdin(file.path()).read_all())))
 }
 
+// Unless `plot_all` is set, this plots only the recommended run, or else the longest.
+fn full_report(study: Study, plot_all: Bool) -> Text {
+  var parts: List<Text> = [report.cells(study.route.line, study.route.grid), report.runs(study)]
+  featured = study.recommended else (study.runs.size - 1)
+  for index, run in study.runs {
+    if plot_all or index == featured { parts.push(text_plot.plot(study.route, run)) }
+  }
+
+  parts.push(report.recommendation(study))
+  parts.join("\n")
+}
+
 fn main() -> u8 {
   options = cli.read<Options>("hammer") catch e { return cli.report(e) }
   study = read_and_study(options.file) catch e { return complain(exit_bad_input, "{e}") }
-  parts = [
-    report.cells(study.route.line, study.route.grid),
-    report.runs(study),
-    report.recommendation(study),
-  ]
-
-  io.write_stdout(parts.join("\n")) catch e {
+  io.write_stdout(full_report(study, options.plot_all)) catch e {
     return complain(exit_output_lost, "the report is incomplete: {e}")
   }
 

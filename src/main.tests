@@ -34,3 +34,13 @@ test "the exit code says whether a time is recommended" with scenarios {
     expect result.stdout.contains("No tried closing time keeps the pipe within its limits.")
   })
 }
+
+test "the recommended run is plotted, or else the longest, or all of them" with scenarios {
+  with_tool(() => {
+    one = run_command("pipe.json").stdout
+    expect one.count("Pressure in bar") == 1 and one.contains("closing in 4 s: within limits")
+    failing = run_command("-", input: textbook_json.replace("[8, 0, 4]", "[1, 0]")).stdout
+    expect failing.contains("closing in 1 s: too high")
+    expect run_command("pipe.json --plot-all").stdout.count("Pressure in bar") == 3
+  })
+}

@@ -1,0 +1,59 @@
+import ./pipeline { Pipeline }
+import ./samples { textbook }
+import ./verdict { Point }
+
+// A run at a steady 5 bar, with far more points than the plot has columns.
+fn calm_run(route: Route) -> Run {
+  calm = Point { lowest: 5, highest: 5, min_allowed: 1, max_allowed: 10 }
+  Run {
+    closing_time: 3.0,
+    vapor_pressure: -0.99,
+    points: List.filled(route.places.size, calm),
+    vessels: [],
+  }
+}
+
+test "a peak or a dip at a single point is drawn" (peak: u8, dip: u8) {
+  route = Route(Pipeline { ..textbook(), time_step_s: 1.0 / 255.0 })
+  var run = calm_run(route)
+  run.points[peak].highest = 8
+  run.points[dip].lowest = 3
+  canvas = paint(route, run)
+  expect canvas.rows[9].find('^') == nearest(F64(peak) * 67.0 / 255.0)
+  expect canvas.rows[4].find('v') == nearest(F64(dip) * 67.0 / 255.0)
+}
+
+test "a breach is marked, however small" (point: u8) {
+  route = Route(Pipeline { ..textbook(), time_step_s: 1.0 / 255.0 })
+  var run = calm_run(route)
+  for edit other in run.points { other.highest = 10 }
+  expect not paint(route, run).rows.any(row => row.has('!'))
+  run.points[point].highest = 10.00001
+  expect paint(route, run).rows.any(row => row.has('!'))
+}
+
+test "a few points are joined up" {
+  route = Route(Pipeline { ..textbook(), time_step_s: 0.5 })
+  var run = calm_run(route)
+  run.points[1].lowest = -1
+  run.points[2].highest = 9
+  expect plot(route, run) == """
+    Pressure in bar, closing in 3 s: VAPORIZES at 500 m
+        10 |====================================================================
+         9 |                                                               ^^^^^
+         8 |                                                       ^^^^^^^^
+         7 |                                               ^^^^^^^^
+         6 |                                       ^^^^^^^^
+         5 |^^^^^^^^^^^^^^^^^^^^^^^^^^^^^^^^^^^^^^^                          vvv
+         4 |   vvvvvv                                                  vvvvvv
+         3 |         vvvvvv                                       vvvvv
+         2 |               vvvvv                            vvvvvv
+         1 |--------------------vvvvvv-----------------vvvvv--------------------
+         0 |                          vvvvvv     vvvvvv
+        -1 |~~~~~~~~~~~~~~~~~~~~~~~~~~~~~~~~vv!vv~~~~~~~~~~~~~~~~~~~~~~~~~~~~~~~
+           +--------------------------------------------------------------------
+            tank                                                   valve, 1000 m
+    ^ highest  v lowest  = upper limit  - lower limit  ~ vapor pressure  ! breach
+
+    """
+}
