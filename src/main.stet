@@ -6,6 +6,7 @@ import ./pipeline
 import ./report
 import ./route { Route }
 import ./study { Study }
+import ./svg_plot
 import ./text_plot
 
 const exit_none_safe: u8 = 1
@@ -16,16 +17,28 @@ const exit_output_lost: u8 = 3
 data Options {
   file: cli.FileOrDash,  // the pipeline's description in JSON, or - for standard input
   plot_all: Bool,        // print a plot for every closing time, and not just one
+  svg: cli.File?,        // also save a picture of every closing time
 }
 
-Options is cli.Cli { file as "FILE" }
+Options is cli.Cli { file as "FILE", svg as "--svg OUT" }
 
 fn complain(exit_code: u8, message: Str) -> u8 {
   io.report(exit_code, "hammer: {system.unquoted_line(message)}")
 }
 
-fn read_and_study(file: cli.FileOrDash) -> Study {
-  Study(Route(pipeline.parse(io.reader_or_stdin(file.path()).read_all())))
+data WouldOverwrite {}
+
+WouldOverwrite is Shown {
+  fn text(self) -> LogLine { "--svg would overwrite the description" }
+}
+
+fn read_and_study(options: Options) -> Study {
+  if (options.file.path(), options.svg) is (some(input), some(picture))
+      and io.is_same_file(input, picture.path()) {
+    fail WouldOverwrite {}
+  }
+
+  Study(Route(pipeline.parse(io.reader_or_stdin(options.file.path()).read_all())))
 }
 
 // Unless `plot_all` is set, this plots only the recommended run, or else the longest.
@@ -42,9 +55,15 @@ fn full_report(study: Study, plot_all: Bool) -> Text {
 
 fn main() -> u8 {
   options = cli.read<Options>("hammer") catch e { return cli.report(e) }
-  study = read_and_study(options.file) catch e { return complain(exit_bad_input, "{e}") }
+  study = read_and_study(options) catch e { return complain(exit_bad_input, "{e}") }
   io.write_stdout(full_report(study, options.plot_all)) catch e {
     return complain(exit_output_lost, "the report is incomplete: {e}")
+  }
+
+  if options.svg is some(picture) {
+    io.save_or_print(picture.path(), add => add(svg_plot.plot(study))) catch e {
+      return complain(exit_output_lost, "the picture wasn't saved: {e}")
+    }
   }
 
   if study.recommended is none { exit_none_safe } else { 0 }

@@ -1,5 +1,5 @@
 // These tests run the real main on a simulated machine.
-import server/scenarios { CommandResult, run_command }
+import server/scenarios { CommandResult, read_file, run_command }
 import ./samples { textbook_json }
 
 fn with_tool(scene: fn()) {
@@ -42,5 +42,16 @@ test "the recommended run is plotted, or else the longest, or all of them" with 
     failing = run_command("-", input: textbook_json.replace("[8, 0, 4]", "[1, 0]")).stdout
     expect failing.contains("closing in 1 s: too high")
     expect run_command("pipe.json --plot-all").stdout.count("Pressure in bar") == 3
+  })
+}
+
+test "--svg saves a picture, but never over the description" with scenarios {
+  with_tool(() => {
+    expect run_command("pipe.json --svg out.svg") == run_command("pipe.json")
+    expect read_file("out.svg") is some(picture) and picture.count(">Closing in ") == 3
+    expect run_command("pipe.json --svg ./pipe.json")
+      == CommandResult { exit_code: 2, stderr: "hammer: --svg would overwrite the description\n" }
+    expect read_file("pipe.json") == textbook_json
+    expect run_command("pipe.json --svg missing/out.svg").exit_code == 3
   })
 }

@@ -20,8 +20,12 @@ expect_text() {
 
 examples=$(dirname "$0")/../examples
 
-expect_exit 0 "$PROGRAM" "$examples/village.json"
-expect_text out 'Recommended closing time: '
+expect_exit 0 "$PROGRAM" "$examples/village.json" --svg plot.svg
+expect_text plot.svg '(recommended)'
+expect_text out 'Recommended closing time: 15 s'
+
+expect_exit 0 "$PROGRAM" "$examples/village_with_vessel.json"
+expect_text out 'Recommended closing time: 2 s'
 
 expect_exit 2 "$PROGRAM" missing
 expect_text err 'no such file or folder'
