@@ -1,5 +1,5 @@
 // Divides a pipeline into cells that a wave crosses in exactly one time step.
-import math { pi }
+import math { pi, tau }
 import ./pipeline { Pipeline, Section }
 import ./water { gravity }
 
@@ -25,7 +25,8 @@ pub data Reach {
 
 pub data Grid {
   time_step: F64,
-  is_coarse: Bool,  // The description asked for a longer step than we'd have chosen.
+  is_coarse: Bool,     // The description asked for a longer step than we'd have chosen.
+  slowest_swing: F64,  // In seconds.
   reaches: List<Reach>,
 }
 
@@ -56,20 +57,39 @@ fn friction_rate(line: Pipeline) -> F64 {
 
 fn impedance(section: Section, wave_speed: F64) -> F64 { wave_speed / (gravity * area(section)) }
 
+// Returns the water that a section's vessel takes in for each meter that the head rises, near rest.
+fn vessel_capacity(line: Pipeline, section: Section) -> F64? {
+  vessel = try section.air_vessel
+  pressure = line.tank.water_level_m - section.end_height_m + water.to_meters(line.air_pressure_bar)
+  vessel.air_l / 1000.0 / (vessel.gas_exponent * pressure)
+}
+
 // Returns 1 over the time that the quickest air vessel takes to respond to a wave, or 0 if there's
 // none.
 fn response_rate(line: Pipeline) -> F64 {
   var fastest = 0.0
   for index, section in line.sections {
-    vessel = section.air_vessel else continue
-    pressure =
-      line.tank.water_level_m - section.end_height_m + water.to_meters(line.air_pressure_bar)
+    capacity = vessel_capacity(line, section) else continue
     pipes = line.sections[index..].first_items(2)
-    conductance = pipes.sum(pipe => 1.0 / impedance(pipe, pipe.wave_speed_m_s))
-    fastest = max(fastest, conductance * vessel.gas_exponent * pressure / (vessel.air_l / 1000.0))
+    fastest = max(fastest, pipes.sum(pipe => 1.0 / impedance(pipe, pipe.wave_speed_m_s)) / capacity)
   }
 
   fastest
+}
+
+// Returns a time that's at least the period of the slowest small swing, by Dunkerley's rule: each
+// place that can store water swings against the inertia of all the water between it and the tank.
+fn slowest_swing(line: Pipeline, reaches: [Reach], time_step: F64) -> F64 {
+  var inertia = 0.0, total = 0.0
+  for index, reach in reaches {
+    crossing = F64(reach.cells) * time_step
+    own_inertia = crossing * reach.impedance
+    total += crossing / reach.impedance * (inertia + own_inertia / 2.0)
+    inertia += own_inertia
+    if vessel_capacity(line, line.sections[index]) is some(capacity) { total += capacity * inertia }
+  }
+
+  tau * total.sqrt()
 }
 
 fn divide(section: Section, time_step: F64) -> Reach {
@@ -115,9 +135,13 @@ pub fn Grid.new(line: Pipeline) -> Grid {
   chosen = choose_time_step(line)
   time_step = line.time_step_s else chosen
   if time_step * friction_rate(line) > max_friction_per_step { fail Problem.unstable_step }
+  reaches = line.sections.map(section => divide(section, time_step))
   Grid {
     time_step,
     is_coarse: time_step > chosen,
-    reaches: line.sections.map(section => divide(section, time_step)),
+    slowest_swing: slowest_swing(line, reaches, time_step),
+    reaches,
   }
 }
+
+pub fn Grid.point_count(self) -> Int { @reaches.sum(reach => reach.cells + 1) }

@@ -49,6 +49,15 @@ test "a small air vessel shortens a chosen step" {
   expect Grid(line).time_step.is_near(0.00042, 0.00001)
 }
 
+test "the slowest swing is a little over the true one" {
+  var line = textbook()
+  expect 4.0 <= Grid(line).slowest_swing <= 4.5  // 4L/a
+
+  // A rigid column swings against this air in 2π √(LV/gAnH), which is 51.6 s.
+  line.sections[0].air_vessel = AirVessel { volume_l: 9000.0, air_l: 4000.0 }
+  expect 51.6 <= Grid(line).slowest_swing <= 52.0
+}
+
 test "absurd sizes are refused" {
   expect Grid(Pipeline { ..textbook(), time_step_s: 1e-300 }) fails Problem.too_many_cells
 

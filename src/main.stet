@@ -2,6 +2,7 @@
 import cli
 import io
 import system
+import ./grid { Grid }
 import ./pipeline
 import ./report
 import ./route { Route }
@@ -38,7 +39,9 @@ fn read_and_study(options: Options) -> Study {
     fail WouldOverwrite {}
   }
 
-  Study(Route(pipeline.parse(io.reader_or_stdin(options.file.path()).read_all())))
+  line = pipeline.parse(io.reader_or_stdin(options.file.path()).read_all())
+  if report.slow_notice(line, Grid(line)) is some(notice) { io.print_error("hammer: {notice}") }
+  Study(Route(line))
 }
 
 // Unless `plot_all` is set, this plots only the recommended run, or else the longest.

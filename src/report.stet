@@ -4,6 +4,7 @@ import ./grid { Grid }
 import ./pipeline { Bar, Pipeline }
 import ./route { Route }
 import ./study { Study }
+import ./surge
 import ./verdict { Run }
 
 // Writes a number to a few significant digits, with no exponent.
@@ -44,6 +45,16 @@ pub fn cells(line: Pipeline, grid: Grid) -> Text {
   }
 
   text
+}
+
+// One core takes roughly ten seconds over this much.
+const notable_work = 1.5e10
+
+// One very short section or tiny air vessel can make every run slow, so say so before they start.
+pub fn slow_notice(line: Pipeline, grid: Grid) -> Text? {
+  work = line.closing_times_s.sum(time => surge.expected_work(grid, time))
+  if not work > notable_work { return none }
+  "this will take a while: {grid.point_count()} points, in steps of {rounded(grid.time_step, 4)} s, make about {rounded(work / 1e9, 2)} billion updates. A longer time_step_s is quicker."
 }
 
 pub fn seconds(time: F64) -> Text { "{time.abs().without_exponent()} s" }

@@ -1,5 +1,5 @@
 import ./pipeline { AirVessel }
-import ./samples { textbook }
+import ./samples { textbook, village }
 
 expect rounded(0.0048319, 4) == "0.004832"
 expect rounded(-12.351, 3) == "-12.4"
@@ -56,4 +56,11 @@ test "a longer time that fails gets a caution" {
   line.sections[0].min_pressure_bar = 13
   expect runs(Study(Route(line))).count("too low at 1000 m") == 2
   expect recommendation(Study(Route(line))).contains("These fail: 5 s, 6 s.")
+}
+
+test "a slow job is announced, and an ordinary one isn't" {
+  var line = village()
+  expect slow_notice(line, Grid(line)) is none
+  line.sections[0].length_m = 0.1
+  expect slow_notice(line, Grid(line)) is some(notice) and notice.contains(" billion updates")
 }

@@ -29,6 +29,7 @@ pub fn Route.new(line: Pipeline) -> Route {
   var places = List<Place>(), steady = List<Start>(), last_points = List<Size>()
   var vessels = List<Vessel?>()
   var distance = 0.0, height = line.tank.outlet_height_m, head = line.tank.water_level_m
+  steady.reserve(cells.point_count())  // If they can't fit in memory, this says so at once.
   for index, section in line.sections {
     reach = cells.reaches[index]
     section_loss = F64(reach.cells) * reach.resistance * flow * flow

@@ -1,6 +1,5 @@
 // Follows the waves through one closing of the valve.
-import math { tau }
-import ./grid
+import ./grid { Grid }
 import ./joints { Beyond, Joint }
 import ./route { Route }
 import ./vessel { Vessel }
@@ -83,19 +82,10 @@ fn Simulation.run_for(edit self, seconds: F64) {
   }
 }
 
-// Returns a time that's at least the period of the slowest swing, by Dunkerley's rule: each place
-// that can store water swings against the inertia of all the water between it and the tank.
-pub fn slowest_swing(route: Route) -> F64 {
-  var inertia = 0.0, total = 0.0
-  for section, reach in route.grid.reaches {
-    travel_time = F64(reach.cells) * route.grid.time_step
-    own_inertia = travel_time * reach.impedance
-    total += travel_time / reach.impedance * (inertia + own_inertia / 2.0)
-    inertia += own_inertia
-    if route.vessels[section] is some(vessel) { total += vessel.capacity() * inertia }
-  }
-
-  tau * total.sqrt()
+// Returns about how many times a run will advance a point. Most runs take two rounds.
+pub fn expected_work(cells: Grid, closing_time: F64) -> F64 {
+  duration = closing_time + 2.0 * swings_per_round * cells.slowest_swing
+  F64(cells.point_count()) * duration / cells.time_step
 }
 
 fn is_settled(before: [F64], after: [F64]) -> Bool {
@@ -112,7 +102,7 @@ pub fn follow(route: Route, closing_time: F64) -> Surge {
   loop {
     highest = copy simulation.waves.highest
     lowest = copy simulation.waves.lowest
-    simulation.run_for(swings_per_round * slowest_swing(route))
+    simulation.run_for(swings_per_round * route.grid.slowest_swing)
     if is_settled(highest, simulation.waves.highest)
         and is_settled(lowest, simulation.waves.lowest) {
       break

@@ -107,13 +107,11 @@ test "a peak that comes many swings after the valve has shut is caught" {
   route = Route(Pipeline { ..textbook(), sections, flow_l_s: 10.0, time_step_s: 0.1 })
   surge = follow(route, 1.0)
   var simulation = Simulation(route, 1.0)
-  simulation.run_for(10.0 * slowest_swing(route))
+  simulation.run_for(10.0 * route.grid.slowest_swing)
   expect largest_gap(surge.highest, simulation.waves.highest) > 1.0
-  simulation.run_for(200.0 * slowest_swing(route))
+  simulation.run_for(200.0 * route.grid.slowest_swing)
   expect largest_gap(surge.highest, simulation.waves.highest) < 0.02
   expect largest_gap(surge.lowest, simulation.waves.lowest) < 0.02
 }
 
-// A plain pipe's true period is 4L/a.
-expect 4.0 <= slowest_swing(Route(textbook())) <= 4.5
 expect follow(Route(textbook()), 1e300) fails Problem.too_many_steps

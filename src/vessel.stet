@@ -40,10 +40,6 @@ pub fn Vessel.new(given: AirVessel, steady_head: F64, vacuum_head: F64) -> Vesse
   }
 }
 
-// Returns the volume of water that it takes in for each meter that the head rises, in a small
-// swing.
-pub fn Vessel.capacity(self) -> F64 { @air / (@exponent * @pressure) }
-
 // Returns (e^x - 1) / x, which is 1 at 0.
 fn growth(x: F64) -> F64 {
   if x == 0.0 { 1.0 } else { x.expm1() / x }

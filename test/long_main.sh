@@ -1,0 +1,20 @@
+#!/bin/sh
+# Runs the built program on a 60 km main of 200 sections, with 4,000 cells and two air vessels.
+set -e
+
+awk 'BEGIN {
+  printf "{\"tank\": {\"water_level_m\": 260, \"outlet_height_m\": 250}, \"sections\": ["
+  for (i = 1; i <= 200; i++) {
+    printf "%s{\"length_m\": %d, \"diameter_mm\": %d, \"end_height_m\": %.1f,", \
+      (i > 1 ? "," : ""), 250 + i * 37 % 100, 600 - 50 * int(i / 70), 200 - i / 2 + 12 * sin(i / 5)
+    if (i % 100 == 0) printf "\"air_vessel\": {\"volume_l\": 3000, \"air_l\": 500},"
+    printf "\"wave_speed_m_s\": 1100, \"friction_factor\": 0.015, \"max_pressure_bar\": 20}"
+  }
+  print "], \"flow_l_s\": 220, \"closing_times_s\": [5, 60, 300, 600], \"time_step_s\": 0.0136}"
+}' > main.json
+
+"$PROGRAM" main.json --svg main.svg > out
+grep -q '^ *200 ' out
+grep -q '^ *5 s .* too high' out
+grep -q '^Recommended closing time: 300 s' out
+test "$(grep -c '>Closing in ' main.svg)" = 4
