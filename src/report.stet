@@ -47,14 +47,20 @@ pub fn cells(line: Pipeline, grid: Grid) -> Text {
   text
 }
 
-// One core takes roughly ten seconds over this much.
+// Work is counted in updates of one point, and one core takes roughly ten seconds over this much.
 const notable_work = 1.5e10
+const work_per_joint = 10
+const work_per_vessel = 300
 
 // One very short section or tiny air vessel can make every run slow, so say so before they start.
 pub fn slow_notice(line: Pipeline, grid: Grid) -> Text? {
-  work = line.closing_times_s.sum(time => surge.expected_work(grid, time))
-  if not work > notable_work { return none }
-  "this will take a while: {grid.point_count()} points, in steps of {rounded(grid.time_step, 4)} s, make about {rounded(work / 1e9, 2)} billion updates. A longer time_step_s is quicker."
+  steps = line.closing_times_s.sum(time => surge.expected_steps(grid, time))
+  vessels = line.sections.count(section => section.air_vessel is not none)
+  work_per_step =
+    grid.point_count() + work_per_joint * line.sections.size + work_per_vessel * vessels
+  if not steps * F64(work_per_step) > notable_work { return none }
+  "this will take a while: about {rounded(steps / 1e6, 2)} million steps of {grid.point_count()} points. "
+    + "A time_step_s above {rounded(grid.time_step, 4)} is quicker, but coarser."
 }
 
 pub fn seconds(time: F64) -> Text { "{time.abs().without_exponent()} s" }

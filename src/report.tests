@@ -62,5 +62,5 @@ test "a slow job is announced, and an ordinary one isn't" {
   var line = village()
   expect slow_notice(line, Grid(line)) is none
   line.sections[0].length_m = 0.1
-  expect slow_notice(line, Grid(line)) is some(notice) and notice.contains(" billion updates")
+  expect slow_notice(line, Grid(line)) is some(notice) and notice.contains(" million steps of ")
 }

@@ -82,10 +82,9 @@ fn Simulation.run_for(edit self, seconds: F64) {
   }
 }
 
-// Returns about how many times a run will advance a point. Most runs take two rounds.
-pub fn expected_work(cells: Grid, closing_time: F64) -> F64 {
-  duration = closing_time + 2.0 * swings_per_round * cells.slowest_swing
-  F64(cells.point_count()) * duration / cells.time_step
+// Returns about how many steps a run will take. Most runs take two rounds.
+pub fn expected_steps(cells: Grid, closing_time: F64) -> F64 {
+  (closing_time + 2.0 * swings_per_round * cells.slowest_swing) / cells.time_step
 }
 
 fn is_settled(before: [F64], after: [F64]) -> Bool {
