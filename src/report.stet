@@ -39,12 +39,7 @@ pub fn cells(line: Pipeline, grid: Grid) -> Text {
     ])
   }
 
-  var text = "{right_aligned(rows, 6)}The time step is {rounded(grid.time_step, 4)} s.\n"
-  if grid.is_coarse {
-    text.add("Caution: that's coarse, and may miss peaks. Leave out time_step_s for a finer one.\n")
-  }
-
-  text
+  "{right_aligned(rows, 6)}The time step is {rounded(grid.time_step, 4)} s.\n"
 }
 
 // Work is counted in updates of one point, and one core takes roughly ten seconds over this much.
@@ -122,6 +117,10 @@ pub fn recommendation(study: Study) -> Text {
   failures = study.longer_failures().map(longer => seconds(longer))
   if not failures.is_empty() {
     text.add("Caution: slower isn't always safer here. These fail: {failures.join(", ")}.\n")
+  }
+
+  if study.route.grid.is_coarse {
+    text.add("Caution: time_step_s is coarse, and may miss peaks. Leave it out for a finer one.\n")
   }
 
   text

@@ -5,13 +5,12 @@ expect rounded(0.0048319, 4) == "0.004832"
 expect rounded(-12.351, 3) == "-12.4"
 expect rounded(2.0, 3) == "2"
 
-test "an adjusted wave speed is reported, with a caution if the step is coarse" {
+test "an adjusted wave speed is reported" {
   line = Pipeline { ..textbook(), time_step_s: 0.3 }
   expect cells(line, Grid(line)) == """
     Section  Length  Cells  Wave speed        Used  Adjustment
           1  1000 m      3    1000 m/s  1111.1 m/s      +11.1%
     The time step is 0.3 s.
-    Caution: that's coarse, and may miss peaks. Leave out time_step_s for a finer one.
 
     """
 }
@@ -38,8 +37,11 @@ test "each run has a row, and one that vaporizes is flagged" {
     Where water vaporizes, the real pressures differ, and the peaks may be far higher.
 
     """
-  expect recommendation(study)
-    == "Recommended closing time: 4 s, with the valve's opening shrinking at an even rate.\n"
+  expect recommendation(study) == """
+    Recommended closing time: 4 s, with the valve's opening shrinking at an even rate.
+    Caution: time_step_s is coarse, and may miss peaks. Leave it out for a finer one.
+
+    """
 }
 
 test "a vessel cushions a sudden closing, unless it's so small that it empties" {

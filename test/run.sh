@@ -23,6 +23,7 @@ examples=$(dirname "$0")/../examples
 expect_exit 0 "$PROGRAM" "$examples/village.json" --svg plot.svg
 expect_text plot.svg '(recommended)'
 expect_text out 'Recommended closing time: 15 s'
+if grep Caution out; then exit 1; fi
 
 expect_exit 0 "$PROGRAM" "$examples/village_with_vessel.json"
 expect_text out 'Recommended closing time: 2 s'
