@@ -1,6 +1,6 @@
 // The points along a pipeline, and their state while the flow is steady.
 import ./grid { Grid }
-import ./pipeline { Pipeline }
+import ./pipeline { Bar, Pipeline }
 import ./vessel { Vessel }
 import ./water
 import ./waves { Start }
@@ -64,4 +64,9 @@ pub fn Route.new(line: Pipeline) -> Route {
 // Returns the head that a point has above its own height while the flow is steady.
 pub fn Route.steady_pressure_head(self, point: Size) -> F64 {
   @steady[point].head - @places[point].height
+}
+
+// Returns the pressure at which the water vaporizes, which is negative unless the water is boiling.
+pub fn Route.vapor_pressure(self) -> Bar {
+  water.vapor_pressure(@line.water_temperature_c) - @line.air_pressure_bar
 }

@@ -57,8 +57,7 @@ fn try_closing(route: Route, closing_time: F64) -> Run {
   followed = surge.follow(route, closing_time)
   Run {
     closing_time,
-    vapor_pressure: water.vapor_pressure(route.line.water_temperature_c)
-      - route.line.air_pressure_bar,
+    vapor_pressure: route.vapor_pressure(),
     points: to_points(route, followed.lowest, followed.highest),
     vessels: vessel_uses(route, followed.vessels),
   }

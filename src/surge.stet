@@ -3,6 +3,7 @@ import ./grid { Grid }
 import ./joints { Beyond, Joint }
 import ./route { Route }
 import ./vessel { Vessel }
+import ./water
 import ./waves { Waves }
 
 // Once the valve has shut, a run goes on in rounds of this many of the pipeline's slowest swings.
@@ -95,17 +96,29 @@ fn is_settled(before: [F64], after: [F64]) -> Bool {
   true
 }
 
+fn Simulation.has_vaporized(self) -> Bool {
+  vapor_head = water.to_meters(@route.vapor_pressure())
+  for point, place in @route.places {
+    if @waves.lowest[point] - place.height < vapor_head { return true }
+  }
+
+  false
+}
+
+// Runs for one round, and returns whether the highest and lowest heads have stopped growing.
+fn Simulation.run_round(edit self) -> Bool {
+  highest = copy @waves.highest
+  lowest = copy @waves.lowest
+  @run_for(swings_per_round * @route.grid.slowest_swing)
+  is_settled(highest, @waves.highest) and is_settled(lowest, @waves.lowest)
+}
+
+// The equations don't hold once the water has vaporized, so such a run gets no further rounds.
 pub fn follow(route: Route, closing_time: F64) -> Surge {
   var simulation = Simulation(route, closing_time)
   simulation.run_for(closing_time)
   loop {
-    highest = copy simulation.waves.highest
-    lowest = copy simulation.waves.lowest
-    simulation.run_for(swings_per_round * route.grid.slowest_swing)
-    if is_settled(highest, simulation.waves.highest)
-        and is_settled(lowest, simulation.waves.lowest) {
-      break
-    }
+    if simulation.run_round() or simulation.has_vaporized() { break }
   }
 
   Surge {

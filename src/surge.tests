@@ -93,6 +93,13 @@ test "any pipeline's pressures are those of the plain model" (shapes: Shapes, te
   }
 }
 
+test "a run that vaporizes ends after that round, though its peaks haven't settled" {
+  var line = textbook()
+  line.sections.push(Section { ..line.sections[0], length_m: 350.0, diameter_mm: 1e-9 })
+  route = Route(line)
+  expect follow(route, 0.0).duration <= swings_per_round * route.grid.slowest_swing + 0.05
+}
+
 fn largest_gap(a: [F64], b: [F64]) -> F64 {
   List.filled_by(a.size, point => (a[point] - b[point]).abs()).max() else panic("there are points")
 }
