@@ -25,8 +25,25 @@ expect_text plot.svg '(recommended)'
 expect_text out 'Recommended closing time: 15 s'
 if grep Caution out; then exit 1; fi
 
+# The chosen cells are fine enough: nearly five times as many give the same peak.
+expect_text out '15 s  10.27 bar'
+sed 's/"flow_l_s"/"time_step_s": 0.001, &/' "$examples/village.json" > fine.json
+expect_exit 0 "$PROGRAM" fine.json
+expect_text out '15 s  10.27 bar'
+
 expect_exit 0 "$PROGRAM" "$examples/village_with_vessel.json"
 expect_text out 'Recommended closing time: 2 s'
+
+# The real vector code gives Joukowsky's surge: 14.71 bar from the tank, and 10 more or less.
+cat > sudden.json <<'END'
+{ "tank": { "water_level_m": 150, "outlet_height_m": 0 },
+  "sections": [{ "length_m": 1000, "diameter_mm": 200, "end_height_m": 0,
+                 "wave_speed_m_s": 1000, "friction_factor": 0, "max_pressure_bar": 20 }],
+  "flow_l_s": 31.41592654, "closing_times_s": [0] }
+END
+expect_exit 1 "$PROGRAM" sudden.json
+expect_text out ' 24.71 bar '
+expect_text out ' 4.70 bar '
 
 expect_exit 2 "$PROGRAM" missing
 expect_text err 'no such file or folder'
