@@ -18,3 +18,22 @@
 4. The pressures are those of the water hammer equations, and no peak is missed.
 5. Each section has a whole number of cells, and I'm told of any change to its wave speed.
 6. A plot never hides a peak or a dip.
+
+## Other rules
+- Pressures are judged to the nearest pascal. One may equal a limit, but reaching the vapor pressure
+  counts as vaporizing. The table rounds the highest up and the lowest down.
+- A joint has to meet the limits of both its sections.
+- A time that's listed twice is tried once, and the results go from the shortest to the longest.
+- A fault is reported at the point where it's worst. A run that vaporizes isn't also called too low.
+- Once the valve has shut, a run goes on in rounds of 20 of the pipeline's slowest swings. It ends
+  after a round in which no point's extremes moved by over 1 cm of water, or the water vaporized.
+- A chosen time step gives about 500 cells or more, and changes no wave speed by over 1%. It's also
+  short enough that friction takes at most 1% of the flow in a step, and that the quickest air vessel
+  takes two steps to respond.
+- A longer `time_step_s` is obeyed, with a caution, however far it changes the wave speeds. It's
+  refused only if friction would take over half the flow in one step, which is unstable.
+- A description is refused if it has an unknown name, if the tank can't drive its flow out of the
+  valve, or if an air vessel would start in a vacuum.
+- A pipeline's size has no limit. A job that looks like ten seconds of work or more is announced on
+  standard error before it starts.
+- `--svg` may not name the description.
