@@ -47,6 +47,22 @@ pub fn Joint.surplus_slope(self, head: F64) -> F64 {
   -1.0 / @impedance - leaving
 }
 
+// A `surplus` that's `inflow - conductance * head`.
+pub data Linear { inflow: F64, conductance: F64 }
+
+// Returns `surplus` as a straight line, which it is anywhere but at an open valve.
+pub inline fn Joint.linear(self) -> Linear? {
+  own = 1.0 / @impedance
+  match @beyond {
+    :pipe(wave, impedance) => {
+      other = 1.0 / impedance
+      Linear { inflow: @wave * own + wave * other, conductance: own + other }
+    }
+    :valve(coefficient, _) if coefficient == 0.0 => Linear { inflow: @wave * own, conductance: own }
+    :valve(_, _) => none
+  }
+}
+
 // Returns the share of the valve's effective opening that's left at `time`.
 pub fn opening(time: F64, closing_time: F64) -> F64 {
   if time >= closing_time { 0.0 } else { 1.0 - time / closing_time }

@@ -27,6 +27,30 @@ test "the air gives up just the room that the water takes, and gains just the wo
   }
 }
 
+test "the series give the search's answer, for any size of step" {
+  given = AirVessel { volume_l: 1e9, air_l: each(0.1, 30.0, 2500.0), gas_exponent: each(1.0, 1.4) }
+  beyond: Beyond = each(:pipe(40.0, 2000.0), :valve(0.0, 0.0), :valve(0.01, 0.0))
+  for power in -40..16 {
+    for sign in [-1.0, 1.0] {
+      joint = Joint { wave: 40.0 + sign * (1.5).powi(power), impedance: 900.0, beyond }
+      var quick = Vessel(given, 40.0, -10.0), searched = Vessel(given, 40.0, -10.0)
+      expect quick.step(joint, 0.01).is_near(searched.step_by_search(joint, 0.01), 1e-9)
+      expect (quick.air / searched.air).is_near(1.0, 1e-11)
+      expect (quick.pressure / searched.pressure).is_near(1.0, 1e-11)
+    }
+  }
+}
+
+test "the air's pressure doesn't drift from its volume in a long run of small steps" {
+  var vessel = vessel_with(100.0)
+  for step in 0..100_000 {
+    wave = 40.0 + 30.0 * (F64(step) / 900.0).sin()
+    _ = vessel.step(Joint { wave, impedance: 900.0, beyond: :valve(0.0, 0.0) }, 0.01)
+  }
+
+  expect vessel.pressure.is_near(50.0 * (0.1 / vessel.air).pow(1.2), 1e-10)
+}
+
 test "a wave that isn't finite ends the search" {
   var vessel = vessel_with(10.0)
   wave = each(F64.nan(), F64.infinity(), -F64.infinity())
