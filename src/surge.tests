@@ -1,5 +1,6 @@
 import ./model
 import ./pipeline { AirVessel, Pipeline, Section }
+import ./plain { largest_gap }
 import ./samples { Shapes, generated, textbook, village }
 
 const joukowsky = 1000.0 / 9.80665  // The textbook pipe's aV/g.
@@ -93,15 +94,38 @@ test "any pipeline's pressures are those of the plain model" (shapes: Shapes, te
   }
 }
 
+// A pascal is 1e-4 m. A vessel's search stops a little short of its answer, which adds up over a
+// run.
+fn tolerance(route: Route) -> F64 {
+  if route.vessels.any(vessel => vessel is not none) { 1e-6 } else { 1e-9 }
+}
+
+fn expect_plain_answers(route: Route, closing_time: F64) {
+  surge = follow(route, closing_time)
+  expected = plain.follow(route, closing_time)
+  expect surge.duration == expected.time()
+  expect largest_gap(surge.highest, expected.highest) <= tolerance(route)
+  expect largest_gap(surge.lowest, expected.lowest) <= tolerance(route)
+  for section, vessel in expected.vessels {
+    expect (surge.vessels[section]?.most_air else 0.0).is_near(vessel?.most_air else 0.0, 1e-8)
+  }
+}
+
+test "a whole run in the village gives the plain version's answers" {
+  var line = Pipeline { ..village(), time_step_s: 0.02 }
+  line.sections[2].air_vessel = each(none, AirVessel { volume_l: 900.0, air_l: 100.0 })
+  expect_plain_answers(Route(line), each(2.0, 15.0, 60.0))
+}
+
+test "any whole run gives the plain version's answers" (shapes: Shapes, tenths: u8) {
+  expect_plain_answers(Route(generated(shapes)), F64(tenths) / 10.0)
+}
+
 test "a run that vaporizes ends after that round, though its peaks haven't settled" {
   var line = textbook()
   line.sections.push(Section { ..line.sections[0], length_m: 350.0, diameter_mm: 1e-9 })
   route = Route(line)
   expect follow(route, 0.0).duration <= swings_per_round * route.grid.slowest_swing + 0.05
-}
-
-fn largest_gap(a: [F64], b: [F64]) -> F64 {
-  List.filled_by(a.size, point => (a[point] - b[point]).abs()).max() else panic("there are points")
 }
 
 test "a peak that comes many swings after the valve has shut is caught" {
