@@ -3,10 +3,12 @@ import ./grid { Grid }
 import ./pipeline { Bar, Pipeline }
 import ./vessel { Vessel }
 import ./water
-import ./waves { Start }
 
 // `section` is an index, and `distance` is along the pipe from the tank.
 pub data Place { section: Size, distance: F64, height: F64 }
+
+// How a point starts out. `resistance` is one cell's loss of head, divided by the flow's square.
+pub data Start { head: F64, flow: F64, impedance: F64, resistance: F64 }
 
 pub data Route {
   line: Pipeline,

@@ -3,6 +3,7 @@ import parallel
 import ./pipeline { Bar }
 import ./route { Route }
 import ./surge
+import ./tiling { Tiling }
 import ./vessel { Vessel }
 import ./verdict { Point, Run, VesselUse }
 import ./water
@@ -53,8 +54,9 @@ fn vessel_uses(route: Route, vessels: [Vessel?]) -> List<VesselUse> {
   found
 }
 
-fn try_closing(route: Route, closing_time: F64) -> Run {
-  followed = surge.follow(route, closing_time)
+fn try_closing(tiling: Tiling, closing_time: F64) -> Run {
+  route = tiling.route
+  followed = surge.follow(tiling, closing_time)
   Run {
     closing_time,
     vapor_pressure: route.vapor_pressure(),
@@ -66,7 +68,8 @@ fn try_closing(route: Route, closing_time: F64) -> Run {
 pub fn Study.new(take route: Route) -> Study {
   var times: List<F64> = route.line.closing_times_s.sorted_by(time => time)
   times.dedup()
-  runs = parallel.map(times, time => try_closing(route, time))
+  tiling = Tiling(route)
+  runs = parallel.map(times, time => try_closing(tiling, time))
   Study { route, recommended: verdict.recommend(runs), runs }
 }
 

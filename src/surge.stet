@@ -1,10 +1,10 @@
 // Follows the waves through one closing of the valve.
 import ./grid { Grid }
-import ./joints { Beyond, Joint }
 import ./route { Route }
+import ./tiling { Tiling }
 import ./vessel { Vessel }
 import ./water
-import ./waves { Waves }
+import ./waves { Record, Waves }
 
 // Once the valve has shut, a run goes on in rounds of this many of the pipeline's slowest swings.
 // It ends after a round in which no point's highest or lowest head moved by more than this much.
@@ -25,62 +25,19 @@ Problem is Shown {
   fn text(self) -> LogLine { @message }
 }
 
-type Simulation {
-  route: read Route,
-  closing_time: F64,
-  open_coefficient: F64,  // The valve's, before it starts to close.
-  waves: Waves,
-  vessels: List<Vessel?>,
-  steps: Int = 0,
-}
+type Simulation { route: read Route, waves: Waves, steps: Int = 0 }
 
-fn Simulation.new(route: Route, closing_time: F64) -> Simulation {
-  valve = route.places.size - 1
-  Simulation {
-    route,
-    closing_time,
-    open_coefficient: grid.flow(route.line) / route.steady_pressure_head(valve).sqrt(),
-    waves: Waves(route.steady),
-    vessels: route.vessels,
-  }
+fn Simulation.new(tiling: Tiling, closing_time: F64) -> Simulation {
+  Simulation { route: tiling.route, waves: Waves(tiling, closing_time) }
 }
 
 fn Simulation.time(self) -> F64 { F64(@steps) * @route.grid.time_step }
 
-fn Simulation.joint_at(self, point: Size, time: F64) -> Joint {
-  beyond: Beyond = if point + 1 < @route.steady.size {
-    :pipe(@waves.backward_at(point + 1), @route.steady[point + 1].impedance)
-  } else {
-    :valve(@open_coefficient * joints.opening(time, @closing_time), @route.places[point].height)
-  }
-
-  Joint { wave: @waves.forward_at(point), impedance: @route.steady[point].impedance, beyond }
-}
-
-fn Simulation.step(edit self) {
-  @steps += 1
-  @waves.set_first(0, @route.line.tank.water_level_m)
-  for section, point in @route.last_points {
-    joint = @joint_at(point, @time())
-    head = if edit @vessels[section] is some(vessel) {
-      vessel.step(joint, @route.grid.time_step)
-    } else {
-      joint.balanced_head()
-    }
-
-    @waves.set_last(point, head)
-    if joint.beyond is :pipe(_, _) { @waves.set_first(point + 1, head) }
-  }
-
-  @waves.advance()
-}
-
-fn Simulation.run_for(edit self, seconds: F64) {
+// Returns the record of the whole run so far.
+fn Simulation.run_for(edit self, seconds: F64) -> Record {
   steps = (seconds / @route.grid.time_step).ceil().to_int() else fail Problem.too_many_steps
-  for _ in 0..steps { @step() }
-  if not (@waves.highest + @waves.lowest).all(head => head.is_finite()) {
-    fail Problem.out_of_range
-  }
+  @steps = @steps.checked_add(steps) else fail Problem.too_many_steps
+  @waves.run_to(@steps) catch _ { fail Problem.out_of_range }
 }
 
 // Returns about how many steps a run will take. Most runs take two rounds.
@@ -96,35 +53,28 @@ fn is_settled(before: [F64], after: [F64]) -> Bool {
   true
 }
 
-fn Simulation.has_vaporized(self) -> Bool {
-  vapor_head = water.to_meters(@route.vapor_pressure())
-  for point, place in @route.places {
-    if @waves.lowest[point] - place.height < vapor_head { return true }
+fn has_vaporized(route: Route, lowest: [F64]) -> Bool {
+  vapor_head = water.to_meters(route.vapor_pressure())
+  for point, place in route.places {
+    if lowest[point] - place.height < vapor_head { return true }
   }
 
   false
 }
 
-// Runs for one round, and returns whether the highest and lowest heads have stopped growing.
-fn Simulation.run_round(edit self) -> Bool {
-  highest = copy @waves.highest
-  lowest = copy @waves.lowest
-  @run_for(swings_per_round * @route.grid.slowest_swing)
-  is_settled(highest, @waves.highest) and is_settled(lowest, @waves.lowest)
-}
-
 // The equations don't hold once the water has vaporized, so such a run gets no further rounds.
-pub fn follow(route: Route, closing_time: F64) -> Surge {
-  var simulation = Simulation(route, closing_time)
-  simulation.run_for(closing_time)
+pub fn follow(tiling: Tiling, closing_time: F64) -> Surge {
+  route = tiling.route
+  var simulation = Simulation(tiling, closing_time)
+  var before = simulation.run_for(closing_time)
   loop {
-    if simulation.run_round() or simulation.has_vaporized() { break }
-  }
+    Record { highest, lowest, vessels } =
+      simulation.run_for(swings_per_round * route.grid.slowest_swing)
+    if (is_settled(before.highest, highest) and is_settled(before.lowest, lowest))
+        or has_vaporized(route, lowest) {
+      return Surge { duration: simulation.time(), highest, lowest, vessels }
+    }
 
-  Surge {
-    duration: simulation.time(),
-    highest: simulation.waves.highest,
-    lowest: simulation.waves.lowest,
-    vessels: simulation.vessels,
+    before = Record { highest, lowest, vessels }
   }
 }

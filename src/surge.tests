@@ -3,10 +3,16 @@ import ./pipeline { AirVessel, Pipeline, Section }
 import ./plain { largest_gap }
 import ./samples { Shapes, generated, textbook, village }
 
+fn record_after(route: Route, closing_time: F64, seconds: F64) -> Record {
+  tiling = Tiling(route)
+  var simulation = Simulation(tiling, closing_time)
+  simulation.run_for(seconds)
+}
+
 const joukowsky = 1000.0 / 9.80665  // The textbook pipe's aV/g.
 
 test "a valve that shuts before the echo returns gives Joukowsky's surge" {
-  surge = follow(Route(textbook()), each(0.0, 1.0, 2.0))
+  surge = follow(Tiling(Route(textbook())), each(0.0, 1.0, 2.0))
   expect surge.highest[20].is_near(150.0 + joukowsky, 1e-6)
   expect surge.lowest[20].is_near(150.0 - joukowsky, 1e-6)
   expect surge.highest[0].is_near(150.0, 1e-9) and surge.lowest[0].is_near(150.0, 1e-9)
@@ -16,7 +22,9 @@ test "a slower closing follows Allievi's chain of equations" {
   // With z² as the head over its steady value, z² - 1 + (z'² - 1) = 2p (t'z' - tz), where the
   // marked values are from one echo earlier, t is the opening, and p is aV/2gH.
   p = joukowsky / 300.0
-  var simulation = Simulation(Route(textbook()), 8.0), z = 1.0, opening = 1.0
+  route = Route(textbook())
+  expect_plain_answers(route, 8.0)
+  var simulation = plain.Simulation(route, 8.0), z = 1.0, opening = 1.0
   for next_opening in [0.75, 0.5, 0.25, 0.0, 0.0] {
     known = 2.0 - z * z + 2.0 * p * opening * z
     z = ((p * next_opening).powi(2) + known).sqrt() - p * next_opening
@@ -32,18 +40,15 @@ test "a slower closing follows Allievi's chain of equations" {
 test "a wave that enters a pipe of four times the area keeps two fifths of its height" {
   var line = textbook()
   line.sections.insert(0, Section { ..line.sections[0], diameter_mm: 400.0 })
-  var simulation = Simulation(Route(line), 0.0)
-  simulation.run_for(1.9)
-  expect simulation.waves.highest[10].is_near(150.0 + 0.4 * joukowsky, 1e-6)
+  expect record_after(Route(line), 0.0, 1.9).highest[10].is_near(150.0 + 0.4 * joukowsky, 1e-6)
 }
 
 test "nothing moves while the valve stays open" {
   route = Route(Pipeline { ..village(), time_step_s: 0.05 })
-  var simulation = Simulation(route, 1e300)
-  simulation.run_for(30.0)
+  record = record_after(route, 1e300, 30.0)
   for point, start in route.steady {
-    expect simulation.waves.highest[point].is_near(start.head, 1e-9)
-    expect simulation.waves.lowest[point].is_near(start.head, 1e-9)
+    expect record.highest[point].is_near(start.head, 1e-9)
+    expect record.lowest[point].is_near(start.head, 1e-9)
   }
 }
 
@@ -53,7 +58,7 @@ test "a large vessel's air takes up all the energy of the moving water" {
   // matter.
   var line = textbook()
   line.sections[0].air_vessel = AirVessel { volume_l: 9000.0, air_l: 4000.0, gas_exponent: 1.0 }
-  surge = follow(Route(line), 0.0)
+  surge = follow(Tiling(Route(line)), 0.0)
   steady = 150.0 + 10.3323
   ratio = (each(surge.highest[20], surge.lowest[20]) + 10.3323) / steady
   work = steady * 4.0 * (ratio.ln() - 1.0 + 1.0 / ratio)
@@ -63,13 +68,16 @@ test "a large vessel's air takes up all the energy of the moving water" {
 test "a pocket of air that's quicker than the time step adds no energy" {
   var line = textbook()
   line.sections[0].air_vessel = AirVessel { volume_l: 10.0, air_l: each(0.01, 0.3, 2.0) }
-  var simulation = Simulation(Route(line), 0.0)
+  route = Route(line)
+  var simulation = plain.Simulation(route, 0.0)
   simulation.run_for(1000.0)
+
+  // With no friction, the pocket magnifies the search's last digits about 100,000 times.
+  expect largest_gap(record_after(route, 0.0, 1000.0).highest, simulation.highest) <= 1e-5
 
   // The waves' energy goes by the sum of their squares, which starts at 20 cells of 2 (aV/g)².
   squares = List.filled_by(20, cell => {
-    (simulation.waves.forward_at(cell + 1) - 150.0).powi(2)
-      + (simulation.waves.backward_at(cell) - 150.0).powi(2)
+    (simulation.forward[cell + 1] - 150.0).powi(2) + (simulation.backward[cell] - 150.0).powi(2)
   })
 
   expect squares.sum() <= 40.0 * joukowsky * joukowsky * 1.000001
@@ -78,19 +86,12 @@ test "a pocket of air that's quicker than the time step adds no energy" {
 test "any pipeline's pressures are those of the plain model" (shapes: Shapes, tenths: u8) {
   route = Route(generated(shapes))
   closing_time = F64(tenths) / 10.0
-  var simulation = Simulation(route, closing_time)
-  for _ in 0..300 { simulation.step() }
+  record = record_after(route, closing_time, 299.5 * route.grid.time_step)
   expected = model.pressures(route.line, closing_time, 300)
   expect expected.size == route.places.size
   for point, place in route.places {
-    expect ((simulation.waves.lowest[point] - place.height) * 0.0980665).is_near(
-      expected[point].0,
-      1e-5,
-    )
-    expect ((simulation.waves.highest[point] - place.height) * 0.0980665).is_near(
-      expected[point].1,
-      1e-5,
-    )
+    expect ((record.lowest[point] - place.height) * 0.0980665).is_near(expected[point].0, 1e-5)
+    expect ((record.highest[point] - place.height) * 0.0980665).is_near(expected[point].1, 1e-5)
   }
 }
 
@@ -101,7 +102,7 @@ fn tolerance(route: Route) -> F64 {
 }
 
 fn expect_plain_answers(route: Route, closing_time: F64) {
-  surge = follow(route, closing_time)
+  surge = follow(Tiling(route), closing_time)
   expected = plain.follow(route, closing_time)
   expect surge.duration == expected.time()
   expect largest_gap(surge.highest, expected.highest) <= tolerance(route)
@@ -125,7 +126,7 @@ test "a run that vaporizes ends after that round, though its peaks haven't settl
   var line = textbook()
   line.sections.push(Section { ..line.sections[0], length_m: 350.0, diameter_mm: 1e-9 })
   route = Route(line)
-  expect follow(route, 0.0).duration <= swings_per_round * route.grid.slowest_swing + 0.05
+  expect follow(Tiling(route), 0.0).duration <= swings_per_round * route.grid.slowest_swing + 0.05
 }
 
 test "a peak that comes many swings after the valve has shut is caught" {
@@ -136,13 +137,12 @@ test "a peak that comes many swings after the valve has shut is caught" {
   ]
 
   route = Route(Pipeline { ..textbook(), sections, flow_l_s: 10.0, time_step_s: 0.1 })
-  surge = follow(route, 1.0)
-  var simulation = Simulation(route, 1.0)
-  simulation.run_for(10.0 * route.grid.slowest_swing)
-  expect largest_gap(surge.highest, simulation.waves.highest) > 1.0
-  simulation.run_for(200.0 * route.grid.slowest_swing)
-  expect largest_gap(surge.highest, simulation.waves.highest) < 0.02
-  expect largest_gap(surge.lowest, simulation.waves.lowest) < 0.02
+  surge = follow(Tiling(route), 1.0)
+  early = record_after(route, 1.0, 10.0 * route.grid.slowest_swing)
+  expect largest_gap(surge.highest, early.highest) > 1.0
+  record = record_after(route, 1.0, 210.0 * route.grid.slowest_swing)
+  expect largest_gap(surge.highest, record.highest) < 0.02
+  expect largest_gap(surge.lowest, record.lowest) < 0.02
 }
 
-expect follow(Route(textbook()), 1e300) fails Problem.too_many_steps
+expect follow(Tiling(Route(textbook())), 1e300) fails Problem.too_many_steps

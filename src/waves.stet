@@ -1,90 +1,173 @@
-// The inner loop, which advances every point from its two neighbors: the method of characteristics.
-//
-// A point with head H and flow Q, in a pipe of impedance B, is kept as two waves. The forward one,
-// H + BQ, moves one cell toward the valve in each step, and the backward one, H - BQ, moves one
-// cell toward the tank. In that form a step does the same to each item of a few lists, and the
-// waves are moved by sliding a window over them.
+// The waves in the whole pipe during one run, which advance by a sweep of tiles at a time.
 import cpu/simd512
+import ./crossing { Block, Sums }
+import ./devices { Devices }
+import ./tiling { Tile, Tiling, columns, lanes, middle, side }
+import ./vessel { Vessel }
 
-// How many steps the windows can slide before their contents have to be copied back.
-const slack = 256
-
-// How a point starts out. `resistance` is one cell's loss of head, divided by the flow's square.
-pub data Start { head: F64, flow: F64, impedance: F64, resistance: F64 }
-
-pub type Waves {
-  forward: List<F64>,
-  backward: List<F64>,
-  slid: Size = 0,
-  friction: List<F64>,
-  pub readonly highest: List<F64>,  // Each point's highest head so far.
-  pub readonly lowest: List<F64>,
+// The waves as the last sweep left them, which is all that the next one needs.
+type Front {
+  blocks: List<Block>,
+  devices: Devices,
+  turn: Int where 0 <= it <= 1 = 0,  // Which of the tiling's sweeps is next.
+  first_step: Int = 1 - side,        // That sweep's. The waves that enter the first are all steady.
 }
 
-pub fn Waves.new(points: [Start]) -> Waves {
-  room = List.filled(slack, 0.0)
+pub type Waves { tiling: read Tiling, front: Front, seen: [List<Sums>; 2] }
+
+// The most and the least head that each point has had, and the state of each vessel.
+pub data Record { highest: List<F64>, lowest: List<F64>, vessels: List<Vessel?> }
+
+pub data NotFinite {}
+
+// Returns the steady wave that reaches a node. `direction` is 1 for a forward one, or else -1.
+fn steady_wave(tiling: Tiling, node: Int, direction: F64) -> F64 {
+  section = tiling.section_before(if direction > 0.0 { node } else { node + 1 }) else return 0.0
+  point = tiling.route.steady[node + section]
+  head = point.head - tiling.route.line.tank.water_level_m
+  tiling.scale(section) * (head + direction * point.impedance * point.flow)
+}
+
+// Returns the waves that leave a tile while the flow is steady.
+fn steady_block(tiling: Tiling, tile: Tile) -> Block {
+  var block = Block { forward: [[0.0; lanes]; side], backward: [[0.0; lanes]; side] }
+  for i in 0..side {
+    for lane in 0..lanes {
+      block.forward[i][lane] = steady_wave(tiling, tile.node(columns - i, lane), 1.0)
+      block.backward[i][lane] = steady_wave(tiling, tile.node(i - 1, lane), -1.0)
+    }
+  }
+
+  block
+}
+
+pub fn Waves.new(tiling: Tiling, closing_time: F64) -> Waves {
+  blocks = tiling.sweeps[1].map(tile => steady_block(tiling, tile))
   Waves {
-    forward: room + points.map(point => point.head + point.impedance * point.flow),
-    backward: points.map(point => point.head - point.impedance * point.flow) + room,
-    friction: points.map(point => point.resistance / (2.0 * point.impedance).powi(2)),
-    highest: points.map(point => point.head),
-    lowest: points.map(point => point.head),
+    tiling,
+    front: Front { blocks, devices: Devices(tiling.route, closing_time) },
+    seen: [List.filled(blocks.size, Sums {}), List.filled(blocks.size, Sums {})],
   }
 }
 
-// These are the waves that will meet at a point in the next step.
-pub fn Waves.forward_at(self, point: Size) -> F64 { @forward[slack - @slid + point] }
-pub fn Waves.backward_at(self, point: Size) -> F64 { @backward[@slid + point] }
-
-// A section's first and last points have only one neighbor. Before each step, these make up the
-// missing neighbor's wave so that the point gets the given head, and the loop has no special cases.
-pub fn Waves.set_first(edit self, point: Size, head: F64) {
-  @forward[slack - @slid + point] = 2.0 * head - @backward_at(point)
-}
-
-pub fn Waves.set_last(edit self, point: Size, head: F64) {
-  @backward[@slid + point] = 2.0 * head - @forward_at(point)
-}
-
-// Takes one time step.
-pub fn Waves.advance(edit self) {
-  size = @friction.size
-  meet(
-    edit @forward[slack - @slid..slack - @slid + size],
-    edit @backward[@slid..@slid + size],
-    @friction,
-    edit @highest,
-    edit @lowest,
-  )
-
-  @slid += 1
-  if @slid == slack {
-    @forward.copy_items(0, slack, size)
-    @backward.copy_items(slack, 0, size)
-    @slid = 0
+// Moves each of a block's forward waves into the next diamond toward the valve.
+inline fn shift_forward(edit blocks: [Block], index: Int) {
+  for i in 0..side {
+    behind = if index > 0 { copy blocks[index - 1].forward[i] } else { [0.0; lanes] }
+    own = copy blocks[index].forward[i]
+    for k in 0..lanes {
+      blocks[index].forward[i][k] = if k < 2 { behind[k + lanes - 2] } else { own[k - 2] }
+    }
   }
 }
 
-// Turns the waves that arrive at each point into those that leave it, and records the point's head.
-// A head that's NaN is recorded for good, so that a failed calculation can't pass for a calm one.
-simd fn meet(
-  edit forward: [F64],
-  edit backward: [F64],
-  friction: [F64],
-  edit highest: [F64],
-  edit lowest: [F64],
-) {
-  require backward.size == forward.size, friction.size == forward.size
-  require highest.size == forward.size, lowest.size == forward.size
+// Moves each of a block's backward waves into the next diamond toward the tank.
+inline fn shift_backward(edit blocks: [Block], index: Int) {
+  for i in 0..side {
+    ahead = if index + 1 < blocks.size { copy blocks[index + 1].backward[i] } else { [0.0; lanes] }
+    own = copy blocks[index].backward[i]
+    for k in 0..lanes {
+      blocks[index].backward[i][k] = if k < lanes - 2 { own[k + 2] } else { ahead[k + 2 - lanes] }
+    }
+  }
+}
 
+// Gives each block the waves that enter its tile, and has `cross` take them across. Each sweep runs
+// against the waves that it shifts, which are then read before they're replaced. It also starts
+// where the last sweep ended, with the blocks that are still in the cache.
+inline fn Front.sweep(edit self, cross: fn(Int, edit Block, edit Devices)) {
+  for count in 0..@blocks.size {
+    index = if @turn == 0 { @blocks.size - 1 - count } else { count }
+    if @turn == 0 {
+      shift_forward(edit @blocks, index)
+    } else {
+      shift_backward(edit @blocks, index)
+    }
+
+    cross(index, edit @blocks[index], edit @devices)
+  }
+
+  @turn = 1 - @turn
+  @first_step += side
+}
+
+// Makes every sweep that ends by `last_step`.
+simd fn Waves.advance(edit self, last_step: Int) {
   simd512.enable()
-  for i in 0..forward.size {
-    head = 0.5 * (forward[i] + backward[i])
-    scaled_flow = forward[i] - backward[i]  // This is 2BQ.
-    loss = friction[i] * scaled_flow * scaled_flow.abs()
-    forward[i] -= loss
-    backward[i] += loss
-    highest[i] = max(highest[i], head)
-    lowest[i] = if head < lowest[i] { head } else { lowest[i] }
+  while @front.first_step + columns <= last_step {
+    (turn, first_step) = (@front.turn, @front.first_step)
+    tiles = @tiling.sweeps[turn]
+    edit seen = @seen[turn]
+    @front.sweep((index, edit block, edit devices) => {
+      crossing.cross_by_steps(
+        edit block,
+        tiles[index],
+        edit seen[index],
+        edit devices,
+        first_step,
+        last_step,
+      )
+    })
   }
+}
+
+fn Record.widen(edit self, point: Int, highest: F64, lowest: F64) {
+  @highest[point] = max(@highest[point], highest)
+  @lowest[point] = min(@lowest[point], lowest)
+}
+
+// The tank's own head never changes, so it's left out.
+fn Record.add(edit self, tiling: Tiling, tile: Tile, seen: Sums) {
+  level = tiling.route.line.tank.water_level_m
+  for column in 0..columns {
+    for lane in 0..lanes by 2 {
+      node = tile.node(column, lane)
+      section = tiling.section_before(node) else continue
+      unit = 0.5 / tiling.scale(section)
+      highest = level + unit * max(seen.highest[column][lane], seen.highest[column][lane + 1])
+      lowest = level + unit * min(seen.lowest[column][lane], seen.lowest[column][lane + 1])
+      @widen(node + section, highest, lowest)
+      if tiling.section_before(node + 1) is some(next) { @widen(node + next, highest, lowest) }
+    }
+  }
+}
+
+// A wave that's NaN isn't recorded, but it stays NaN for good.
+fn Front.is_finite(self) -> Bool {
+  @blocks.all(block => {
+    [block.forward, block.backward].all(rows => rows.all(row => row.all(wave => wave.is_finite())))
+  })
+}
+
+// Follows the waves up to a step, which can't be before one that was asked for already.
+pub fn Waves.run_to(edit self, last_step: Int) -> Record {
+  @advance(last_step)
+  steady = @tiling.route.steady.map(point => point.head)
+  var record = Record { highest: steady, lowest: steady, vessels: [] }
+  for turn, tiles in @tiling.sweeps {
+    for index, tile in tiles { record.add(@tiling, tile, @seen[turn][index]) }
+  }
+
+  // The last few steps are in sweeps that go on past them, so they're taken on a copy.
+  var front = copy @front
+  while front.first_step <= last_step {
+    (tiles, first_step) = (@tiling.sweeps[front.turn][..], front.first_step)
+    front.sweep((index, edit block, edit devices) => {
+      var seen = Sums {}
+      crossing.cross_by_steps(
+        edit block,
+        tiles[index],
+        edit seen,
+        edit devices,
+        first_step,
+        last_step,
+      )
+      record.add(@tiling, tiles[index], seen)
+    })
+  }
+
+  is_finite =
+    record.highest.all(head => head.is_finite()) and record.lowest.all(head => head.is_finite())
+  if not (is_finite and front.is_finite()) { fail NotFinite {} }
+  Record { ..record, vessels: front.devices.vessels }
 }

@@ -1,80 +1,60 @@
-const impedance = 800.0
-const resistance = 30.0
+import ./pipeline { AirVessel, Pipeline, Section }
+import ./plain { largest_gap }
+import ./route { Route }
+import ./samples { textbook }
 
-// The textbook's step, in heads and flows, for a pipe whose two ends keep their heads.
-fn plain_step(points: [Start]) -> List<Start> {
-  List.filled_by(points.size, i => {
-    head = points[i].head
-    if i == 0 {
-      return Start { ..points[i], flow: (head - from_after(points[1])) / impedance }
-    }
-
-    plus = from_before(points[i - 1])
-    if i == points.size - 1 {
-      return Start { ..points[i], flow: (plus - head) / impedance }
-    }
-
-    minus = from_after(points[i + 1])
-    Start { ..points[i], head: (plus + minus) / 2.0, flow: (plus - minus) / (2.0 * impedance) }
+// Returns a route whose sections have these numbers of cells, and differ from their neighbors.
+fn route_of(cells: [Int], vessels: [Int] = []) -> Route {
+  sections = List.filled_by(cells.size, index => Section {
+    ..textbook().sections[0],
+    length_m: 50.0 * F64(cells[index]),
+    diameter_mm: 300.0 + 30.0 * F64(index % 3),
+    friction_factor: 0.02,
+    air_vessel: if vessels.has(index) { AirVessel { volume_l: 9e3, air_l: 2e3 } } else { none },
   })
+
+  Route(Pipeline { ..textbook(), sections })
 }
 
-fn from_before(point: Start) -> F64 {
-  point.head + impedance * point.flow - resistance * point.flow * point.flow.abs()
-}
-
-fn from_after(point: Start) -> F64 {
-  point.head - impedance * point.flow + resistance * point.flow * point.flow.abs()
-}
-
-fn check_against_plain(take start: List<Start>, steps: Size) {
-  last = start.size - 1
-  var waves = Waves(start), points = start
-  var highest = points.map(point => point.head), lowest = points.map(point => point.head)
-  waves.advance()  // The first step only sends out the starting values.
-  for _ in 0..steps {
-    waves.set_first(0, points[0].head)
-    waves.set_last(last, points[last].head)
-    points = plain_step(points)
-    for i, point in points {
-      expect (waves.forward_at(i) - waves.backward_at(i)).is_near(
-        2.0 * impedance * point.flow,
-        1e-8,
-      )
-      highest[i] = max(highest[i], point.head)
-      lowest[i] = min(lowest[i], point.head)
+// Stops at each of these steps, and compares the record with the plain version's.
+fn expect_plain_records(route: Route, closing_time: F64, stops: [Int]) {
+  tiles = Tiling(route)
+  var waves = Waves(tiles, closing_time), expected = plain.Simulation(route, closing_time), step = 0
+  for stop in stops {
+    for _ in step..stop { expected.step() }
+    step = stop
+    record = waves.run_to(stop)
+    expect largest_gap(record.highest, expected.highest) <= 1e-7
+    expect largest_gap(record.lowest, expected.lowest) <= 1e-7
+    for section, vessel in expected.vessels {
+      expect (record.vessels[section]?.most_air else 0.0).is_near(vessel?.most_air else 0.0, 1e-9)
     }
-
-    waves.advance()
-  }
-
-  for i in 0..=last {
-    expect waves.highest[i].is_near(highest[i], 1e-8)
-    expect waves.lowest[i].is_near(lowest[i], 1e-8)
   }
 }
 
-fn start(head: u8, flow: i8) -> Start {
-  Start { head: F64(head), flow: F64(flow) / 1000.0, impedance, resistance }
+test "the record is exact at every step, wherever that falls in a sweep" {
+  route = route_of([9, 30, 4], each(List<Int>(), [0], [1, 2]))
+  expect_plain_records(route, each(0.0, 3.0), List.filled_by(150, step => step))
 }
 
-test "the waves give the textbook's heads and flows" (values: List<(u8, i8)>, steps: u8) {
-  check_against_plain(
-    [start(90, 5), start(80, 0)] + values.map(((head, flow)) => start(head, flow)),
-    steps,
-  )
+test "the valve may be in any column of a tile, or past it" {
+  cells = each(1..=110)
+  expect_plain_records(route_of([cells]), 0.3, [2 * cells + 30])
 }
 
-test "every size around a vector's agrees, for long enough that the windows slide back" {
-  size = each(2, 3, 7, 8, 9, 15, 16, 17, 31, 32, 33, 70)
-  check_against_plain(List.filled_by(size, i => start(u8(i * 37 % 200), i8(i % 50))), 2 * slack + 9)
+test "so may a joint or a vessel" {
+  cells = each(1..=110)
+  expect_plain_records(route_of([cells, 7], each(List<Int>(), [0])), 0.3, [2 * cells + 30])
 }
 
-test "a NaN stays in the record" {
-  var waves = Waves([start(1, 0), start(1, 0)])
-  waves.set_first(0, F64.nan())
-  waves.advance()
-  waves.set_first(0, 1.0)
-  waves.advance()
-  expect waves.highest[0].is_nan()
+test "joints and vessels may be a cell apart" {
+  expect_plain_records(route_of(List.filled(60, 1), [0, 1, 25, 58, 59]), 1.0, [400])
+}
+
+test "a wave that isn't finite fails the run, and can't pass for a calm one" {
+  route = route_of([200])
+  tiles = Tiling(route)
+  var waves = Waves(tiles, 1.0)
+  waves.front.blocks[1].forward[3][4] = each(F64.nan(), F64.infinity())
+  expect waves.run_to(each(1, 1000)) fails NotFinite {}
 }

@@ -1,0 +1,117 @@
+// The inner loop, which advances every node of a tile from its two neighbors: the method of
+// characteristics.
+import hint
+import cpu/simd512
+import ./devices { Devices }
+import ./tiling { Device, Joints, Row, Tile, columns, lanes, middle, side }
+
+// The waves that enter a tile, and later those that leave it. Forward wave u meets backward wave v
+// in column `middle - u + v`, at u + v steps after the tile's first.
+pub data Block { forward: [Row; side], backward: [Row; side] }
+
+// The most and the least that each node's two waves have added up to, which is twice its head. At a
+// joint, it has the scale of the section before.
+pub data Sums {
+  highest: [Row; columns] = [[-F64.infinity(); lanes]; columns],
+  lowest: [Row; columns] = [[F64.infinity(); lanes]; columns],
+}
+
+inline fn Sums.record(edit self, column: Int, sums: Row) {
+  for k in 0..lanes {
+    @highest[column][k] = if sums[k] > @highest[column][k] { sums[k] } else { @highest[column][k] }
+    @lowest[column][k] = if sums[k] < @lowest[column][k] { sums[k] } else { @lowest[column][k] }
+  }
+}
+
+// Turns the waves that arrive at a column into those that leave it, and returns their sums.
+inline fn meet(edit forward: Row, edit backward: Row, joints: read Box<Joints>?) -> Row {
+  var sums = [0.0; lanes]
+  if joints is some(joint) {
+    hint.cold_path()
+    for k in 0..lanes {
+      (f, b) = (forward[k], backward[k])
+      gap = (-joint.ratio[k]).mul_add(b, f)
+      size = gap.abs()
+      sums[k] = (-joint.before[k]).mul_add(gap, f + f)
+      forward[k] = (-size).mul_add(joint.after_squared[k], joint.after[k]).mul_add(gap, b)
+      backward[k] = (-gap).mul_add((-size).mul_add(joint.before_squared[k], joint.before[k]), f)
+    }
+  } else {
+    for k in 0..lanes {
+      (f, b) = (forward[k], backward[k])
+      gap = f - b
+      size = gap.abs()
+      sums[k] = f + b
+      forward[k] = (-gap).mul_add(size, f)
+      backward[k] = gap.mul_add(size, b)
+    }
+  }
+
+  sums
+}
+
+// The same, for one lane at a device. It returns the forward wave, the backward one and the sum.
+inline fn meet_device(
+  edit devices: Devices,
+  device: Device,
+  step: Int,
+  f: F64,
+  b: F64,
+) -> (F64, F64, F64) {
+  (before, after) = (device.before.scale, device.after.scale)
+  head = devices.step(device.section, step, f * (1.0 / before), b * (1.0 / after))
+  gap_before = 2.0 * (-before).mul_add(head, f)
+  gap_after = 2.0 * after.mul_add(head, -b)
+  (
+    (-gap_after).mul_add(gap_after.abs(), b + gap_after),
+    gap_before.mul_add(gap_before.abs(), f - gap_before),
+    2.0 * before * head,
+  )
+}
+
+// Crosses any tile, a step at a time. After `last_step`, it records nothing and leaves the devices
+// alone, so the waves that it makes from then on are of no use.
+pub simd fn cross_by_steps(
+  edit block: Block,
+  tile: Tile,
+  edit seen: Sums,
+  edit devices: Devices,
+  first_step: Int,
+  last_step: Int,
+) {
+  simd512.enable()
+  for late in 0..columns {
+    step = first_step + late
+    if step > last_step { return }
+    twins = if step == last_step { 1 } else { 2 }
+    for u in max(late - middle, 0)..=min(late, middle) {
+      v = late - u
+      column = middle - u + v
+      if tile.joints[column] is some(joints) and not joints.devices.is_empty() or twins == 1 {
+        hint.cold_path()
+        (f, b) = (copy block.forward[u], copy block.backward[v])
+        var sums = meet(edit block.forward[u], edit block.backward[v], tile.joints[column])
+        if tile.joints[column] is some(joints) {
+          for device in joints.devices {
+            for twin in 0..twins {
+              k = device.lane + twin
+              (block.forward[u][k], block.backward[v][k], sums[k]) =
+                meet_device(edit devices, device, step + twin, f[k], b[k])
+            }
+          }
+        }
+
+        if twins == 1 {
+          for k in 0..lanes by 2 { sums[k + 1] = sums[k] }
+        }
+
+        seen.record(column, sums)
+      } else {
+        seen.record(
+          column,
+          meet(edit block.forward[u], edit block.backward[v], tile.joints[column]),
+        )
+      }
+    }
+  }
+}

@@ -1,0 +1,159 @@
+// Cuts the pipe and the run's time into diamonds, each small enough to be crossed in registers.
+//
+// A node is where two cells meet, so a joint is one node, though it's two of the route's points. In
+// a diamond, `side` forward waves cross `side` backward ones, and each pair meets once:
+//
+//        step          .             The waves that leave a sweep of diamonds enter the next sweep,
+//         ^          .   .           whose diamonds lie between them, `side` steps later.
+//         |        .   .   .
+//         |          .   .           A wave meets only every other wave that comes toward it, so each
+//         +-> node     .             diamond has a twin, one step later, for those that it misses.
+//
+// A tile is four neighboring diamonds and their twins, one in each lane of a vector.
+import ./route { Route }
+
+pub const side = 12  // Twice this many vectors have to fit in the processor's 32 registers.
+pub const columns = 2 * side - 1
+pub const middle = side - 1
+pub const lanes = 8
+const diamond_pitch = 2 * side
+const tile_pitch = diamond_pitch * lanes / 2
+
+// A number for each lane. An odd lane is the twin of the one before it.
+pub type Row = [F64; lanes]
+
+// What a section's waves are multiplied by, if it has no friction: so little that they lose
+// nothing.
+const least_scale = 1e-60
+
+// A forward wave is H + BQ and a backward one is H - BQ, where H is the head above the tank's
+// level, Q is the flow and B is the impedance. Each is kept multiplied by its section's `scale`,
+// so that when two that differ by d meet, friction takes just d|d| from one and adds it to the
+// other.
+pub data Medium { scale: F64, impedance: F64 }
+
+// What a node does to waves f and b, whose gap is f - `ratio` b. The flow there makes them differ
+// by `before` times the gap on the tank's side of the node, and by `after` times it on the other.
+data Scatter { ratio: F64 = 1.0, before: F64 = 1.0, after: F64 = 1.0 }
+
+// An air vessel or the valve, at the end of `section`. `lane` is the first of its two twins.
+pub data Device { lane: Size, section: Size, before: Medium, after: Medium }
+
+// A column of a tile that has a joint in some of its lanes. The rows are those of each Scatter.
+pub data Joints {
+  ratio: Row,
+  before: Row,
+  before_squared: Row,
+  after: Row,
+  after_squared: Row,
+  devices: List<Device>,
+}
+
+// `first_node` is that of the first column, in the first lane.
+pub data Tile { first_node: Int, joints: [Box<Joints>?; columns] }
+
+pub fn Tile.node(self, column: Int, lane: Int) -> Int {
+  @first_node + column + lane / 2 * diamond_pitch
+}
+
+// The tiles reach past both ends of the pipe, where the waves are always 0.
+pub type Tiling {
+  pub readonly route: read Route,
+  media: List<Medium>,                   // One for each section.
+  end_nodes: List<Int>,                  // Likewise.
+  pub readonly sweeps: [List<Tile>; 2],  // These take turns. The second is nearer the valve.
+}
+
+pub fn Tiling.new(route: Route) -> Tiling {
+  media = route.grid.reaches.map(reach => Medium {
+    scale: max(reach.resistance / (2.0 * reach.impedance).powi(2), least_scale),
+    impedance: reach.impedance,
+  })
+
+  end_nodes = List.filled_by(media.size, section => route.last_points[section] - section)
+  var tiling = Tiling { route, media, end_nodes, sweeps: [[], []] }
+  count = (route.places.size - media.size + side).ceil_div(tile_pitch)
+  for turn in 0..2 {
+    tiles = List.filled_by(count, index => tiling.tile(index * tile_pitch + turn * side - middle))
+    tiling.sweeps[turn] = tiles
+  }
+
+  tiling
+}
+
+// Returns the section of the cell that ends at a node, or none if that's outside the pipe.
+pub fn Tiling.section_before(self, node: Int) -> Size? {
+  section = @end_nodes.partition_point(end => end < node)
+  if node > 0 and section < @end_nodes.size { section } else { none }
+}
+
+pub fn Tiling.scale(self, section: Size) -> F64 { @media[section].scale }
+
+// The tank is a joint with an endlessly wide pipe, and a shut valve is one with an endlessly thin
+// one.
+fn Tiling.scatter(self, node: Int) -> Scatter? {
+  match (@section_before(node), @section_before(node + 1)) {
+    (none, none) => none
+    (none, some(_)) => Scatter { before: 0.0, after: 2.0 }
+    (some(_), none) => Scatter { before: 0.0, after: 0.0 }
+    (some(first), some(second)) if first == second => none
+    (some(first), some(second)) => {
+      (before, after) = (@media[first], @media[second])
+      mean = 0.5 * (before.impedance + after.impedance)
+      Scatter {
+        ratio: before.scale / after.scale,
+        before: before.impedance / mean,
+        after: after.impedance / mean * (after.scale / before.scale),
+      }
+    }
+  }
+}
+
+fn Tiling.device(self, node: Int, lane: Size) -> Device? {
+  section = try @section_before(node)
+  if node != @end_nodes[section] { return none }
+  before = @media[section]
+  after = @media.get(section + 1) else return Device {
+    lane,
+    section,
+    before,
+    after: Medium { scale: 0.0, impedance: F64.infinity() },
+  }
+
+  if @route.vessels[section] is none { none } else { Device { lane, section, before, after } }
+}
+
+fn row_of(f: fn(Int) -> F64) -> Row {
+  var row = [0.0; lanes]
+  for lane in 0..lanes { row[lane] = f(lane) }
+  row
+}
+
+fn Tiling.joints(self, tile: Tile, column: Int) -> Joints? {
+  found = List.filled_by(lanes, lane => @scatter(tile.node(column, lane)))
+  if found.all(scatter => scatter is none) { return none }
+
+  scatters = found.map(scatter => scatter else Scatter {})
+  var devices = List<Device>()
+  for lane in 0..lanes by 2 {
+    if @device(tile.node(column, lane), lane) is some(device) { devices.push(device) }
+  }
+
+  Joints {
+    ratio: row_of(lane => scatters[lane].ratio),
+    before: row_of(lane => scatters[lane].before),
+    before_squared: row_of(lane => scatters[lane].before.powi(2)),
+    after: row_of(lane => scatters[lane].after),
+    after_squared: row_of(lane => scatters[lane].after.powi(2)),
+    devices,
+  }
+}
+
+fn Tiling.tile(self, first_node: Int) -> Tile {
+  var tile = Tile { first_node, joints: [none; columns] }
+  for column in 0..columns {
+    if @joints(tile, column) is some(joints) { tile.joints[column] = Box.of(joints) }
+  }
+
+  tile
+}
