@@ -50,7 +50,32 @@ inline fn meet(edit forward: Row, edit backward: Row, joints: read Box<Joints>?)
   sums
 }
 
-// The same, for one lane at a device. It returns the forward wave, the backward one and the sum.
+// Crosses a tile that has no device to follow, with all its waves in registers.
+pub inline fn cross(edit block: Block, tile: Tile, edit seen: Sums) {
+  var forward = [[0.0; lanes]; side], backward = [[0.0; lanes]; side]
+  for i in 0..side {
+    for k in 0..lanes { forward[i][k] = block.forward[i][k] }
+    for k in 0..lanes { backward[i][k] = block.backward[i][k] }
+  }
+
+  for late in 0..columns {
+    for u in 0..side {
+      v = late - u
+      if 0 <= v < side {
+        column = middle - u + v
+        seen.record(column, meet(edit forward[u], edit backward[v], tile.joints[column]))
+      }
+    }
+  }
+
+  for i in 0..side {
+    for k in 0..lanes { block.forward[i][k] = forward[i][k] }
+    for k in 0..lanes { block.backward[i][k] = backward[i][k] }
+  }
+}
+
+// Does what `meet` does, for one lane at a device. It returns the forward wave, the backward one
+// and the sum.
 inline fn meet_device(
   edit devices: Devices,
   device: Device,

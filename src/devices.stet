@@ -30,6 +30,8 @@ inline fn Devices.opening(self, step: Int) -> F64 {
   }
 }
 
+pub inline fn Devices.is_valve_open(self, step: Int) -> Bool { @opening(step) > 0.0 }
+
 // Takes a step at the end of a section, where these waves arrive, and returns the head there. All
 // three are measured from the tank's level.
 pub inline fn Devices.step(

@@ -50,7 +50,12 @@ pub data Joints {
 }
 
 // `first_node` is that of the first column, in the first lane.
-pub data Tile { first_node: Int, joints: [Box<Joints>?; columns] }
+pub data Tile {
+  first_node: Int,
+  joints: [Box<Joints>?; columns],
+  has_valve: Bool = false,
+  has_vessel: Bool = false,
+}
 
 pub fn Tile.node(self, column: Int, lane: Int) -> Int {
   @first_node + column + lane / 2 * diamond_pitch
@@ -152,7 +157,13 @@ fn Tiling.joints(self, tile: Tile, column: Int) -> Joints? {
 fn Tiling.tile(self, first_node: Int) -> Tile {
   var tile = Tile { first_node, joints: [none; columns] }
   for column in 0..columns {
-    if @joints(tile, column) is some(joints) { tile.joints[column] = Box.of(joints) }
+    joints = @joints(tile, column) else continue
+    for device in joints.devices {
+      if device.section == @media.size - 1 { tile.has_valve = true }
+      if @route.vessels[device.section] is not none { tile.has_vessel = true }
+    }
+
+    tile.joints[column] = Box.of(joints)
   }
 
   tile

@@ -99,14 +99,19 @@ simd fn Waves.advance(edit self, last_step: Int) {
     tiles = @tiling.sweeps[turn]
     edit seen = @seen[turn]
     @front.sweep((index, edit block, edit devices) => {
-      crossing.cross_by_steps(
-        edit block,
-        tiles[index],
-        edit seen[index],
-        edit devices,
-        first_step,
-        last_step,
-      )
+      tile = tiles[index]
+      if tile.has_vessel or (tile.has_valve and devices.is_valve_open(first_step)) {
+        crossing.cross_by_steps(
+          edit block,
+          tile,
+          edit seen[index],
+          edit devices,
+          first_step,
+          last_step,
+        )
+      } else {
+        crossing.cross(edit block, tile, edit seen[index])
+      }
     })
   }
 }
