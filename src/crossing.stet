@@ -51,7 +51,7 @@ inline fn meet(edit forward: Row, edit backward: Row, joints: read Box<Joints>?)
 }
 
 // Crosses a tile that has no device to follow, with all its waves in registers.
-pub inline fn cross(edit block: Block, tile: Tile, edit seen: Sums) {
+pub inline fn cross(edit block: Block, tile: Tile, edit seen: Sums, records: Bool) {
   var forward = [[0.0; lanes]; side], backward = [[0.0; lanes]; side]
   for i in 0..side {
     for k in 0..lanes { forward[i][k] = block.forward[i][k] }
@@ -63,7 +63,8 @@ pub inline fn cross(edit block: Block, tile: Tile, edit seen: Sums) {
       v = late - u
       if 0 <= v < side {
         column = middle - u + v
-        seen.record(column, meet(edit forward[u], edit backward[v], tile.joints[column]))
+        sums = meet(edit forward[u], edit backward[v], tile.joints[column])
+        if records { seen.record(column, sums) }
       }
     }
   }

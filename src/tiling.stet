@@ -39,20 +39,66 @@ data Scatter { ratio: F64 = 1.0, before: F64 = 1.0, after: F64 = 1.0 }
 // An air vessel or the valve, at the end of `section`. `lane` is the first of its two twins.
 pub data Device { lane: Size, section: Size, before: Medium, after: Medium }
 
-// A column of a tile that has a joint in some of its lanes. The rows are those of each Scatter.
+// A column of a tile that has a joint in some of its lanes. The first rows are from each Scatter.
 pub data Joints {
   ratio: Row,
   before: Row,
   before_squared: Row,
   after: Row,
   after_squared: Row,
+  inward_ratio: Row,  // These two are from each Inward.
+  inward_shift: Row,
   devices: List<Device>,
+}
+
+// Carries a wave w over a joint, toward the middle of its diamond, as if the head and flow were the
+// same on both sides. It becomes `ratio` w + `shift` d, if that flow's waves differ by d in the
+// middle.
+data Inward { ratio: F64 = 1.0, shift: F64 = 0.0 }
+
+// How far a diamond's joints and friction can spread its waves. See `Leeway.new`.
+data Leeway { by_joints: F64 = 0.0, by_friction: F64 = 0.0, most: F64 = -1.0 }
+
+pub data Leeways { by_joints: Row, by_friction: Row, most: Row }
+
+// Takes the medium on each side of each of a diamond's nodes, in order.
+//
+// Choose any flow, and take its share BQ out of every wave. Say that what's left of the waves that
+// enter spans W, and of all those in the diamond, S, on the scale of the middle. A joint that
+// reflects a share r moves a wave by at most rS, and a node's friction by at most k(Q + 1.5S)²,
+// where k is the largest scale and Q is the largest 2BQ. A wave passes a joint at most once, and
+// `side` nodes in all. So with R as the sum of each r, any S will do that is at least
+//
+//     W + 2RS + side k (4Q² + 9S²).
+//
+// Up to `most`, the last term takes under an eighth of what 2RS leaves of S. So if the waves of the
+// chosen flow differ by d in the middle, S can be `by_joints` W + `by_friction` d².
+fn Leeway.new(media: [Medium]) -> Leeway {
+  center = media[middle]
+  var reflected = 0.0, scale = 1.0, impedance = 1.0
+  for index, medium in media {
+    scale = max(scale, medium.scale / center.scale)
+    impedance = max(impedance, medium.impedance / center.impedance)
+    if media.get(index + 1) is some(next) {
+      reflected += (next.impedance - medium.impedance).abs() / (next.impedance + medium.impedance)
+    }
+  }
+
+  left = 1.0 - 2.0 * reflected
+  if not left > 0.0 { return Leeway {} }
+  by_joints = 8.0 / (7.0 * left)
+  Leeway {
+    by_joints,
+    by_friction: by_joints * 4.0 * F64(side) * scale * impedance * impedance,
+    most: left / (72.0 * F64(side) * scale),
+  }
 }
 
 // `first_node` is that of the first column, in the first lane.
 pub data Tile {
   first_node: Int,
   joints: [Box<Joints>?; columns],
+  leeways: Leeways,
   has_valve: Bool = false,
   has_vessel: Bool = false,
 }
@@ -114,6 +160,34 @@ fn Tiling.scatter(self, node: Int) -> Scatter? {
   }
 }
 
+fn Tiling.medium_before(self, node: Int) -> Medium? { @media[try @section_before(node)] }
+
+// Returns none where it would need a medium outside the pipe, as such a diamond has no leeway.
+fn Tiling.inward(self, node: Int, middle_node: Int) -> Inward? {
+  (before, after) = (try @medium_before(node), try @medium_before(node + 1))
+  center = try @medium_before(middle_node)
+  (from, to) = if node < middle_node { (before, after) } else { (after, before) }
+  Inward {
+    ratio: to.scale / from.scale,
+    shift: to.scale / center.scale * (after.impedance - before.impedance)
+      / (2.0 * center.impedance),
+  }
+}
+
+fn Tiling.leeways(self, first_node: Int) -> Leeways {
+  found = List.filled_by(lanes, lane => {
+    nodes = List.filled_by(columns + 1, column => first_node + column + lane / 2 * diamond_pitch)
+    media = nodes.filter_map(node => @medium_before(node))
+    if media.size == nodes.size { Leeway(media) } else { Leeway {} }
+  })
+
+  Leeways {
+    by_joints: row_of(lane => found[lane].by_joints),
+    by_friction: row_of(lane => found[lane].by_friction),
+    most: row_of(lane => found[lane].most),
+  }
+}
+
 fn Tiling.device(self, node: Int, lane: Size) -> Device? {
   section = try @section_before(node)
   if node != @end_nodes[section] { return none }
@@ -139,6 +213,10 @@ fn Tiling.joints(self, tile: Tile, column: Int) -> Joints? {
   if found.all(scatter => scatter is none) { return none }
 
   scatters = found.map(scatter => scatter else Scatter {})
+  inwards = List.filled_by(lanes, lane => {
+    @inward(tile.node(column, lane), tile.node(middle, lane)) else Inward {}
+  })
+
   var devices = List<Device>()
   for lane in 0..lanes by 2 {
     if @device(tile.node(column, lane), lane) is some(device) { devices.push(device) }
@@ -150,12 +228,14 @@ fn Tiling.joints(self, tile: Tile, column: Int) -> Joints? {
     before_squared: row_of(lane => scatters[lane].before.powi(2)),
     after: row_of(lane => scatters[lane].after),
     after_squared: row_of(lane => scatters[lane].after.powi(2)),
+    inward_ratio: row_of(lane => inwards[lane].ratio),
+    inward_shift: row_of(lane => inwards[lane].shift),
     devices,
   }
 }
 
 fn Tiling.tile(self, first_node: Int) -> Tile {
-  var tile = Tile { first_node, joints: [none; columns] }
+  var tile = Tile { first_node, joints: [none; columns], leeways: @leeways(first_node) }
   for column in 0..columns {
     joints = @joints(tile, column) else continue
     for device in joints.devices {

@@ -2,6 +2,7 @@
 import cpu/simd512
 import ./crossing { Block, Sums }
 import ./devices { Devices }
+import ./forecast { Span }
 import ./tiling { Tile, Tiling, columns, lanes, middle, side }
 import ./vessel { Vessel }
 
@@ -13,7 +14,10 @@ type Front {
   first_step: Int = 1 - side,        // That sweep's. The waves that enter the first are all steady.
 }
 
-pub type Waves { tiling: read Tiling, front: Front, seen: [List<Sums>; 2] }
+// A tile's sums so far, and a span within which a sum would be no new extreme for any of its nodes.
+data Seen { sums: Sums = Sums {}, known: Span = Span.empty() }
+
+pub type Waves { tiling: read Tiling, front: Front, seen: [List<Seen>; 2] }
 
 // The most and the least head that each point has had, and the state of each vessel.
 pub data Record { highest: List<F64>, lowest: List<F64>, vessels: List<Vessel?> }
@@ -46,7 +50,7 @@ pub fn Waves.new(tiling: Tiling, closing_time: F64) -> Waves {
   Waves {
     tiling,
     front: Front { blocks, devices: Devices(tiling.route, closing_time) },
-    seen: [List.filled(blocks.size, Sums {}), List.filled(blocks.size, Sums {})],
+    seen: [List.filled(blocks.size, Seen {}), List.filled(blocks.size, Seen {})],
   }
 }
 
@@ -104,13 +108,16 @@ simd fn Waves.advance(edit self, last_step: Int) {
         crossing.cross_by_steps(
           edit block,
           tile,
-          edit seen[index],
+          edit seen[index].sums,
           edit devices,
           first_step,
           last_step,
         )
+      } else if forecast.sums(block, tile).is_within(seen[index].known) {
+        crossing.cross(edit block, tile, edit seen[index].sums, records: false)
       } else {
-        crossing.cross(edit block, tile, edit seen[index])
+        crossing.cross(edit block, tile, edit seen[index].sums, records: true)
+        seen[index].known = forecast.known(seen[index].sums, tile)
       }
     })
   }
@@ -150,7 +157,7 @@ pub fn Waves.run_to(edit self, last_step: Int) -> Record {
   steady = @tiling.route.steady.map(point => point.head)
   var record = Record { highest: steady, lowest: steady, vessels: [] }
   for turn, tiles in @tiling.sweeps {
-    for index, tile in tiles { record.add(@tiling, tile, @seen[turn][index]) }
+    for index, tile in tiles { record.add(@tiling, tile, @seen[turn][index].sums) }
   }
 
   // The last few steps are in sweeps that go on past them, so they're taken on a copy.

@@ -51,6 +51,11 @@ test "joints and vessels may be a cell apart" {
   expect_plain_records(route_of(List.filled(60, 1), [0, 1, 25, 58, 59]), 1.0, [400])
 }
 
+test "a long pipe's late peaks are recorded, though most of its tiles are skipped by then" {
+  route = route_of([70, 45, 110, 33, 90, 61], each(List<Int>(), [2, 5]))
+  expect_plain_records(route, each(0.0, 40.0, 400.0), [5000, 30_000])
+}
+
 test "a wave that isn't finite fails the run, and can't pass for a calm one" {
   route = route_of([200])
   tiles = Tiling(route)

@@ -1,0 +1,105 @@
+import random
+import ./pipeline { Pipeline, Section }
+import ./route { Route }
+import ./samples { textbook }
+import ./tiling { Tiling }
+
+// Returns a route of at least 250 cells, whose sections have up to `longest` each.
+fn random_route(edit rng: random.Rng, longest: Int) -> Route {
+  var sections = List<Section>(), cells = 0
+  while cells < 250 {
+    own_cells = 1 + rng.below(longest)
+    cells += own_cells
+    sections.push(Section {
+      ..textbook().sections[0],
+      length_m: (40.0 + 9.0 * rng.float()) * F64(own_cells),
+      wave_speed_m_s: 900.0,
+      diameter_mm: 300.0 + 80.0 * rng.float(),
+      friction_factor: if rng.below(5) == 0 { 0.0 } else { 0.05 * rng.float() },
+    })
+  }
+
+  Route(Pipeline { ..textbook(), sections })
+}
+
+// The water around a tile. Each wave is off by `noise`, one way or the other, which is the worst
+// case.
+data Water { head: F64, flow: F64, noise: F64 }
+
+fn Water.wave(self, edit rng: random.Rng, tiles: Tiling, cell_end: Int, direction: F64) -> F64 {
+  section = tiles.section_before(cell_end) else panic("the tile is inside the pipe")
+  impedance = tiles.route.grid.reaches[section].impedance
+  error = if rng.below(2) == 0 { @noise } else { -@noise }
+  tiles.scale(section) * (@head + direction * impedance * @flow + error)
+}
+
+fn Water.block(self, edit rng: random.Rng, tiles: Tiling, tile: Tile) -> Block {
+  var block = Block { forward: [[0.0; lanes]; side], backward: [[0.0; lanes]; side] }
+  for i in 0..side {
+    for lane in 0..lanes {
+      block.forward[i][lane] = @wave(edit rng, tiles, tile.node(middle - i, lane), 1.0)
+      block.backward[i][lane] = @wave(edit rng, tiles, tile.node(middle + i, lane) + 1, -1.0)
+    }
+  }
+
+  block
+}
+
+// Returns what a column's sum is multiplied by, to put it on the scale of the middle.
+fn to_middle(tiles: Tiling, tile: Tile, column: Int, lane: Int) -> F64 {
+  scales = [middle, column].map(at => {
+    tiles.scale(tiles.section_before(tile.node(at, lane)) else panic("the tile is inside the pipe"))
+  })
+
+  scales[0] / scales[1]
+}
+
+// Crosses a random tile, checks its forecast, and returns the width of that in meters of head.
+fn check_forecast(seed: u64, longest: Int, water: Water) -> List<F64> {
+  var rng = random.new(seed)
+  route = random_route(edit rng, longest)
+  tiles = Tiling(route)
+  tile = tiles.sweeps[rng.below(2)][1]
+  var block = water.block(edit rng, tiles, tile), seen = Sums {}
+  span = sums(block, tile)
+  crossing.cross(edit block, tile, edit seen, records: true)
+  had = known(seen, tile)
+  List.filled_by(lanes, lane => {
+    section =
+      tiles.section_before(tile.node(middle, lane)) else panic("the tile is inside the pipe")
+    rounding = 1e-10 * tiles.scale(section)
+    for column in 0..columns {
+      low = seen.lowest[column][lane] * to_middle(tiles, tile, column, lane)
+      high = seen.highest[column][lane] * to_middle(tiles, tile, column, lane)
+      expect low - rounding <= had.low[lane] and had.high[lane] <= high + rounding
+      expect span.high[lane].is_nan()
+        or (span.low[lane] - rounding <= low and high <= span.high[lane] + rounding)
+    }
+
+    0.5 * (span.high[lane] - span.low[lane]) / tiles.scale(section)
+  })
+}
+
+test "no sum is outside its forecast, whatever the joints, the friction and the waves" {
+  water = Water { head: 20.0, flow: each(0.0, 0.001, -0.1, 3.0), noise: each(0.0, 0.5, 300.0) }
+  longest = each(6, 40)
+  for seed in 0..25 { _ = check_forecast(u64(seed), longest, water) }
+}
+
+test "nor is one in a generated tile" (seed: u64, longest: u8, head: i8, flow: i8, noise: u8) {
+  water = Water { head: F64(head), flow: F64(flow) / 300.0, noise: F64(noise) / 20.0 }
+  _ = check_forecast(seed, 1 + Int(longest), water)
+}
+
+test "a forecast for smooth waves is close, even across a joint" {
+  widths = check_forecast(u64(each(0..10)), 60, Water { head: 20.0, flow: 0.01, noise: 0.1 })
+  expect widths.all(width => width < 1.5)
+}
+
+test "a span with a NaN, or with one lane outside, isn't within another" {
+  outer = Span { low: [0.0; lanes], high: [1.0; lanes] }
+  expect outer.is_within(outer) and not outer.is_within(Span.empty())
+  var span = copy outer
+  span.high[each(0..lanes)] = each(1.5, F64.nan())
+  expect not span.is_within(outer)
+}
