@@ -23,27 +23,51 @@ inline fn Sums.record(edit self, column: Int, sums: Row) {
   }
 }
 
+// Which way the water is known to flow, at every node and step of a tile.
+pub type Flow = toward_valve | toward_tank | unknown
+
+// Returns `start + |gap| * factor`. A known flow saves one of a node's four instructions.
+inline fn Flow.plus(self, start: F64, gap: F64, factor: F64) -> F64 {
+  match self {
+    :toward_valve => gap.mul_add(factor, start)
+    :toward_tank => (-gap).mul_add(factor, start)
+    :unknown => gap.abs().mul_add(factor, start)
+  }
+}
+
+// Returns `start - |gap| * factor`.
+inline fn Flow.minus(self, start: F64, gap: F64, factor: F64) -> F64 {
+  match self {
+    :toward_valve => (-gap).mul_add(factor, start)
+    :toward_tank => gap.mul_add(factor, start)
+    :unknown => (-gap.abs()).mul_add(factor, start)
+  }
+}
+
 // Turns the waves that arrive at a column into those that leave it, and returns their sums.
-inline fn meet(edit forward: Row, edit backward: Row, joints: read Box<Joints>?) -> Row {
+inline fn meet(
+  edit forward: Row,
+  edit backward: Row,
+  joints: read Box<Joints>?,
+  flow: Flow = :unknown,
+) -> Row {
   var sums = [0.0; lanes]
   if joints is some(joint) {
     hint.cold_path()
     for k in 0..lanes {
       (f, b) = (forward[k], backward[k])
       gap = (-joint.ratio[k]).mul_add(b, f)
-      size = gap.abs()
       sums[k] = (-joint.before[k]).mul_add(gap, f + f)
-      forward[k] = (-size).mul_add(joint.after_squared[k], joint.after[k]).mul_add(gap, b)
-      backward[k] = (-gap).mul_add((-size).mul_add(joint.before_squared[k], joint.before[k]), f)
+      forward[k] = flow.minus(joint.after[k], gap, joint.after_squared[k]).mul_add(gap, b)
+      backward[k] = (-gap).mul_add(flow.minus(joint.before[k], gap, joint.before_squared[k]), f)
     }
   } else {
     for k in 0..lanes {
       (f, b) = (forward[k], backward[k])
       gap = f - b
-      size = gap.abs()
       sums[k] = f + b
-      forward[k] = (-gap).mul_add(size, f)
-      backward[k] = gap.mul_add(size, b)
+      forward[k] = flow.minus(f, gap, gap)
+      backward[k] = flow.plus(b, gap, gap)
     }
   }
 
@@ -51,7 +75,7 @@ inline fn meet(edit forward: Row, edit backward: Row, joints: read Box<Joints>?)
 }
 
 // Crosses a tile that has no device to follow, with all its waves in registers.
-pub inline fn cross(edit block: Block, tile: Tile, edit seen: Sums, records: Bool) {
+pub inline fn cross(edit block: Block, tile: Tile, edit seen: Sums, flow: Flow, records: Bool) {
   var forward = [[0.0; lanes]; side], backward = [[0.0; lanes]; side]
   for i in 0..side {
     for k in 0..lanes { forward[i][k] = block.forward[i][k] }
@@ -63,7 +87,7 @@ pub inline fn cross(edit block: Block, tile: Tile, edit seen: Sums, records: Boo
       v = late - u
       if 0 <= v < side {
         column = middle - u + v
-        sums = meet(edit forward[u], edit backward[v], tile.joints[column])
+        sums = meet(edit forward[u], edit backward[v], tile.joints[column], flow)
         if records { seen.record(column, sums) }
       }
     }

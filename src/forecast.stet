@@ -1,7 +1,7 @@
 // Bounds the heads in a tile from the waves that enter it. For most of a run they're well within
 // the extremes that have been recorded, and a tile is crossed in half the time if it records none.
 import hint
-import ./crossing { Block, Sums }
+import ./crossing { Block, Flow, Sums }
 import ./tiling { Row, Tile, columns, lanes, middle, side }
 
 // A range of numbers in each lane.
@@ -11,14 +11,19 @@ pub fn Span.empty() -> Span {
   Span { low: [F64.infinity(); lanes], high: [-F64.infinity(); lanes] }
 }
 
-// It's false if either has a NaN.
-pub inline fn Span.is_within(self, outer: Span) -> Bool {
-  var inside: u32 = 0
+// Tests every lane at once, with no branch for each.
+inline fn in_every_lane(holds: fn(Int) -> Bool) -> Bool {
+  var found: u32 = 0
   for k in 0..lanes {
-    inside |= if (outer.low[k] <= @low[k]) & (@high[k] <= outer.high[k]) { u32(1) << k } else { 0 }
+    found |= if holds(k) { u32(1) << k } else { 0 }
   }
 
-  inside == (1 << lanes) - 1
+  found == (1 << lanes) - 1
+}
+
+// It's false if either has a NaN.
+pub inline fn Span.is_within(self, outer: Span) -> Bool {
+  in_every_lane(k => (outer.low[k] <= @low[k]) & (@high[k] <= outer.high[k]))
 }
 
 // Unlike min and max, each of these is a single instruction, as it doesn't pass on a NaN.
@@ -71,9 +76,18 @@ inline fn first_gap(block: Block, tile: Tile) -> Row {
   gap
 }
 
-// Returns a span that has every sum that a crossing will make, on the scale of the tile's middle.
+// `sums` has every sum that a crossing will make, on the scale of the tile's middle. The chosen
+// flow's waves differ by at least `gap`, and the real ones differ from that by at most `spread`.
+// Where there's no telling, `spread` is NaN.
+pub data Forecast { sums: Span, gap: Row, spread: Row }
+
+pub inline fn Forecast.flow(self) -> Flow {
+  if in_every_lane(k => @gap[k] >= @spread[k]) { return :toward_valve }
+  if in_every_lane(k => -@gap[k] >= @spread[k]) { :toward_tank } else { :unknown }
+}
+
 // The reasoning is at `Leeway.new`, and the chosen flow is that of the first waves to meet.
-pub inline fn sums(block: Block, tile: Tile) -> Span {
+pub inline fn Forecast.new(block: Block, tile: Tile) -> Forecast {
   gap = first_gap(block, tile)
   var forward = Span { low: block.forward[middle], high: block.forward[middle] }
   var backward = Span { low: block.backward[middle], high: block.backward[middle] }
@@ -85,18 +99,21 @@ pub inline fn sums(block: Block, tile: Tile) -> Span {
   }
 
   backward.carry(tile, middle, gap)
-  var span = Span { low: [0.0; lanes], high: [0.0; lanes] }
+  var forecast = Forecast { sums: Span.empty(), gap, spread: gap }
   for k in 0..lanes {
     low = lesser(forward.low[k], backward.low[k] + gap[k])
     high = greater(forward.high[k], backward.high[k] + gap[k])
     by_friction = tile.leeways.by_friction[k] * gap[k] * gap[k]
-    spread = tile.leeways.by_joints[k].mul_add(high - low, by_friction)
+    wanted = tile.leeways.by_joints[k].mul_add(high - low, by_friction)
+    spread = if wanted <= tile.leeways.most[k] { wanted } else { F64.nan() }
     center = low + high - gap[k]
-    span.low[k] = center - spread
-    span.high[k] = if spread <= tile.leeways.most[k] { center + spread } else { F64.nan() }
+    forecast.sums.low[k] = center - spread
+    forecast.sums.high[k] = center + spread
+    forecast.gap[k] = gap[k] * tile.leeways.widest[k]
+    forecast.spread[k] = spread
   }
 
-  span
+  forecast
 }
 
 // Returns the sums that every one of a tile's nodes has already had, on the scale of its middle.

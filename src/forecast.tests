@@ -61,8 +61,12 @@ fn check_forecast(seed: u64, longest: Int, water: Water) -> List<F64> {
   tiles = Tiling(route)
   tile = tiles.sweeps[rng.below(2)][1]
   var block = water.block(edit rng, tiles, tile), seen = Sums {}
-  span = sums(block, tile)
-  crossing.cross(edit block, tile, edit seen, records: true)
+  expected = Forecast(block, tile)
+  span = expected.sums
+  var by_flow = copy block
+  crossing.cross(edit by_flow, tile, edit seen, expected.flow(), records: false)
+  crossing.cross(edit block, tile, edit seen, :unknown, records: true)
+  expect by_flow == block
   had = known(seen, tile)
   List.filled_by(lanes, lane => {
     section =
@@ -81,7 +85,12 @@ fn check_forecast(seed: u64, longest: Int, water: Water) -> List<F64> {
 }
 
 test "no sum is outside its forecast, whatever the joints, the friction and the waves" {
-  water = Water { head: 20.0, flow: each(0.0, 0.001, -0.1, 3.0), noise: each(0.0, 0.5, 300.0) }
+  water = Water {
+    head: 20.0,
+    flow: each(0.0, 0.001, -0.002, -0.1, 3.0),
+    noise: each(0.0, 0.5, 300.0),
+  }
+
   longest = each(6, 40)
   for seed in 0..25 { _ = check_forecast(u64(seed), longest, water) }
 }
@@ -94,6 +103,16 @@ test "nor is one in a generated tile" (seed: u64, longest: u8, head: i8, flow: i
 test "a forecast for smooth waves is close, even across a joint" {
   widths = check_forecast(u64(each(0..10)), 60, Water { head: 20.0, flow: 0.01, noise: 0.1 })
   expect widths.all(width => width < 1.5)
+}
+
+test "a flow that's well above the noise has a known direction" {
+  (flow, direction) =
+    each((0.01, Flow.toward_valve), (-0.01, Flow.toward_tank), (0.0, Flow.unknown))
+  var rng = random.new(1)
+  route = random_route(edit rng, 60)
+  tiles = Tiling(route)
+  block = Water { head: 20.0, flow, noise: 0.1 }.block(edit rng, tiles, tiles.sweeps[0][1])
+  expect Forecast(block, tiles.sweeps[0][1]).flow() == direction
 }
 
 test "a span with a NaN, or with one lane outside, isn't within another" {

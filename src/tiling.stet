@@ -57,9 +57,9 @@ pub data Joints {
 data Inward { ratio: F64 = 1.0, shift: F64 = 0.0 }
 
 // How far a diamond's joints and friction can spread its waves. See `Leeway.new`.
-data Leeway { by_joints: F64 = 0.0, by_friction: F64 = 0.0, most: F64 = -1.0 }
+data Leeway { by_joints: F64 = 0.0, by_friction: F64 = 0.0, most: F64 = -1.0, widest: F64 = 0.0 }
 
-pub data Leeways { by_joints: Row, by_friction: Row, most: Row }
+pub data Leeways { by_joints: Row, by_friction: Row, most: Row, widest: Row }
 
 // Takes the medium on each side of each of a diamond's nodes, in order.
 //
@@ -73,12 +73,16 @@ pub data Leeways { by_joints: Row, by_friction: Row, most: Row }
 //
 // Up to `most`, the last term takes under an eighth of what 2RS leaves of S. So if the waves of the
 // chosen flow differ by d in the middle, S can be `by_joints` W + `by_friction` d².
+//
+// In the widest pipe they differ by `widest` d. If that's more than S, the flow keeps its
+// direction.
 fn Leeway.new(media: [Medium]) -> Leeway {
   center = media[middle]
-  var reflected = 0.0, scale = 1.0, impedance = 1.0
+  var reflected = 0.0, scale = 1.0, impedance = 1.0, widest = 1.0
   for index, medium in media {
     scale = max(scale, medium.scale / center.scale)
     impedance = max(impedance, medium.impedance / center.impedance)
+    widest = min(widest, medium.impedance / center.impedance)
     if media.get(index + 1) is some(next) {
       reflected += (next.impedance - medium.impedance).abs() / (next.impedance + medium.impedance)
     }
@@ -91,6 +95,7 @@ fn Leeway.new(media: [Medium]) -> Leeway {
     by_joints,
     by_friction: by_joints * 4.0 * F64(side) * scale * impedance * impedance,
     most: left / (72.0 * F64(side) * scale),
+    widest,
   }
 }
 
@@ -185,6 +190,7 @@ fn Tiling.leeways(self, first_node: Int) -> Leeways {
     by_joints: row_of(lane => found[lane].by_joints),
     by_friction: row_of(lane => found[lane].by_friction),
     most: row_of(lane => found[lane].most),
+    widest: row_of(lane => found[lane].widest),
   }
 }
 

@@ -2,7 +2,7 @@
 import cpu/simd512
 import ./crossing { Block, Sums }
 import ./devices { Devices }
-import ./forecast { Span }
+import ./forecast { Forecast, Span }
 import ./tiling { Tile, Tiling, columns, lanes, middle, side }
 import ./vessel { Vessel }
 
@@ -95,6 +95,23 @@ inline fn Front.sweep(edit self, cross: fn(Int, edit Block, edit Devices)) {
   @first_step += side
 }
 
+// Crosses a tile with as little work as its forecast allows. Each call here is its own machine
+// code.
+inline fn cross_quickly(edit block: Block, tile: Tile, edit seen: Seen) {
+  expected = Forecast(block, tile)
+  if not expected.sums.is_within(seen.known) {
+    crossing.cross(edit block, tile, edit seen.sums, :unknown, records: true)
+    seen.known = forecast.known(seen.sums, tile)
+    return
+  }
+
+  match expected.flow() {
+    :toward_valve => crossing.cross(edit block, tile, edit seen.sums, :toward_valve, records: false)
+    :toward_tank => crossing.cross(edit block, tile, edit seen.sums, :toward_tank, records: false)
+    :unknown => crossing.cross(edit block, tile, edit seen.sums, :unknown, records: false)
+  }
+}
+
 // Makes every sweep that ends by `last_step`.
 simd fn Waves.advance(edit self, last_step: Int) {
   simd512.enable()
@@ -113,11 +130,8 @@ simd fn Waves.advance(edit self, last_step: Int) {
           first_step,
           last_step,
         )
-      } else if forecast.sums(block, tile).is_within(seen[index].known) {
-        crossing.cross(edit block, tile, edit seen[index].sums, records: false)
       } else {
-        crossing.cross(edit block, tile, edit seen[index].sums, records: true)
-        seen[index].known = forecast.known(seen[index].sums, tile)
+        cross_quickly(edit block, tile, edit seen[index])
       }
     })
   }
