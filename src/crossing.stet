@@ -3,7 +3,7 @@
 import hint
 import cpu/simd512
 import ./devices { Devices }
-import ./tiling { Device, Joints, Row, Tile, columns, lanes, middle, side }
+import ./tiling { Joints, Row, Tile, columns, lanes, middle, side }
 
 // The waves that enter a tile, and later those that leave it. Forward wave u meets backward wave v
 // in column `middle - u + v`, at u + v steps after the tile's first.
@@ -45,33 +45,43 @@ inline fn Flow.minus(self, start: F64, gap: F64, factor: F64) -> F64 {
 }
 
 // Turns the waves that arrive at a column into those that leave it, and returns their sums.
-inline fn meet(
-  edit forward: Row,
-  edit backward: Row,
-  joints: read Box<Joints>?,
-  flow: Flow = :unknown,
-) -> Row {
+inline fn meet_in_pipe(edit forward: Row, edit backward: Row, flow: Flow) -> Row {
   var sums = [0.0; lanes]
-  if joints is some(joint) {
-    hint.cold_path()
-    for k in 0..lanes {
-      (f, b) = (forward[k], backward[k])
-      gap = (-joint.ratio[k]).mul_add(b, f)
-      sums[k] = (-joint.before[k]).mul_add(gap, f + f)
-      forward[k] = flow.minus(joint.after[k], gap, joint.after_squared[k]).mul_add(gap, b)
-      backward[k] = (-gap).mul_add(flow.minus(joint.before[k], gap, joint.before_squared[k]), f)
-    }
-  } else {
-    for k in 0..lanes {
-      (f, b) = (forward[k], backward[k])
-      gap = f - b
-      sums[k] = f + b
-      forward[k] = flow.minus(f, gap, gap)
-      backward[k] = flow.plus(b, gap, gap)
-    }
+  for k in 0..lanes {
+    (f, b) = (forward[k], backward[k])
+    gap = f - b
+    sums[k] = f + b
+    forward[k] = flow.minus(f, gap, gap)
+    backward[k] = flow.plus(b, gap, gap)
   }
 
   sums
+}
+
+// The same, for a column that has joints. It takes a vessel for a plain joint, and the valve as
+// shut.
+inline fn meet_joints(edit forward: Row, edit backward: Row, joints: Joints, flow: Flow) -> Row {
+  var sums = [0.0; lanes]
+  for k in 0..lanes {
+    (f, b) = (forward[k], backward[k])
+    gap = (-joints.ratio[k]).mul_add(b, f)
+    sums[k] = (-joints.before[k]).mul_add(gap, f + f)
+    forward[k] = flow.minus(joints.after[k], gap, joints.after_squared[k]).mul_add(gap, b)
+    backward[k] = (-gap).mul_add(flow.minus(joints.before[k], gap, joints.before_squared[k]), f)
+  }
+
+  sums
+}
+
+// Passes `meet` each forward wave's index, each backward one's and their column, in order of time.
+// The loops have constant bounds so that they're unrolled, and the waves can stay in registers.
+inline fn each_meeting(meet: fn(Int, Int, Int)) {
+  for late in 0..columns {
+    for u in 0..side {
+      v = late - u
+      if 0 <= v < side { meet(u, v, middle - u + v) }
+    }
+  }
 }
 
 // Crosses a tile that has no device to follow, with all its waves in registers.
@@ -82,16 +92,16 @@ pub inline fn cross(edit block: Block, tile: Tile, edit seen: Sums, flow: Flow, 
     for k in 0..lanes { backward[i][k] = block.backward[i][k] }
   }
 
-  for late in 0..columns {
-    for u in 0..side {
-      v = late - u
-      if 0 <= v < side {
-        column = middle - u + v
-        sums = meet(edit forward[u], edit backward[v], tile.joints[column], flow)
-        if records { seen.record(column, sums) }
-      }
+  each_meeting((u, v, column) => {
+    sums = if tile.joints[column] is some(joints) {
+      hint.cold_path()
+      meet_joints(edit forward[u], edit backward[v], joints.value, flow)
+    } else {
+      meet_in_pipe(edit forward[u], edit backward[v], flow)
     }
-  }
+
+    if records { seen.record(column, sums) }
+  })
 
   for i in 0..side {
     for k in 0..lanes { block.forward[i][k] = forward[i][k] }
@@ -99,69 +109,123 @@ pub inline fn cross(edit block: Block, tile: Tile, edit seen: Sums, flow: Flow, 
   }
 }
 
-// Does what `meet` does, for one lane at a device. It returns the forward wave, the backward one
-// and the sum.
-inline fn meet_device(
+// Does what `meet_joints` does, in a column that may have devices. Only `twins` of each pair of
+// lanes are followed there, which is 1 if the run ends between the two.
+simd fn meet_devices(
+  edit forward: Row,
+  edit backward: Row,
+  joints: Joints,
   edit devices: Devices,
-  device: Device,
   step: Int,
-  f: F64,
-  b: F64,
-) -> (F64, F64, F64) {
-  (before, after) = (device.before.scale, device.after.scale)
-  head = devices.step(device.section, step, f * (1.0 / before), b * (1.0 / after))
-  gap_before = 2.0 * (-before).mul_add(head, f)
-  gap_after = 2.0 * after.mul_add(head, -b)
-  (
-    (-gap_after).mul_add(gap_after.abs(), b + gap_after),
-    gap_before.mul_add(gap_before.abs(), f - gap_before),
-    2.0 * before * head,
-  )
+  twins: Int,
+) -> Row {
+  hint.no_inline()
+  simd512.enable()
+  var sums = [0.0; lanes]
+  for k in 0..lanes {
+    gap = (-joints.ratio[k]).mul_add(backward[k], forward[k])
+    sums[k] = (-joints.before[k]).mul_add(gap, forward[k] + forward[k])
+  }
+
+  for device in joints.devices {
+    (per_before, per_after) = (1.0 / device.scale, 1.0 / device.next_scale)
+    for twin in 0..twins {
+      lane = device.lane + twin
+      head = devices.step(
+        device.section,
+        step + twin,
+        forward[lane] * per_before,
+        backward[lane] * per_after,
+      )
+
+      // Storing to the one lane would stall the next load of the whole row.
+      sum = 2.0 * device.scale * head
+      for k in 0..lanes {
+        sums[k] = if k == lane { sum } else { sums[k] }
+      }
+    }
+  }
+
+  for k in 0..lanes {
+    (f, b) = (forward[k], backward[k])
+    gap_before = f + f - sums[k]
+    gap_after = sums[k].mul_add(joints.onward[k], -(b + b))
+    forward[k] = Flow.unknown.minus(b + gap_after, gap_after, gap_after)
+    backward[k] = Flow.unknown.plus(f - gap_before, gap_before, gap_before)
+  }
+
+  sums
 }
 
-// Crosses any tile, a step at a time. After `last_step`, it records nothing and leaves the devices
-// alone, so the waves that it makes from then on are of no use.
-pub simd fn cross_by_steps(
+// Crosses a tile that has a vessel or an open valve, and records its sums.
+pub simd fn cross_with_devices(
   edit block: Block,
   tile: Tile,
   edit seen: Sums,
   edit devices: Devices,
   first_step: Int,
-  last_step: Int,
 ) {
+  hint.no_inline()
   simd512.enable()
-  for late in 0..columns {
-    step = first_step + late
-    if step > last_step { return }
+  each_meeting((u, v, column) => {
+    sums = if tile.joints[column] is some(joints) {
+      hint.cold_path()
+      if joints.devices.is_empty() {
+        meet_joints(edit block.forward[u], edit block.backward[v], joints.value, :unknown)
+      } else {
+        meet_devices(
+          edit block.forward[u],
+          edit block.backward[v],
+          joints.value,
+          edit devices,
+          first_step + u + v,
+          2,
+        )
+      }
+    } else {
+      meet_in_pipe(edit block.forward[u], edit block.backward[v], :unknown)
+    }
+
+    seen.record(column, sums)
+  })
+}
+
+// Crosses any tile as far as `last_step`, and returns its sums. The waves are then of no use to a
+// later sweep, except for its own steps up to `last_step`.
+pub fn cross_until(
+  edit block: Block,
+  tile: Tile,
+  edit devices: Devices,
+  first_step: Int,
+  last_step: Int,
+) -> Sums {
+  var seen = Sums {}
+  for step in first_step..min(first_step + columns, last_step + 1) {
     twins = if step == last_step { 1 } else { 2 }
+    late = step - first_step
     for u in max(late - middle, 0)..=min(late, middle) {
       v = late - u
       column = middle - u + v
-      if tile.joints[column] is some(joints) and not joints.devices.is_empty() or twins == 1 {
-        hint.cold_path()
-        (f, b) = (copy block.forward[u], copy block.backward[v])
-        var sums = meet(edit block.forward[u], edit block.backward[v], tile.joints[column])
-        if tile.joints[column] is some(joints) {
-          for device in joints.devices {
-            for twin in 0..twins {
-              k = device.lane + twin
-              (block.forward[u][k], block.backward[v][k], sums[k]) =
-                meet_device(edit devices, device, step + twin, f[k], b[k])
-            }
-          }
-        }
-
-        if twins == 1 {
-          for k in 0..lanes by 2 { sums[k + 1] = sums[k] }
-        }
-
-        seen.record(column, sums)
-      } else {
-        seen.record(
-          column,
-          meet(edit block.forward[u], edit block.backward[v], tile.joints[column]),
+      var sums = if tile.joints[column] is some(joints) {
+        meet_devices(
+          edit block.forward[u],
+          edit block.backward[v],
+          joints.value,
+          edit devices,
+          step,
+          twins,
         )
+      } else {
+        meet_in_pipe(edit block.forward[u], edit block.backward[v], :unknown)
       }
+
+      if twins == 1 {
+        for k in 0..lanes by 2 { sums[k + 1] = sums[k] }
+      }
+
+      seen.record(column, sums)
     }
   }
+
+  seen
 }

@@ -56,7 +56,7 @@ pub inline fn Joint.linear(self) -> Linear? {
   match @beyond {
     :pipe(wave, impedance) => {
       other = 1.0 / impedance
-      Linear { inflow: @wave * own + wave * other, conductance: own + other }
+      Linear { inflow: @wave.mul_add(own, wave * other), conductance: own + other }
     }
     :valve(coefficient, _) if coefficient == 0.0 => Linear { inflow: @wave * own, conductance: own }
     :valve(_, _) => none

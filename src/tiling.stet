@@ -30,14 +30,15 @@ const least_scale = 1e-60
 // level, Q is the flow and B is the impedance. Each is kept multiplied by its section's `scale`,
 // so that when two that differ by d meet, friction takes just d|d| from one and adds it to the
 // other.
-pub data Medium { scale: F64, impedance: F64 }
+data Medium { scale: F64, impedance: F64 }
 
 // What a node does to waves f and b, whose gap is f - `ratio` b. The flow there makes them differ
-// by `before` times the gap on the tank's side of the node, and by `after` times it on the other.
-data Scatter { ratio: F64 = 1.0, before: F64 = 1.0, after: F64 = 1.0 }
+// by `before` times the gap on the tank's side of the node, and by `after` times it on the other. A
+// head on the first side's scale is multiplied by `onward` to be on the other's.
+data Scatter { ratio: F64 = 1.0, before: F64 = 1.0, after: F64 = 1.0, onward: F64 = 1.0 }
 
 // An air vessel or the valve, at the end of `section`. `lane` is the first of its two twins.
-pub data Device { lane: Size, section: Size, before: Medium, after: Medium }
+pub data Device { lane: Size, section: Size, scale: F64, next_scale: F64 }
 
 // A column of a tile that has a joint in some of its lanes. The first rows are from each Scatter.
 pub data Joints {
@@ -46,6 +47,7 @@ pub data Joints {
   before_squared: Row,
   after: Row,
   after_squared: Row,
+  onward: Row,
   inward_ratio: Row,  // These two are from each Inward.
   inward_shift: Row,
   devices: List<Device>,
@@ -151,7 +153,7 @@ fn Tiling.scatter(self, node: Int) -> Scatter? {
   match (@section_before(node), @section_before(node + 1)) {
     (none, none) => none
     (none, some(_)) => Scatter { before: 0.0, after: 2.0 }
-    (some(_), none) => Scatter { before: 0.0, after: 0.0 }
+    (some(_), none) => Scatter { before: 0.0, after: 0.0, onward: 0.0 }
     (some(first), some(second)) if first == second => none
     (some(first), some(second)) => {
       (before, after) = (@media[first], @media[second])
@@ -160,6 +162,7 @@ fn Tiling.scatter(self, node: Int) -> Scatter? {
         ratio: before.scale / after.scale,
         before: before.impedance / mean,
         after: after.impedance / mean * (after.scale / before.scale),
+        onward: after.scale / before.scale,
       }
     }
   }
@@ -197,15 +200,9 @@ fn Tiling.leeways(self, first_node: Int) -> Leeways {
 fn Tiling.device(self, node: Int, lane: Size) -> Device? {
   section = try @section_before(node)
   if node != @end_nodes[section] { return none }
-  before = @media[section]
-  after = @media.get(section + 1) else return Device {
-    lane,
-    section,
-    before,
-    after: Medium { scale: 0.0, impedance: F64.infinity() },
-  }
-
-  if @route.vessels[section] is none { none } else { Device { lane, section, before, after } }
+  next = min(section + 1, @media.size - 1)  // No wave comes from past the valve, so any will do.
+  if @route.vessels[section] is none and next != section { return none }
+  Device { lane, section, scale: @scale(section), next_scale: @scale(next) }
 }
 
 fn row_of(f: fn(Int) -> F64) -> Row {
@@ -234,6 +231,7 @@ fn Tiling.joints(self, tile: Tile, column: Int) -> Joints? {
     before_squared: row_of(lane => scatters[lane].before.powi(2)),
     after: row_of(lane => scatters[lane].after),
     after_squared: row_of(lane => scatters[lane].after.powi(2)),
+    onward: row_of(lane => scatters[lane].onward),
     inward_ratio: row_of(lane => inwards[lane].ratio),
     inward_shift: row_of(lane => inwards[lane].shift),
     devices,

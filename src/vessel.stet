@@ -125,7 +125,7 @@ pub fn Vessel.step_by_search(edit self, joint: Joint, time_step: F64) -> F64 {
 inline fn Vessel.small_change(self, joint: Linear, time_step: F64) -> F64? {
   leak = time_step * joint.conductance
   room = 1.0 / (-leak * @mean_series.a).mul_add(@pressure, @air)
-  guess = leak.mul_add(@pressure, leak * @vacuum_head - time_step * joint.inflow) * room
+  guess = (-time_step).mul_add(joint.inflow, leak.mul_add(@pressure, leak * @vacuum_head)) * room
   if not guess.abs() <= max_series_change { return none }
 
   p = leak * @mean_series.b * @pressure * room

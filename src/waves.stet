@@ -122,13 +122,12 @@ simd fn Waves.advance(edit self, last_step: Int) {
     @front.sweep((index, edit block, edit devices) => {
       tile = tiles[index]
       if tile.has_vessel or (tile.has_valve and devices.is_valve_open(first_step)) {
-        crossing.cross_by_steps(
+        crossing.cross_with_devices(
           edit block,
           tile,
           edit seen[index].sums,
           edit devices,
           first_step,
-          last_step,
         )
       } else {
         cross_quickly(edit block, tile, edit seen[index])
@@ -179,15 +178,7 @@ pub fn Waves.run_to(edit self, last_step: Int) -> Record {
   while front.first_step <= last_step {
     (tiles, first_step) = (@tiling.sweeps[front.turn][..], front.first_step)
     front.sweep((index, edit block, edit devices) => {
-      var seen = Sums {}
-      crossing.cross_by_steps(
-        edit block,
-        tiles[index],
-        edit seen,
-        edit devices,
-        first_step,
-        last_step,
-      )
+      seen = crossing.cross_until(edit block, tiles[index], edit devices, first_step, last_step)
       record.add(@tiling, tiles[index], seen)
     })
   }
