@@ -128,18 +128,11 @@ simd fn meet_devices(
   }
 
   for device in joints.devices {
-    (per_before, per_after) = (1.0 / device.scale, 1.0 / device.next_scale)
     for twin in 0..twins {
       lane = device.lane + twin
-      head = devices.step(
-        device.section,
-        step + twin,
-        forward[lane] * per_before,
-        backward[lane] * per_after,
-      )
+      sum = devices.step(device, step + twin, forward[lane], backward[lane])
 
       // Storing to the one lane would stall the next load of the whole row.
-      sum = 2.0 * device.scale * head
       for k in 0..lanes {
         sums[k] = if k == lane { sum } else { sums[k] }
       }

@@ -2,10 +2,13 @@
 import ./grid
 import ./joints { Beyond, Joint }
 import ./route { Route }
+import ./tiling { Device }
 import ./vessel { Vessel }
 
 pub type Devices {
-  route: read Route,
+  tank_level: F64,
+  valve_height: F64,
+  time_step: F64,
   closing_time: F64,
   open_coefficient: F64,  // The valve's, before it starts to close.
   pub readonly vessels: List<Vessel?>,
@@ -14,7 +17,9 @@ pub type Devices {
 pub fn Devices.new(route: Route, closing_time: F64) -> Devices {
   valve = route.places.size - 1
   Devices {
-    route,
+    tank_level: route.line.tank.water_level_m,
+    valve_height: route.places[valve].height,
+    time_step: route.grid.time_step,
     closing_time,
     open_coefficient: grid.flow(route.line) / route.steady_pressure_head(valve).sqrt(),
     vessels: route.vessels,
@@ -23,35 +28,33 @@ pub fn Devices.new(route: Route, closing_time: F64) -> Devices {
 
 // The flow is steady up to step 0.
 inline fn Devices.opening(self, step: Int) -> F64 {
-  if step <= 0 {
-    1.0
-  } else {
-    joints.opening(F64(step) * @route.grid.time_step, @closing_time)
-  }
+  if step <= 0 { 1.0 } else { joints.opening(F64(step) * @time_step, @closing_time) }
 }
 
 pub inline fn Devices.is_valve_open(self, step: Int) -> Bool { @opening(step) > 0.0 }
 
-// Takes a step at the end of a section, where these waves arrive, and returns the head there. All
-// three are measured from the tank's level.
+// Takes a step at a device, where these waves arrive, and returns the sum of the two waves on the
+// tank's side of it. All three are scaled as `tiling.Medium` says.
 pub inline fn Devices.step(
   edit self,
-  section: Size,
+  device: Device,
   step: Int,
   forward: F64,
   backward: F64,
 ) -> F64 {
-  level = @route.line.tank.water_level_m
-  beyond: Beyond = if @route.grid.reaches.get(section + 1) is some(next) {
-    :pipe(level + backward, next.impedance)
+  beyond: Beyond = if device.after is some(after) {
+    :pipe(backward.mul_add(1.0 / after.scale, @tank_level), after.impedance)
   } else {
-    :valve(@open_coefficient * @opening(step), @route.line.sections[section].end_height_m)
+    :valve(@open_coefficient * @opening(step), @valve_height)
   }
 
-  joint = Joint { wave: level + forward, impedance: @route.grid.reaches[section].impedance, beyond }
-  if edit @vessels[section] is some(vessel) {
-    vessel.step(joint, @route.grid.time_step) - level
+  wave = forward.mul_add(1.0 / device.before.scale, @tank_level)
+  joint = Joint { wave, impedance: device.before.impedance, beyond }
+  head = if edit @vessels[device.section] is some(vessel) {
+    vessel.step(joint, @time_step)
   } else {
-    joint.balanced_head() - level
+    joint.balanced_head()
   }
+
+  2.0 * device.before.scale * (head - @tank_level)
 }

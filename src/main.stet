@@ -1,5 +1,6 @@
 // The command: it reads a description, and writes what the other modules make of it.
 import cli
+import cores
 import io
 import system
 import ./grid { Grid }
@@ -41,7 +42,7 @@ fn read_and_study(options: Options) -> Study {
 
   line = pipeline.parse(io.reader_or_stdin(options.file.path()).read_all())
   if report.slow_notice(line, Grid(line)) is some(notice) { io.print_error("hammer: {notice}") }
-  Study(Route(line))
+  Study(Route(line), cores.count())
 }
 
 // Unless `plot_all` is set, this plots only the recommended run, or else the longest.

@@ -1,8 +1,8 @@
 // Tries every closing time on a route, and holds the results for the report and the plots.
-import parallel
 import ./pipeline { Bar }
 import ./route { Route }
-import ./surge
+import ./schedule
+import ./surge { Surge }
 import ./tiling { Tiling }
 import ./vessel { Vessel }
 import ./verdict { Point, Run, VesselUse }
@@ -54,9 +54,7 @@ fn vessel_uses(route: Route, vessels: [Vessel?]) -> List<VesselUse> {
   found
 }
 
-fn try_closing(tiling: Tiling, closing_time: F64) -> Run {
-  route = tiling.route
-  followed = surge.follow(tiling, closing_time)
+fn to_run(route: Route, closing_time: F64, followed: Surge) -> Run {
   Run {
     closing_time,
     vapor_pressure: route.vapor_pressure(),
@@ -65,11 +63,14 @@ fn try_closing(tiling: Tiling, closing_time: F64) -> Run {
   }
 }
 
-pub fn Study.new(take route: Route) -> Study {
+// The results are the same on any number of cores.
+pub fn Study.new(take route: Route, cores: Int = 1) -> Study {
+  require cores > 0
+
   var times: List<F64> = route.line.closing_times_s.sorted_by(time => time)
   times.dedup()
-  tiling = Tiling(route)
-  runs = parallel.map(times, time => try_closing(tiling, time))
+  runs =
+    schedule.follow_all(Tiling(route), times, cores, (time, ended) => to_run(route, time, ended))
   Study { route, recommended: verdict.recommend(runs), runs }
 }
 

@@ -66,3 +66,13 @@ test "a tank that's level with its outlet isn't below a limit of 0 by rounding" 
 
   expect Study(Route(line)).recommended == 0
 }
+
+test "runs that take turns give the same results, on any number of cores" {
+  route = Route(Pipeline { ..textbook(), closing_times_s: [9.0, 0.0, 4.0, 30.0, 2.0] })
+  expect Study(route, each(2, 4, 9)).runs == Study(route, 1).runs
+}
+
+test "one run that fails makes the study fail" {
+  route = Route(Pipeline { ..textbook(), closing_times_s: [1.0, 1e300, 2.0] })
+  expect Study(route, each(1, 4)) fails surge.Problem.too_many_steps
+}

@@ -12,6 +12,9 @@ import ./waves { Record, Waves }
 const swings_per_round = 20.0
 const settled_meters = 0.01
 
+// A run can be paused after about this many updates of a point, which take a few milliseconds.
+const updates_per_turn = 50_000_000
+
 // The most and the least head that each point had, over `duration` seconds, and how that left each
 // vessel.
 pub data Surge { duration: F64, highest: List<F64>, lowest: List<F64>, vessels: List<Vessel?> }
@@ -25,19 +28,20 @@ Problem is Shown {
   fn text(self) -> LogLine { @message }
 }
 
-type Simulation { route: read Route, waves: Waves, steps: Int = 0 }
-
-fn Simulation.new(tiling: Tiling, closing_time: F64) -> Simulation {
-  Simulation { route: tiling.route, waves: Waves(tiling, closing_time) }
+// A run that's under way. Its methods have to be given the tiling that it was made from.
+pub type Simulation {
+  waves: Waves,
+  steps: Int = 0,
+  stage_end: Int,          // The last step of the closing, or of this round.
+  before: Record? = none,  // As it was when this round began, or none during the closing.
 }
 
-fn Simulation.time(self) -> F64 { F64(@steps) * @route.grid.time_step }
+fn steps_in(route: Route, seconds: F64) -> Int {
+  (seconds / route.grid.time_step).ceil().to_int() else fail Problem.too_many_steps
+}
 
-// Returns the record of the whole run so far.
-fn Simulation.run_for(edit self, seconds: F64) -> Record {
-  steps = (seconds / @route.grid.time_step).ceil().to_int() else fail Problem.too_many_steps
-  @steps = @steps.checked_add(steps) else fail Problem.too_many_steps
-  @waves.run_to(@steps) catch _ { fail Problem.out_of_range }
+pub fn Simulation.new(tiling: Tiling, closing_time: F64) -> Simulation {
+  Simulation { waves: Waves(tiling, closing_time), stage_end: steps_in(tiling.route, closing_time) }
 }
 
 // Returns about how many steps a run will take. Most runs take two rounds.
@@ -45,9 +49,10 @@ pub fn expected_steps(cells: Grid, closing_time: F64) -> F64 {
   (closing_time + 2.0 * swings_per_round * cells.slowest_swing) / cells.time_step
 }
 
-fn is_settled(before: [F64], after: [F64]) -> Bool {
-  for point, head in after {
-    if not head.is_near(before[point], settled_meters) { return false }
+fn is_settled(before: Record, after: Record) -> Bool {
+  for point in 0..after.highest.size {
+    if not after.highest[point].is_near(before.highest[point], settled_meters) { return false }
+    if not after.lowest[point].is_near(before.lowest[point], settled_meters) { return false }
   }
 
   true
@@ -62,19 +67,25 @@ fn has_vaporized(route: Route, lowest: [F64]) -> Bool {
   false
 }
 
-// The equations don't hold once the water has vaporized, so such a run gets no further rounds.
-pub fn follow(tiling: Tiling, closing_time: F64) -> Surge {
+// Goes on for one turn, and returns the surge if the run has ended. The equations don't hold
+// once the water has vaporized, so such a run gets no further rounds.
+pub fn Simulation.resume(edit self, tiling: Tiling) -> Surge? {
   route = tiling.route
-  var simulation = Simulation(tiling, closing_time)
-  var before = simulation.run_for(closing_time)
-  loop {
-    Record { highest, lowest, vessels } =
-      simulation.run_for(swings_per_round * route.grid.slowest_swing)
-    if (is_settled(before.highest, highest) and is_settled(before.lowest, lowest))
-        or has_vaporized(route, lowest) {
-      return Surge { duration: simulation.time(), highest, lowest, vessels }
-    }
-
-    before = Record { highest, lowest, vessels }
+  @steps += min(updates_per_turn.ceil_div(route.places.size), @stage_end - @steps)
+  if @steps < @stage_end {
+    @waves.advance(tiling, @steps)
+    return none
   }
+
+  record = @waves.run_to(tiling, @steps) catch _ { fail Problem.out_of_range }
+  if @before is some(before)
+      and (is_settled(before, record) or has_vaporized(route, record.lowest)) {
+    Record { highest, lowest, vessels } = take record
+    return Surge { duration: F64(@steps) * route.grid.time_step, highest, lowest, vessels }
+  }
+
+  round = steps_in(route, swings_per_round * route.grid.slowest_swing)
+  @stage_end = @steps.checked_add(round) else fail Problem.too_many_steps
+  @before = record
+  none
 }

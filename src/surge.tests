@@ -5,14 +5,22 @@ import ./samples { Shapes, generated, textbook, village }
 
 fn record_after(route: Route, closing_time: F64, seconds: F64) -> Record {
   tiling = Tiling(route)
+  var waves = Waves(tiling, closing_time)
+  waves.run_to(tiling, steps_in(route, seconds))
+}
+
+fn follow(route: Route, closing_time: F64) -> Surge {
+  tiling = Tiling(route)
   var simulation = Simulation(tiling, closing_time)
-  simulation.run_for(seconds)
+  loop {
+    if simulation.resume(tiling) is some(surge) { return surge }
+  }
 }
 
 const joukowsky = 1000.0 / 9.80665  // The textbook pipe's aV/g.
 
 test "a valve that shuts before the echo returns gives Joukowsky's surge" {
-  surge = follow(Tiling(Route(textbook())), each(0.0, 1.0, 2.0))
+  surge = follow(Route(textbook()), each(0.0, 1.0, 2.0))
   expect surge.highest[20].is_near(150.0 + joukowsky, 1e-6)
   expect surge.lowest[20].is_near(150.0 - joukowsky, 1e-6)
   expect surge.highest[0].is_near(150.0, 1e-9) and surge.lowest[0].is_near(150.0, 1e-9)
@@ -58,7 +66,7 @@ test "a large vessel's air takes up all the energy of the moving water" {
   // matter.
   var line = textbook()
   line.sections[0].air_vessel = AirVessel { volume_l: 9000.0, air_l: 4000.0, gas_exponent: 1.0 }
-  surge = follow(Tiling(Route(line)), 0.0)
+  surge = follow(Route(line), 0.0)
   steady = 150.0 + 10.3323
   ratio = (each(surge.highest[20], surge.lowest[20]) + 10.3323) / steady
   work = steady * 4.0 * (ratio.ln() - 1.0 + 1.0 / ratio)
@@ -102,7 +110,7 @@ fn tolerance(route: Route) -> F64 {
 }
 
 fn expect_plain_answers(route: Route, closing_time: F64) {
-  surge = follow(Tiling(route), closing_time)
+  surge = follow(route, closing_time)
   expected = plain.follow(route, closing_time)
   expect surge.duration == expected.time()
   expect largest_gap(surge.highest, expected.highest) <= tolerance(route)
@@ -126,7 +134,7 @@ test "a run that vaporizes ends after that round, though its peaks haven't settl
   var line = textbook()
   line.sections.push(Section { ..line.sections[0], length_m: 350.0, diameter_mm: 1e-9 })
   route = Route(line)
-  expect follow(Tiling(route), 0.0).duration <= swings_per_round * route.grid.slowest_swing + 0.05
+  expect follow(route, 0.0).duration <= swings_per_round * route.grid.slowest_swing + 0.05
 }
 
 test "a peak that comes many swings after the valve has shut is caught" {
@@ -137,7 +145,7 @@ test "a peak that comes many swings after the valve has shut is caught" {
   ]
 
   route = Route(Pipeline { ..textbook(), sections, flow_l_s: 10.0, time_step_s: 0.1 })
-  surge = follow(Tiling(route), 1.0)
+  surge = follow(route, 1.0)
   early = record_after(route, 1.0, 10.0 * route.grid.slowest_swing)
   expect largest_gap(surge.highest, early.highest) > 1.0
   record = record_after(route, 1.0, 210.0 * route.grid.slowest_swing)
@@ -145,4 +153,4 @@ test "a peak that comes many swings after the valve has shut is caught" {
   expect largest_gap(surge.lowest, record.lowest) < 0.02
 }
 
-expect follow(Tiling(Route(textbook())), 1e300) fails Problem.too_many_steps
+expect follow(Route(textbook()), 1e300) fails Problem.too_many_steps

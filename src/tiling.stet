@@ -30,7 +30,7 @@ const least_scale = 1e-60
 // level, Q is the flow and B is the impedance. Each is kept multiplied by its section's `scale`,
 // so that when two that differ by d meet, friction takes just d|d| from one and adds it to the
 // other.
-data Medium { scale: F64, impedance: F64 }
+pub data Medium { scale: F64, impedance: F64 }
 
 // What a node does to waves f and b, whose gap is f - `ratio` b. The flow there makes them differ
 // by `before` times the gap on the tank's side of the node, and by `after` times it on the other. A
@@ -38,7 +38,8 @@ data Medium { scale: F64, impedance: F64 }
 data Scatter { ratio: F64 = 1.0, before: F64 = 1.0, after: F64 = 1.0, onward: F64 = 1.0 }
 
 // An air vessel or the valve, at the end of `section`. `lane` is the first of its two twins.
-pub data Device { lane: Size, section: Size, scale: F64, next_scale: F64 }
+// The valve has nothing `after` it.
+pub data Device { lane: Size, section: Size, before: Medium, after: Medium? }
 
 // A column of a tile that has a joint in some of its lanes. The first rows are from each Scatter.
 pub data Joints {
@@ -200,9 +201,9 @@ fn Tiling.leeways(self, first_node: Int) -> Leeways {
 fn Tiling.device(self, node: Int, lane: Size) -> Device? {
   section = try @section_before(node)
   if node != @end_nodes[section] { return none }
-  next = min(section + 1, @media.size - 1)  // No wave comes from past the valve, so any will do.
-  if @route.vessels[section] is none and next != section { return none }
-  Device { lane, section, scale: @scale(section), next_scale: @scale(next) }
+  after = @medium_before(node + 1)
+  if after is not none and @route.vessels[section] is none { return none }
+  Device { lane, section, before: @media[section], after }
 }
 
 fn row_of(f: fn(Int) -> F64) -> Row {
@@ -243,7 +244,7 @@ fn Tiling.tile(self, first_node: Int) -> Tile {
   for column in 0..columns {
     joints = @joints(tile, column) else continue
     for device in joints.devices {
-      if device.section == @media.size - 1 { tile.has_valve = true }
+      if device.after is none { tile.has_valve = true }
       if @route.vessels[device.section] is not none { tile.has_vessel = true }
     }
 

@@ -17,7 +17,8 @@ type Front {
 // A tile's sums so far, and a span within which a sum would be no new extreme for any of its nodes.
 data Seen { sums: Sums = Sums {}, known: Span = Span.empty() }
 
-pub type Waves { tiling: read Tiling, front: Front, seen: [List<Seen>; 2] }
+// Its methods have to be given the tiling that it was made from.
+pub type Waves { front: Front, seen: [List<Seen>; 2] }
 
 // The most and the least head that each point has had, and the state of each vessel.
 pub data Record { highest: List<F64>, lowest: List<F64>, vessels: List<Vessel?> }
@@ -48,7 +49,6 @@ fn steady_block(tiling: Tiling, tile: Tile) -> Block {
 pub fn Waves.new(tiling: Tiling, closing_time: F64) -> Waves {
   blocks = tiling.sweeps[1].map(tile => steady_block(tiling, tile))
   Waves {
-    tiling,
     front: Front { blocks, devices: Devices(tiling.route, closing_time) },
     seen: [List.filled(blocks.size, Seen {}), List.filled(blocks.size, Seen {})],
   }
@@ -113,11 +113,11 @@ inline fn cross_quickly(edit block: Block, tile: Tile, edit seen: Seen) {
 }
 
 // Makes every sweep that ends by `last_step`.
-simd fn Waves.advance(edit self, last_step: Int) {
+pub simd fn Waves.advance(edit self, tiling: Tiling, last_step: Int) {
   simd512.enable()
   while @front.first_step + columns <= last_step {
     (turn, first_step) = (@front.turn, @front.first_step)
-    tiles = @tiling.sweeps[turn]
+    tiles = tiling.sweeps[turn]
     edit seen = @seen[turn]
     @front.sweep((index, edit block, edit devices) => {
       tile = tiles[index]
@@ -165,21 +165,21 @@ fn Front.is_finite(self) -> Bool {
 }
 
 // Follows the waves up to a step, which can't be before one that was asked for already.
-pub fn Waves.run_to(edit self, last_step: Int) -> Record {
-  @advance(last_step)
-  steady = @tiling.route.steady.map(point => point.head)
+pub fn Waves.run_to(edit self, tiling: Tiling, last_step: Int) -> Record {
+  @advance(tiling, last_step)
+  steady = tiling.route.steady.map(point => point.head)
   var record = Record { highest: steady, lowest: steady, vessels: [] }
-  for turn, tiles in @tiling.sweeps {
-    for index, tile in tiles { record.add(@tiling, tile, @seen[turn][index].sums) }
+  for turn, tiles in tiling.sweeps {
+    for index, tile in tiles { record.add(tiling, tile, @seen[turn][index].sums) }
   }
 
   // The last few steps are in sweeps that go on past them, so they're taken on a copy.
   var front = copy @front
   while front.first_step <= last_step {
-    (tiles, first_step) = (@tiling.sweeps[front.turn][..], front.first_step)
+    (tiles, first_step) = (tiling.sweeps[front.turn][..], front.first_step)
     front.sweep((index, edit block, edit devices) => {
       seen = crossing.cross_until(edit block, tiles[index], edit devices, first_step, last_step)
-      record.add(@tiling, tiles[index], seen)
+      record.add(tiling, tiles[index], seen)
     })
   }
 

@@ -23,7 +23,7 @@ fn expect_plain_records(route: Route, closing_time: F64, stops: [Int]) {
   for stop in stops {
     for _ in step..stop { expected.step() }
     step = stop
-    record = waves.run_to(stop)
+    record = waves.run_to(tiles, stop)
     expect largest_gap(record.highest, expected.highest) <= 1e-7
     expect largest_gap(record.lowest, expected.lowest) <= 1e-7
     for section, vessel in expected.vessels {
@@ -61,5 +61,5 @@ test "a wave that isn't finite fails the run, and can't pass for a calm one" {
   tiles = Tiling(route)
   var waves = Waves(tiles, 1.0)
   waves.front.blocks[1].forward[3][4] = each(F64.nan(), F64.infinity())
-  expect waves.run_to(each(1, 1000)) fails NotFinite {}
+  expect waves.run_to(tiles, each(1, 1000)) fails NotFinite {}
 }

@@ -50,3 +50,9 @@ expect_text err 'no such file or folder'
 
 expect_exit 0 "$PROGRAM" --help
 expect_text out usage
+
+# Runs that share the cores give just what they do on one.
+expect_exit 0 env STET_CORES=1 "$PROGRAM" "$examples/village.json" --plot-all
+mv out alone
+expect_exit 0 env STET_CORES=4 "$PROGRAM" "$examples/village.json" --plot-all
+cmp alone out
