@@ -3,8 +3,10 @@ import cpu/simd512
 import ./crossing { Block, Sums }
 import ./devices { Devices }
 import ./forecast { Forecast, Span }
-import ./tiling { Tile, Tiling, columns, lanes, middle, side }
+import ./tiling { Row, Tile, Tiling, columns, lanes, middle, side }
 import ./vessel { Vessel }
+
+const still = [[0.0; lanes]; side]  // The waves outside the pipe.
 
 // The waves as the last sweep left them, which is all that the next one needs.
 type Front {
@@ -35,7 +37,7 @@ fn steady_wave(tiling: Tiling, node: Int, direction: F64) -> F64 {
 
 // Returns the waves that leave a tile while the flow is steady.
 fn steady_block(tiling: Tiling, tile: Tile) -> Block {
-  var block = Block { forward: [[0.0; lanes]; side], backward: [[0.0; lanes]; side] }
+  var block = Block { forward: still, backward: still }
   for i in 0..side {
     for lane in 0..lanes {
       block.forward[i][lane] = steady_wave(tiling, tile.node(columns - i, lane), 1.0)
@@ -54,40 +56,46 @@ pub fn Waves.new(tiling: Tiling, closing_time: F64) -> Waves {
   }
 }
 
-// Moves each of a block's forward waves into the next diamond toward the valve.
-inline fn shift_forward(edit blocks: [Block], index: Int) {
+// Moves each forward wave into the next diamond toward the valve.
+inline fn shift_forward(edit own: [Row; side], behind: [Row; side]) {
   for i in 0..side {
-    behind = if index > 0 { copy blocks[index - 1].forward[i] } else { [0.0; lanes] }
-    own = copy blocks[index].forward[i]
+    row = copy own[i]
     for k in 0..lanes {
-      blocks[index].forward[i][k] = if k < 2 { behind[k + lanes - 2] } else { own[k - 2] }
+      own[i][k] = if k < 2 { behind[i][k + lanes - 2] } else { row[k - 2] }
     }
   }
 }
 
-// Moves each of a block's backward waves into the next diamond toward the tank.
-inline fn shift_backward(edit blocks: [Block], index: Int) {
+// Moves each backward wave into the next diamond toward the tank.
+inline fn shift_backward(edit own: [Row; side], ahead: [Row; side]) {
   for i in 0..side {
-    ahead = if index + 1 < blocks.size { copy blocks[index + 1].backward[i] } else { [0.0; lanes] }
-    own = copy blocks[index].backward[i]
+    row = copy own[i]
     for k in 0..lanes {
-      blocks[index].backward[i][k] = if k < lanes - 2 { own[k + 2] } else { ahead[k + 2 - lanes] }
+      own[i][k] = if k < lanes - 2 { row[k + 2] } else { ahead[i][k + 2 - lanes] }
     }
   }
 }
 
-// Gives each block the waves that enter its tile, and has `cross` take them across. Each sweep runs
+// Gives a block the waves that enter its tile in this sweep.
+inline fn Front.shift(edit self, index: Int) {
+  if @turn == 0 and index > 0 {
+    shift_forward(edit @blocks[index].forward, @blocks[index - 1].forward)
+  } else if @turn == 0 {
+    shift_forward(edit @blocks[index].forward, still)
+  } else if index + 1 < @blocks.size {
+    shift_backward(edit @blocks[index].backward, @blocks[index + 1].backward)
+  } else {
+    shift_backward(edit @blocks[index].backward, still)
+  }
+}
+
+// Has `cross` take each block's waves across its tile. Each sweep runs
 // against the waves that it shifts, which are then read before they're replaced. It also starts
 // where the last sweep ended, with the blocks that are still in the cache.
 inline fn Front.sweep(edit self, cross: fn(Int, edit Block, edit Devices)) {
   for count in 0..@blocks.size {
     index = if @turn == 0 { @blocks.size - 1 - count } else { count }
-    if @turn == 0 {
-      shift_forward(edit @blocks, index)
-    } else {
-      shift_backward(edit @blocks, index)
-    }
-
+    @shift(index)
     cross(index, edit @blocks[index], edit @devices)
   }
 
