@@ -1,27 +1,17 @@
 // The inner loop, which advances every node of a tile from its two neighbors: the method of
 // characteristics.
+//
+// The two waves at a node add up to twice its head. A crossing records that sum in `seen`, which
+// has a span for each column. At a joint, the sum has the scale of the section before.
 import hint
 import cpu/simd512
 import ./devices { Devices }
+import ./span { Span }
 import ./tiling { Joints, Row, Tile, columns, lanes, middle, side }
 
 // The waves that enter a tile, and later those that leave it. Forward wave u meets backward wave v
 // in column `middle - u + v`, at u + v steps after the tile's first.
 pub data Block { forward: [Row; side], backward: [Row; side] }
-
-// The most and the least that each node's two waves have added up to, which is twice its head. At a
-// joint, it has the scale of the section before.
-pub data Sums {
-  highest: [Row; columns] = [[-F64.infinity(); lanes]; columns],
-  lowest: [Row; columns] = [[F64.infinity(); lanes]; columns],
-}
-
-inline fn Sums.record(edit self, column: Int, sums: Row) {
-  for k in 0..lanes {
-    @highest[column][k] = if sums[k] > @highest[column][k] { sums[k] } else { @highest[column][k] }
-    @lowest[column][k] = if sums[k] < @lowest[column][k] { sums[k] } else { @lowest[column][k] }
-  }
-}
 
 // Which way the water is known to flow, at every node and step of a tile.
 pub type Flow = toward_valve | toward_tank | unknown
@@ -85,7 +75,9 @@ inline fn each_meeting(meet: fn(Int, Int, Int)) {
 }
 
 // Crosses a tile that has no device to follow, with all its waves in registers.
-pub inline fn cross(edit block: Block, tile: Tile, edit seen: Sums, flow: Flow, records: Bool) {
+pub inline fn cross(edit block: Block, tile: Tile, edit seen: [Span], flow: Flow, records: Bool) {
+  require seen.size == columns
+
   var forward = [[0.0; lanes]; side], backward = [[0.0; lanes]; side]
   for i in 0..side {
     for k in 0..lanes { forward[i][k] = block.forward[i][k] }
@@ -100,7 +92,7 @@ pub inline fn cross(edit block: Block, tile: Tile, edit seen: Sums, flow: Flow, 
       meet_in_pipe(edit forward[u], edit backward[v], flow)
     }
 
-    if records { seen.record(column, sums) }
+    if records { seen[column].widen(sums) }
   })
 
   for i in 0..side {
@@ -154,10 +146,12 @@ simd fn meet_devices(
 pub simd fn cross_with_devices(
   edit block: Block,
   tile: Tile,
-  edit seen: Sums,
+  edit seen: [Span],
   edit devices: Devices,
   first_step: Int,
 ) {
+  require seen.size == columns
+
   hint.no_inline()
   simd512.enable()
   each_meeting((u, v, column) => {
@@ -179,7 +173,7 @@ pub simd fn cross_with_devices(
       meet_in_pipe(edit block.forward[u], edit block.backward[v], :unknown)
     }
 
-    seen.record(column, sums)
+    seen[column].widen(sums)
   })
 }
 
@@ -191,8 +185,8 @@ pub fn cross_until(
   edit devices: Devices,
   first_step: Int,
   last_step: Int,
-) -> Sums {
-  var seen = Sums {}
+) -> [Span; columns] {
+  var seen = [Span.empty(); columns]
   for step in first_step..min(first_step + columns, last_step + 1) {
     twins = if step == last_step { 1 } else { 2 }
     late = step - first_step
@@ -216,7 +210,7 @@ pub fn cross_until(
         for k in 0..lanes by 2 { sums[k + 1] = sums[k] }
       }
 
-      seen.record(column, sums)
+      seen[column].widen(sums)
     }
   }
 

@@ -60,9 +60,9 @@ fn check_forecast(seed: u64, longest: Int, water: Water) -> List<F64> {
   route = random_route(edit rng, longest)
   tiles = Tiling(route)
   tile = tiles.sweeps[rng.below(2)][1]
-  var block = water.block(edit rng, tiles, tile), seen = Sums {}
+  var block = water.block(edit rng, tiles, tile), seen = [Span.empty(); columns]
   expected = Forecast(block, tile)
-  span = expected.sums
+  sums = expected.sums
   var by_flow = copy block
   crossing.cross(edit by_flow, tile, edit seen, expected.flow(), records: false)
   crossing.cross(edit block, tile, edit seen, :unknown, records: true)
@@ -73,14 +73,14 @@ fn check_forecast(seed: u64, longest: Int, water: Water) -> List<F64> {
       tiles.section_before(tile.node(middle, lane)) else panic("the tile is inside the pipe")
     rounding = 1e-10 * tiles.scale(section)
     for column in 0..columns {
-      low = seen.lowest[column][lane] * to_middle(tiles, tile, column, lane)
-      high = seen.highest[column][lane] * to_middle(tiles, tile, column, lane)
+      low = seen[column].low[lane] * to_middle(tiles, tile, column, lane)
+      high = seen[column].high[lane] * to_middle(tiles, tile, column, lane)
       expect low - rounding <= had.low[lane] and had.high[lane] <= high + rounding
-      expect span.high[lane].is_nan()
-        or (span.low[lane] - rounding <= low and high <= span.high[lane] + rounding)
+      expect sums.high[lane].is_nan()
+        or (sums.low[lane] - rounding <= low and high <= sums.high[lane] + rounding)
     }
 
-    0.5 * (span.high[lane] - span.low[lane]) / tiles.scale(section)
+    0.5 * (sums.high[lane] - sums.low[lane]) / tiles.scale(section)
   })
 }
 
@@ -113,12 +113,4 @@ test "a flow that's well above the noise has a known direction" {
   tiles = Tiling(route)
   block = Water { head: 20.0, flow, noise: 0.1 }.block(edit rng, tiles, tiles.sweeps[0][1])
   expect Forecast(block, tiles.sweeps[0][1]).flow() == direction
-}
-
-test "a span with a NaN, or with one lane outside, isn't within another" {
-  outer = Span { low: [0.0; lanes], high: [1.0; lanes] }
-  expect outer.is_within(outer) and not outer.is_within(Span.empty())
-  var span = copy outer
-  span.high[each(0..lanes)] = each(1.5, F64.nan())
-  expect not span.is_within(outer)
 }

@@ -1,8 +1,9 @@
 // The waves in the whole pipe during one run, which advance by a sweep of tiles at a time.
 import cpu/simd512
-import ./crossing { Block, Sums }
+import ./crossing { Block }
 import ./devices { Devices }
-import ./forecast { Forecast, Span }
+import ./forecast { Forecast }
+import ./span { Span }
 import ./tiling { Row, Tile, Tiling, columns, lanes, middle, side }
 import ./vessel { Vessel }
 
@@ -16,11 +17,14 @@ type Front {
   first_step: Int = 1 - side,        // That sweep's. The waves that enter the first are all steady.
 }
 
-// A tile's sums so far, and a span within which a sum would be no new extreme for any of its nodes.
-data Seen { sums: Sums = Sums {}, known: Span = Span.empty() }
+// What's been recorded for a block's two tiles, one in each sweep, whose columns overlap.
+data Seen {
+  sums: [Span; columns + side] = [Span.empty(); columns + side],
+  known: [Span; 2] = [Span.empty(); 2],  // Sums that would be no new extreme at any node of a tile.
+}
 
 // Its methods have to be given the tiling that it was made from.
-pub type Waves { front: Front, seen: [List<Seen>; 2] }
+pub type Waves { front: Front, seen: List<Seen> }
 
 // The most and the least head that each point has had, and the state of each vessel.
 pub data Record { highest: List<F64>, lowest: List<F64>, vessels: List<Vessel?> }
@@ -52,7 +56,7 @@ pub fn Waves.new(tiling: Tiling, closing_time: F64) -> Waves {
   blocks = tiling.sweeps[1].map(tile => steady_block(tiling, tile))
   Waves {
     front: Front { blocks, devices: Devices(tiling.route, closing_time) },
-    seen: [List.filled(blocks.size, Seen {}), List.filled(blocks.size, Seen {})],
+    seen: List.filled(blocks.size, Seen {}),
   }
 }
 
@@ -105,18 +109,20 @@ inline fn Front.sweep(edit self, cross: fn(Int, edit Block, edit Devices)) {
 
 // Crosses a tile with as little work as its forecast allows. Each call here is its own machine
 // code.
-inline fn cross_quickly(edit block: Block, tile: Tile, edit seen: Seen) {
+inline fn cross_quickly(edit block: Block, tile: Tile, edit seen: [Span], edit known: Span) {
+  require seen.size == columns
+
   expected = Forecast(block, tile)
-  if not expected.sums.is_within(seen.known) {
-    crossing.cross(edit block, tile, edit seen.sums, :unknown, records: true)
-    seen.known = forecast.known(seen.sums, tile)
+  if not expected.sums.is_within(known) {
+    crossing.cross(edit block, tile, edit seen, :unknown, records: true)
+    known = forecast.known(seen, tile)
     return
   }
 
   match expected.flow() {
-    :toward_valve => crossing.cross(edit block, tile, edit seen.sums, :toward_valve, records: false)
-    :toward_tank => crossing.cross(edit block, tile, edit seen.sums, :toward_tank, records: false)
-    :unknown => crossing.cross(edit block, tile, edit seen.sums, :unknown, records: false)
+    :toward_valve => crossing.cross(edit block, tile, edit seen, :toward_valve, records: false)
+    :toward_tank => crossing.cross(edit block, tile, edit seen, :toward_tank, records: false)
+    :unknown => crossing.cross(edit block, tile, edit seen, :unknown, records: false)
   }
 }
 
@@ -126,19 +132,15 @@ pub simd fn Waves.advance(edit self, tiling: Tiling, last_step: Int) {
   while @front.first_step + columns <= last_step {
     (turn, first_step) = (@front.turn, @front.first_step)
     tiles = tiling.sweeps[turn]
-    edit seen = @seen[turn]
+    edit seen = @seen
     @front.sweep((index, edit block, edit devices) => {
       tile = tiles[index]
+      edit own = seen[index]
+      edit sums = own.sums[turn * side..turn * side + columns]
       if tile.has_vessel or (tile.has_valve and devices.is_valve_open(first_step)) {
-        crossing.cross_with_devices(
-          edit block,
-          tile,
-          edit seen[index].sums,
-          edit devices,
-          first_step,
-        )
+        crossing.cross_with_devices(edit block, tile, edit sums, edit devices, first_step)
       } else {
-        cross_quickly(edit block, tile, edit seen[index])
+        cross_quickly(edit block, tile, edit sums, edit own.known[turn])
       }
     })
   }
@@ -150,15 +152,15 @@ fn Record.widen(edit self, point: Int, highest: F64, lowest: F64) {
 }
 
 // The tank's own head never changes, so it's left out.
-fn Record.add(edit self, tiling: Tiling, tile: Tile, seen: Sums) {
+fn Record.add(edit self, tiling: Tiling, tile: Tile, seen: [Span]) {
   level = tiling.route.line.tank.water_level_m
-  for column in 0..columns {
+  for column, sums in seen {
     for lane in 0..lanes by 2 {
       node = tile.node(column, lane)
       section = tiling.section_before(node) else continue
       unit = 0.5 / tiling.scale(section)
-      highest = level + unit * max(seen.highest[column][lane], seen.highest[column][lane + 1])
-      lowest = level + unit * min(seen.lowest[column][lane], seen.lowest[column][lane + 1])
+      highest = level + unit * max(sums.high[lane], sums.high[lane + 1])
+      lowest = level + unit * min(sums.low[lane], sums.low[lane + 1])
       @widen(node + section, highest, lowest)
       if tiling.section_before(node + 1) is some(next) { @widen(node + next, highest, lowest) }
     }
@@ -177,9 +179,7 @@ pub fn Waves.run_to(edit self, tiling: Tiling, last_step: Int) -> Record {
   @advance(tiling, last_step)
   steady = tiling.route.steady.map(point => point.head)
   var record = Record { highest: steady, lowest: steady, vessels: [] }
-  for turn, tiles in tiling.sweeps {
-    for index, tile in tiles { record.add(tiling, tile, @seen[turn][index].sums) }
-  }
+  for index, tile in tiling.sweeps[0] { record.add(tiling, tile, @seen[index].sums) }
 
   // The last few steps are in sweeps that go on past them, so they're taken on a copy.
   var front = copy @front
