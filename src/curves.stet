@@ -14,21 +14,21 @@ pub table Curve | symbol: u8 | title: Str {
 }
 
 pub fn Curve.values(self, run: Run) -> List<F64> {
-  run.points.map(point => water.to_float(match self {
+  List.filled_by(run.points.size, index => water.to_float(match self {
     :vapor => run.vapor_pressure
-    :minimum => point.min_allowed
-    :maximum => point.max_allowed
-    :lowest => point.lowest
-    :highest => point.highest
+    :minimum => run.limits[index].min_allowed
+    :maximum => run.limits[index].max_allowed
+    :lowest => run.points[index].lowest
+    :highest => run.points[index].highest
   }))
 }
 
 // Whether this curve is where it mustn't be at a point.
 pub fn Curve.breaches(self, run: Run, index: Size) -> Bool {
-  point = run.points[index]
+  (point, limits) = (run.points[index], run.limits[index])
   match self {
-    :highest => point.highest > point.max_allowed
-    :lowest => point.lowest < point.min_allowed or point.lowest <= run.vapor_pressure
+    :highest => point.highest > limits.max_allowed
+    :lowest => point.lowest < limits.min_allowed or point.lowest <= run.vapor_pressure
     :vapor | :minimum | :maximum => false
   }
 }

@@ -5,7 +5,7 @@ import ./schedule
 import ./surge { Surge }
 import ./tiling { Tiling }
 import ./vessel { Vessel }
-import ./verdict { Point, Run, VesselUse }
+import ./verdict { Limits, Point, Run, VesselUse }
 import ./water
 
 pub type Study {
@@ -26,16 +26,18 @@ fn pressure_at(route: Route, point: Size, head: F64) -> Bar {
   water.pressure_under(head - route.places[point].height) else fail surge.Problem.out_of_range
 }
 
-// Turns each point's heads into pressures, and sets them beside its section's limits.
 fn to_points(route: Route, lowest: [F64], highest: [F64]) -> List<Point> {
-  List.filled_by(route.places.size, point => {
-    section = route.line.sections[route.places[point].section]
-    Point {
-      lowest: pressure_at(route, point, lowest[point]),
-      highest: pressure_at(route, point, highest[point]),
-      min_allowed: section.min_pressure_bar,
-      max_allowed: section.max_pressure_bar,
-    }
+  List.filled_by(route.places.size, point => Point {
+    lowest: pressure_at(route, point, lowest[point]),
+    highest: pressure_at(route, point, highest[point]),
+  })
+}
+
+// Gives each point its section's limits.
+fn point_limits(route: Route) -> List<Limits> {
+  route.places.map(place => {
+    section = route.line.sections[place.section]
+    Limits { min_allowed: section.min_pressure_bar, max_allowed: section.max_pressure_bar }
   })
 }
 
@@ -54,11 +56,12 @@ fn vessel_uses(route: Route, vessels: [Vessel?]) -> List<VesselUse> {
   found
 }
 
-fn to_run(route: Route, closing_time: F64, followed: Surge) -> Run {
+fn to_run(route: Route, limits: Frozen<List<Limits>>, closing_time: F64, followed: Surge) -> Run {
   Run {
     closing_time,
     vapor_pressure: route.vapor_pressure(),
     points: to_points(route, followed.lowest, followed.highest),
+    limits,
     vessels: vessel_uses(route, followed.vessels),
   }
 }
@@ -69,8 +72,13 @@ pub fn Study.new(take route: Route, cores: Int = 1) -> Study {
 
   var times: List<F64> = route.line.closing_times_s.sorted_by(time => time)
   times.dedup()
-  runs =
-    schedule.follow_all(Tiling(route), times, cores, (time, ended) => to_run(route, time, ended))
+  limits = Frozen.of(point_limits(route))
+  runs = schedule.follow_all(
+    Tiling(route),
+    times,
+    cores,
+    (time, ended) => to_run(route, limits, time, ended),
+  )
   Study { route, recommended: verdict.recommend(runs), runs }
 }
 

@@ -1,14 +1,15 @@
 import ./pipeline { Pipeline }
 import ./samples { textbook }
-import ./verdict { Point }
+import ./verdict { Limits, Point }
 
 // A run at a steady 5 bar, with far more points than the plot has columns.
 fn calm_run(route: Route) -> Run {
-  calm = Point { lowest: 5, highest: 5, min_allowed: 1, max_allowed: 10 }
+  calm = Point { lowest: 5, highest: 5 }
   Run {
     closing_time: 3.0,
     vapor_pressure: -0.99,
     points: List.filled(route.places.size, calm),
+    limits: Frozen.of(List.filled(route.places.size, Limits { min_allowed: 1, max_allowed: 10 })),
     vessels: [],
   }
 }

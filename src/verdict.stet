@@ -1,8 +1,11 @@
 // Judges each run, and chooses the closing time to recommend.
 import ./pipeline { Bar }
 
-// The pressures that one point had during a run, beside those that it's allowed.
-pub data Point { lowest: Bar, highest: Bar, min_allowed: Bar, max_allowed: Bar }
+// The pressures that one point had during a run.
+pub data Point { lowest: Bar, highest: Bar }
+
+// The pressures that one point is allowed.
+pub data Limits { min_allowed: Bar, max_allowed: Bar }
 
 // The most air that the vessel at a point held during a run, beside the room that it has.
 pub data VesselUse { point: Size, most_air_l: F64, volume_l: F64 }
@@ -12,8 +15,9 @@ pub data Run {
   closing_time: F64,
   vapor_pressure: Bar,
   points: List<Point>,
+  limits: Frozen<List<Limits>>,  // One for each point. The runs of a study all share them.
   vessels: List<VesselUse>,
-}
+} where limits.size == points.size
 
 // Each field is the index of the point where that fault is worst, or none if no point has it.
 pub data Faults {
@@ -28,8 +32,9 @@ pub spec fn vaporizes(run: Run) -> Bool {
 }
 
 pub spec fn is_within_limits(run: Run) -> Bool {
-  every point in run.points {
-    point.min_allowed <= point.lowest and point.highest <= point.max_allowed
+  every at in 0..run.points.size {
+    run.limits[at].min_allowed <= run.points[at].lowest
+      and run.points[at].highest <= run.limits[at].max_allowed
   }
 }
 
@@ -42,10 +47,17 @@ pub spec fn is_acceptable(run: Run) -> Bool {
   is_within_limits(run) and not vaporizes(run) and keeps_its_air(run)
 }
 
-// Returns the index of the point with the least margin, if that margin is negative.
-inline fn worst_breach(points: [Point], margin: fn(Point) -> i128) -> Size? {
-  at = try points.find_min_by(point => margin(point))
-  if margin(points[at]) < 0 { at } else { none }
+// Returns the index of the first point with the least margin, if that margin is negative.
+inline fn worst_breach(count: Size, margin: fn(Int) -> i128) -> Size? {
+  var worst: Size? = none, least: i128 = 0
+  for at in 0..count {
+    invariant (worst is none) == (least == 0) and least <= 0
+    invariant (worst is none) == every earlier in 0..at { margin(earlier) >= 0 }
+
+    if margin(at) < least { (worst, least) = (at, margin(at)) }
+  }
+
+  worst
 }
 
 fn difference(a: Bar, b: Bar) -> i128 { i128(a.units) - i128(b.units) }
@@ -56,9 +68,18 @@ pub fn Run.faults(self) -> Faults {
   claim (result.empties is none) == keeps_its_air(self)
 
   Faults {
-    vaporizes: worst_breach(@points, point => difference(point.lowest, @vapor_pressure) - 1),
-    too_high: worst_breach(@points, point => difference(point.max_allowed, point.highest)),
-    too_low: worst_breach(@points, point => difference(point.lowest, point.min_allowed)),
+    vaporizes: worst_breach(
+      @points.size,
+      at => difference(@points[at].lowest, @vapor_pressure) - 1,
+    ),
+    too_high: worst_breach(
+      @points.size,
+      at => difference(@limits[at].max_allowed, @points[at].highest),
+    ),
+    too_low: worst_breach(
+      @points.size,
+      at => difference(@points[at].lowest, @limits[at].min_allowed),
+    ),
     empties: @vessels.first_where(vessel => not vessel.most_air_l < vessel.volume_l)?.point,
   }
 }
@@ -73,10 +94,10 @@ pub fn Run.passes(self) -> Bool {
 pub fn recommend(runs: [Run]) -> Size? {
   // The recommended run never bursts the pipe, falls below its limit or vaporizes the water.
   claim if result is some(chosen) {
-    chosen < runs.size and every point in runs[chosen].points {
-      point.highest <= point.max_allowed
-        and point.lowest >= point.min_allowed
-        and point.lowest > runs[chosen].vapor_pressure
+    chosen < runs.size and every at in 0..runs[chosen].points.size {
+      runs[chosen].points[at].highest <= runs[chosen].limits[at].max_allowed
+        and runs[chosen].points[at].lowest >= runs[chosen].limits[at].min_allowed
+        and runs[chosen].points[at].lowest > runs[chosen].vapor_pressure
     }
   }
 

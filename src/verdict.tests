@@ -1,10 +1,12 @@
 // A run whose middle point has these pressures, and may have from `min_allowed` to 10 bar.
 fn run(closing_time: F64, lowest: Bar, highest: Bar, min_allowed: Bar = 0) -> Run {
-  calm = Point { lowest: 4, highest: 12, min_allowed: 0, max_allowed: 16 }
+  calm = Point { lowest: 4, highest: 12 }
+  roomy = Limits { min_allowed: 0, max_allowed: 16 }
   Run {
     closing_time,
     vapor_pressure: -0.99,
-    points: [calm, Point { lowest, highest, min_allowed, max_allowed: 10 }, calm],
+    points: [calm, Point { lowest, highest }, calm],
+    limits: Frozen.of([roomy, Limits { min_allowed, max_allowed: 10 }, roomy]),
     vessels: [],
   }
 }
@@ -37,4 +39,12 @@ test "a run that empties an air vessel doesn't pass" {
   (most_air_l, passes) = each((99.9, true), (100.0, false), (F64.nan(), false))
   vessel = VesselUse { point: 2, most_air_l, volume_l: 100.0 }
   expect Run { ..run(1.0, 1, 5), vessels: [vessel] }.passes() == passes
+}
+
+test "a fault is reported where it's worst, and at the first of a tie" {
+  var high = run(1.0, 1, 12)
+  high.points[2].highest = 18
+  expect high.faults().too_high == 1
+  high.points[2].highest = 18.00001
+  expect high.faults().too_high == 2
 }
