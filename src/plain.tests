@@ -19,29 +19,35 @@ pub type Simulation {
 }
 
 pub fn Simulation.new(route: Route, closing_time: F64) -> Simulation {
+  reaches = route.places.map(place => route.grid.reaches[place.section])
+  shares = reaches.map(reach => reach.impedance * grid.flow(route.line))
   Simulation {
     route,
     closing_time,
-    forward: route.steady.map(point => point.head + point.impedance * point.flow),
-    backward: route.steady.map(point => point.head - point.impedance * point.flow),
-    friction: route.steady.map(point => point.resistance / (2.0 * point.impedance).powi(2)),
-    highest: route.steady.map(point => point.head),
-    lowest: route.steady.map(point => point.head),
+    forward: List.filled_by(shares.size, point => route.steady_heads[point] + shares[point]),
+    backward: List.filled_by(shares.size, point => route.steady_heads[point] - shares[point]),
+    friction: reaches.map(reach => reach.resistance / (2.0 * reach.impedance).powi(2)),
+    highest: route.steady_heads,
+    lowest: route.steady_heads,
     vessels: route.vessels,
   }
 }
 
 pub fn Simulation.time(self) -> F64 { F64(@steps) * @route.grid.time_step }
 
+fn Simulation.impedance(self, point: Size) -> F64 {
+  @route.grid.reaches[@route.places[point].section].impedance
+}
+
 pub fn Simulation.joint_at(self, point: Size, time: F64) -> Joint {
-  beyond: Beyond = if point + 1 < @route.steady.size {
-    :pipe(@backward[point + 1], @route.steady[point + 1].impedance)
+  beyond: Beyond = if point + 1 < @route.places.size {
+    :pipe(@backward[point + 1], @impedance(point + 1))
   } else {
     open = grid.flow(@route.line) / @route.steady_pressure_head(point).sqrt()
     :valve(open * joints.opening(time, @closing_time), @route.places[point].height)
   }
 
-  Joint { wave: @forward[point], impedance: @route.steady[point].impedance, beyond }
+  Joint { wave: @forward[point], impedance: @impedance(point), beyond }
 }
 
 // A section's first and last points have only one neighbor. This makes up the missing neighbor's

@@ -7,14 +7,11 @@ import ./water
 // `section` is an index, and `distance` is along the pipe from the tank.
 pub data Place { section: Size, distance: F64, height: F64 }
 
-// How a point starts out. `resistance` is one cell's loss of head, divided by the flow's square.
-pub data Start { head: F64, flow: F64, impedance: F64, resistance: F64 }
-
 pub data Route {
   line: Pipeline,
   grid: Grid,
   places: List<Place>,
-  steady: List<Start>,      // One for each place.
+  steady_heads: List<F64>,  // One for each place.
   vessels: List<Vessel?>,   // One for each section's end.
   last_points: List<Size>,  // Where each section ends. The next one starts at the point after.
 }
@@ -28,10 +25,11 @@ FlowTooLarge is Shown {
 pub fn Route.new(line: Pipeline) -> Route {
   cells = Grid(line)
   flow = grid.flow(line)
-  var places = List<Place>(), steady = List<Start>(), last_points = List<Size>()
+  var places = List<Place>(), steady_heads = List<F64>(), last_points = List<Size>()
   var vessels = List<Vessel?>()
   var distance = 0.0, height = line.tank.outlet_height_m, head = line.tank.water_level_m
-  steady.reserve(cells.point_count())  // If they can't fit in memory, this says so at once.
+  places.reserve(cells.point_count())  // If they can't fit in memory, this says so at once.
+  steady_heads.reserve(cells.point_count())
   for index, section in line.sections {
     reach = cells.reaches[index]
     section_loss = F64(reach.cells) * reach.resistance * flow * flow
@@ -43,12 +41,7 @@ pub fn Route.new(line: Pipeline) -> Route {
         height: height + share * (section.end_height_m - height),
       })
 
-      steady.push(Start {
-        head: head - share * section_loss,
-        flow,
-        impedance: reach.impedance,
-        resistance: reach.resistance,
-      })
+      steady_heads.push(head - share * section_loss)
     }
 
     last_points.push(places.size - 1)
@@ -60,12 +53,12 @@ pub fn Route.new(line: Pipeline) -> Route {
   }
 
   if not head > height { fail FlowTooLarge {} }
-  Route { line, grid: cells, places, steady, vessels, last_points }
+  Route { line, grid: cells, places, steady_heads, vessels, last_points }
 }
 
 // Returns the head that a point has above its own height while the flow is steady.
 pub fn Route.steady_pressure_head(self, point: Size) -> F64 {
-  @steady[point].head - @places[point].height
+  @steady_heads[point] - @places[point].height
 }
 
 // Returns the pressure at which the water vaporizes, which is negative unless the water is boiling.

@@ -13,7 +13,7 @@ test "the steady heads follow Darcy and Weisbach" {
   // By hand, f L/D V²/2g is 2.419 m, 1.747 m and 10.735 m for the three sections.
   route = Route(village())
   (section, head) = each((0, 159.581), (1, 157.834), (2, 147.099))
-  expect route.steady[route.last_points[section]].head.is_near(head, 0.002)
+  expect route.steady_heads[route.last_points[section]].is_near(head, 0.002)
 }
 
 test "a flow that the tank can't drive is refused" {

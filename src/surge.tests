@@ -54,9 +54,9 @@ test "a wave that enters a pipe of four times the area keeps two fifths of its h
 test "nothing moves while the valve stays open" {
   route = Route(Pipeline { ..village(), time_step_s: 0.05 })
   record = record_after(route, 1e300, 30.0)
-  for point, start in route.steady {
-    expect record.highest[point].is_near(start.head, 1e-9)
-    expect record.lowest[point].is_near(start.head, 1e-9)
+  for point, head in route.steady_heads {
+    expect record.highest[point].is_near(head, 1e-9)
+    expect record.lowest[point].is_near(head, 1e-9)
   }
 }
 

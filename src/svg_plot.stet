@@ -107,7 +107,7 @@ fn Panel.frame(self, title: Str, color: Str, unit: Str) -> List<Html> {
 
 fn heights_panel(route: Route) -> List<Html> {
   heights = route.places.map(place => place.height)
-  heads = route.steady.map(start => start.head)
+  heads = route.steady_heads
   panel = Panel { route, top: legend_height, scale: curves.axis_for(heights + heads, 6) }
   var parts = panel.frame(
     "Height of the pipe, and of its steady head (dashed), from the tank to the valve",

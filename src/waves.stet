@@ -3,6 +3,7 @@ import cpu/simd512
 import ./crossing { Block }
 import ./devices { Devices }
 import ./forecast { Forecast }
+import ./grid
 import ./span { Span }
 import ./tiling { Row, Tile, Tiling, columns, lanes, middle, side }
 import ./vessel { Vessel }
@@ -34,9 +35,10 @@ pub data NotFinite {}
 // Returns the steady wave that reaches a node. `direction` is 1 for a forward one, or else -1.
 fn steady_wave(tiling: Tiling, node: Int, direction: F64) -> F64 {
   section = tiling.section_before(if direction > 0.0 { node } else { node + 1 }) else return 0.0
-  point = tiling.route.steady[node + section]
-  head = point.head - tiling.route.line.tank.water_level_m
-  tiling.scale(section) * (head + direction * point.impedance * point.flow)
+  route = tiling.route
+  head = route.steady_heads[node + section] - route.line.tank.water_level_m
+  tiling.scale(section)
+    * (head + direction * route.grid.reaches[section].impedance * grid.flow(route.line))
 }
 
 // Returns the waves that leave a tile while the flow is steady.
@@ -177,7 +179,7 @@ fn Front.is_finite(self) -> Bool {
 // Follows the waves up to a step, which can't be before one that was asked for already.
 pub fn Waves.run_to(edit self, tiling: Tiling, last_step: Int) -> Record {
   @advance(tiling, last_step)
-  steady = tiling.route.steady.map(point => point.head)
+  steady = tiling.route.steady_heads
   var record = Record { highest: steady, lowest: steady, vessels: [] }
   for index, tile in tiling.sweeps[0] { record.add(tiling, tile, @seen[index].sums) }
 
