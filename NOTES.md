@@ -22,6 +22,7 @@
 ## Other rules
 - Pressures are judged to the nearest pascal. One may equal a limit, but reaching the vapor pressure
   counts as vaporizing. The table rounds the highest up and the lowest down.
+- A pressure that's within rounding error of half a pascal may be rounded either way.
 - A joint has to meet the limits of both its sections.
 - A time that's listed twice is tried once, and the results go from the shortest to the longest.
 - A fault is reported at the point where it's worst. A run that vaporizes isn't also called too low.
@@ -34,6 +35,6 @@
   refused only if friction would take over half the flow in one step, which is unstable.
 - A description is refused if it has an unknown name, if the tank can't drive its flow out of the
   valve, or if an air vessel would start in a vacuum.
-- A pipeline's size has no limit. A job that looks like ten seconds of work or more is announced on
-  standard error before it starts.
+- A pipeline's size has no limit. A job of over about 15 billion updates of a point is announced on
+  standard error before it starts. That's two seconds or more of one core's work.
 - `--svg` may not name the description.

@@ -42,7 +42,7 @@ pub fn cells(line: Pipeline, grid: Grid) -> Text {
   "{right_aligned(rows, 6)}The time step is {rounded(grid.time_step, 4)} s.\n"
 }
 
-// Work is counted in updates of one point, and one core takes roughly ten seconds over this much.
+// Work is counted in updates of one point, and one core takes two seconds or more over this much.
 const notable_work = 1.5e10
 const work_per_joint = 10
 const work_per_vessel = 300

@@ -95,9 +95,9 @@ inline fn Front.shift(edit self, index: Int) {
   }
 }
 
-// Has `cross` take each block's waves across its tile. Each sweep runs
-// against the waves that it shifts, which are then read before they're replaced. It also starts
-// where the last sweep ended, with the blocks that are still in the cache.
+// Has `cross` take each block's waves across its tile. Each sweep runs against the waves that it
+// shifts, which are then read before they're replaced. It also starts where the last sweep ended,
+// with the blocks that are still in the cache.
 inline fn Front.sweep(edit self, cross: fn(Int, edit Block, edit Devices)) {
   for count in 0..@blocks.size {
     index = if @turn == 0 { @blocks.size - 1 - count } else { count }
