@@ -1,4 +1,5 @@
 // Descriptions that several modules' tests share.
+import random
 import ./pipeline { AirVessel, Pipeline, Section }
 
 // A level pipe with no friction, whose answers can be worked out by hand. Water moves at 1 m/s
@@ -41,4 +42,38 @@ pub type Shapes = List<Shape> where 1 <= it.size <= 4
 
 pub fn generated(shapes: Shapes) -> Pipeline {
   Pipeline { ..textbook(), sections: shapes.map(shape => shape.section()), flow_l_s: 15.0 }
+}
+
+// Draws a main of up to 24 sections and about 500 cells, as a real job has. That's several tiles,
+// most of which can be skipped. Half of these mains have a sudden change of diameter, and a third
+// have a vessel.
+pub fn drawn_main(seed: u64) -> Pipeline {
+  var rng = random.new(seed)
+  count = 1 + rng.below(24)
+  roughness = if rng.below(4) == 0 { 0.0 } else { 0.02 }
+  var sections = List.filled_by(count, _ => Section {
+    length_m: (1000.0 + 8000.0 * rng.float()) / F64(count),
+    diameter_mm: 350.0 + 100.0 * rng.float(),
+    end_height_m: 40.0 * rng.float(),
+    wave_speed_m_s: 900.0 + 300.0 * rng.float(),
+    friction_factor: roughness * (0.5 + rng.float()),
+    max_pressure_bar: 20,
+  })
+
+  if rng.below(2) == 0 {
+    sections[rng.below(count)].diameter_mm = 200.0 + 700.0 * rng.float()
+  }
+
+  if rng.below(3) == 0 {
+    air_l = 50.0 + 500.0 * rng.float()
+    sections[rng.below(count)].air_vessel = AirVessel { volume_l: 3000.0, air_l }
+  }
+
+  Pipeline {
+    ..textbook(),
+    sections,
+    flow_l_s: 5.0 + 35.0 * rng.float(),
+    closing_times_s: [30.0 * rng.float().powi(2)],
+    time_step_s: 0.01,
+  }
 }

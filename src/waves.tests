@@ -1,7 +1,7 @@
 import ./pipeline { AirVessel, Pipeline, Section }
 import ./plain { largest_gap }
 import ./route { Route }
-import ./samples { textbook }
+import ./samples { drawn_main, textbook }
 
 // Returns a route whose sections have these numbers of cells, and differ from their neighbors.
 fn route_of(cells: [Int], vessels: [Int] = []) -> Route {
@@ -54,6 +54,48 @@ test "joints and vessels may be a cell apart" {
 test "a long pipe's late peaks are recorded, though most of its tiles are skipped by then" {
   route = route_of([70, 45, 110, 33, 90, 61], each(List<Int>(), [2, 5]))
   expect_plain_records(route, each(0.0, 40.0, 400.0), [5000, 30_000])
+}
+
+test "a main of a real job's size has the plain version's record" (seed: u64) {
+  line = drawn_main(seed)
+  expect_plain_records(Route(line), line.closing_times_s[0], [700, 6000])
+}
+
+fn Waves.sweep_once(edit self, tiles: Tiling) { @advance(tiles, @front.first_step + columns) }
+
+// Returns the heads that the sweeps so far have recorded.
+fn Waves.recorded(self, tiles: Tiling) -> Record {
+  steady = tiles.route.steady_heads
+  var record = Record { highest: steady, lowest: steady, vessels: [] }
+  for index, tile in tiles.sweeps[0] { record.add(tiles, tile, @seen[index].sums) }
+  record
+}
+
+// A peak that's lost is often hidden by a later one, so this looks after every sweep.
+fn expect_nothing_skipped_matters(line: Pipeline) {
+  route = Route(line)
+  tiles = Tiling(route)
+  var waves = Waves(tiles, line.closing_times_s[0])
+  for _ in 0..600 {
+    var thorough = copy waves
+    for edit seen in thorough.seen { seen.known = [Span.empty(); 2] }  // It then skips no tile.
+    thorough.sweep_once(tiles)
+    waves.sweep_once(tiles)
+    expect waves.front.blocks == thorough.front.blocks
+    if waves.seen.map(seen => seen.sums) != thorough.seen.map(seen => seen.sums) {
+      (record, expected) = (waves.recorded(tiles), thorough.recorded(tiles))
+      expect largest_gap(record.highest, expected.highest) <= 1e-10
+      expect largest_gap(record.lowest, expected.lowest) <= 1e-10
+    }
+  }
+}
+
+test "no sweep of a main skips a head that would have been a new extreme" {
+  expect_nothing_skipped_matters(drawn_main(u64(each(0..12))))
+}
+
+test "nor does one of a generated main" (seed: u64) {
+  expect_nothing_skipped_matters(drawn_main(seed))
 }
 
 test "a wave that isn't finite fails the run, and can't pass for a calm one" {
