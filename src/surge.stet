@@ -67,11 +67,35 @@ fn has_vaporized(route: Route, lowest: [F64]) -> Bool {
   false
 }
 
+spec fn has_settled(before: Record, surge: Surge) -> Bool {
+  every point in 0..surge.highest.size {
+    before.highest.get(point) is some(highest)
+      and before.lowest.get(point) is some(lowest)
+      and surge.lowest.get(point) is some(now_lowest)
+      and (surge.highest[point] - highest).abs() <= 0.01
+      and (now_lowest - lowest).abs() <= 0.01
+  }
+}
+
 // Goes on for one turn, and returns the surge if the run has ended. The equations don't hold
 // once the water has vaporized, so such a run gets no further rounds.
-pub fn Simulation.resume(edit self, tiling: Tiling) -> Surge? {
+pub fn Simulation.resume(edit self, tiling: Tiling, updates: Int = updates_per_turn) -> Surge? {
+  require updates > 0
+
+  // A pause ends neither the run nor its round.
+  claim if succeeds and @steps < old @stage_end {
+    result is none and @stage_end == old @stage_end and identical(@before, old @before)
+  }
+
+  // A run ends only with a round, in which it settled or the water vaporized.
+  claim if succeeds and result is some(surge) {
+    @steps == old @stage_end
+      and old @before is some(before)
+      and (has_settled(before, surge) or has_vaporized(tiling.route, surge.lowest))
+  }
+
   route = tiling.route
-  @steps += min(updates_per_turn.ceil_div(route.places.size), @stage_end - @steps)
+  @steps += min(updates.ceil_div(route.places.size), @stage_end - @steps)
   if @steps < @stage_end {
     @waves.advance(tiling, @steps)
     return none

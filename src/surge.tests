@@ -1,7 +1,8 @@
 import ./model
 import ./pipeline { AirVessel, Pipeline, Section }
 import ./plain { largest_gap }
-import ./samples { Shapes, generated, textbook, village }
+import ./samples { Shapes, drawn_main, generated, textbook, village }
+import ./tiling { side }
 
 fn record_after(route: Route, closing_time: F64, seconds: F64) -> Record {
   tiling = Tiling(route)
@@ -9,11 +10,11 @@ fn record_after(route: Route, closing_time: F64, seconds: F64) -> Record {
   waves.run_to(tiling, steps_in(route, seconds))
 }
 
-fn follow(route: Route, closing_time: F64) -> Surge {
+fn follow(route: Route, closing_time: F64, updates: Int = updates_per_turn) -> Surge {
   tiling = Tiling(route)
   var simulation = Simulation(tiling, closing_time)
   loop {
-    if simulation.resume(tiling) is some(surge) { return surge }
+    if simulation.resume(tiling, updates) is some(surge) { return surge }
   }
 }
 
@@ -128,6 +129,25 @@ test "a whole run in the village gives the plain version's answers" {
 
 test "any whole run gives the plain version's answers" (shapes: Shapes, tenths: u8) {
   expect_plain_answers(Route(generated(shapes)), F64(tenths) / 10.0)
+}
+
+test "a whole run on a main of a real job's size gives the plain version's answers" {
+  line = drawn_main(u64(each(0..4)))
+  expect_plain_answers(Route(line), line.closing_times_s[0])
+}
+
+test "a run that's paused in its closing and its rounds ends just as one that isn't" {
+  var line = Pipeline { ..village(), time_step_s: 0.02 }
+  line.sections[2].air_vessel = each(none, AirVessel { volume_l: 900.0, air_l: 100.0 })
+  route = Route(line)
+  updates = each(1, side, side + 1, 1000) * route.places.size
+  expect follow(route, 15.0, updates) == follow(route, 15.0, Int.max_value())
+}
+
+test "so does any run, wherever it's paused" (shapes: Shapes, tenths: u8, updates: u16) {
+  (route, closing_time) = (Route(generated(shapes)), F64(tenths) / 10.0)
+  expect follow(route, closing_time, 1 + Int(updates))
+    == follow(route, closing_time, Int.max_value())
 }
 
 test "a run that vaporizes ends after that round, though its peaks haven't settled" {
