@@ -15,6 +15,16 @@ awk 'BEGIN {
 
 "$PROGRAM" main.json --svg main.svg > out
 grep -q '^ *200 ' out
-grep -q '^ *5 s .* too high' out
+
+# These results are from before the program was tuned. Each run is paused many times in a round, and
+# the runs share the real cores, which they don't in a test.
+grep ' s .* bar .* bar ' out > results
+diff - results <<'END'
+    5 s  24.22 bar  54561 m  0.98 bar  0 m  too high at 54561 m
+   60 s  23.84 bar  54561 m  0.98 bar  0 m  too high at 54561 m
+  300 s  19.16 bar  54561 m  0.98 bar  0 m  within limits
+  600 s  17.29 bar  54561 m  0.98 bar  0 m  within limits
+END
+
 grep -q '^Recommended closing time: 300 s' out
 test "$(grep -c '>Closing in ' main.svg)" = 4
