@@ -42,7 +42,7 @@ pub inline fn Forecast.flow(self) -> Flow {
   if in_every_lane(k => -@gap[k] >= @spread[k]) { :toward_tank } else { :unknown }
 }
 
-// The reasoning is at `Leeway.new`, and the chosen flow is that of the first waves to meet.
+// The reasoning is in leeway.stet, and the chosen flow is that of the first waves to meet.
 pub inline fn Forecast.new(block: Block, tile: Tile) -> Forecast {
   gap = first_gap(block, tile)
   var forward = Span { low: block.forward[middle], high: block.forward[middle] }
@@ -59,9 +59,7 @@ pub inline fn Forecast.new(block: Block, tile: Tile) -> Forecast {
   for k in 0..lanes {
     low = lesser(forward.low[k], backward.low[k] + gap[k])
     high = greater(forward.high[k], backward.high[k] + gap[k])
-    by_friction = tile.leeways.by_friction[k] * gap[k] * gap[k]
-    wanted = tile.leeways.by_joints[k].mul_add(high - low, by_friction)
-    spread = if wanted <= tile.leeways.most[k] { wanted } else { F64.nan() }
+    spread = tile.leeways.lane(k).spread(high - low, gap[k])
     center = low + high - gap[k]
     forecast.sums.low[k] = center - spread
     forecast.sums.high[k] = center + spread

@@ -23,8 +23,8 @@ fn random_route(edit rng: random.Rng, longest: Int) -> Route {
 }
 
 // The water around a tile. Each wave is off by `noise`, one way or the other, which is the worst
-// case.
-data Water { head: F64, flow: F64, noise: F64 }
+// case. Behind the first two waves to meet, the flow is larger by `surge`.
+data Water { head: F64, flow: F64, noise: F64, surge: F64 = 0.0 }
 
 fn Water.wave(self, edit rng: random.Rng, tiles: Tiling, cell_end: Int, direction: F64) -> F64 {
   section = tiles.section_before(cell_end) else panic("the tile is inside the pipe")
@@ -36,9 +36,10 @@ fn Water.wave(self, edit rng: random.Rng, tiles: Tiling, cell_end: Int, directio
 fn Water.block(self, edit rng: random.Rng, tiles: Tiling, tile: Tile) -> Block {
   var block = Block { forward: [[0.0; lanes]; side], backward: [[0.0; lanes]; side] }
   for i in 0..side {
+    water = if i == 0 { self } else { Water { ..self, flow: @flow + @surge } }
     for lane in 0..lanes {
-      block.forward[i][lane] = @wave(edit rng, tiles, tile.node(middle - i, lane), 1.0)
-      block.backward[i][lane] = @wave(edit rng, tiles, tile.node(middle + i, lane) + 1, -1.0)
+      block.forward[i][lane] = water.wave(edit rng, tiles, tile.node(middle - i, lane), 1.0)
+      block.backward[i][lane] = water.wave(edit rng, tiles, tile.node(middle + i, lane) + 1, -1.0)
     }
   }
 
@@ -98,6 +99,19 @@ test "no sum is outside its forecast, whatever the joints, the friction and the 
 test "nor is one in a generated tile" (seed: u64, longest: u8, head: i8, flow: i8, noise: u8) {
   water = Water { head: F64(head), flow: F64(flow) / 300.0, noise: F64(noise) / 20.0 }
   _ = check_forecast(seed, 1 + Int(longest), water)
+}
+
+test "nor is one where the waves are as wild as a forecast allows" {
+  (seed, longest) = (u64(each(0..6)), each(25, 300))
+  (flow, noise, surge) =
+    each((0.01, 0.0, 0.0), (0.0, 1.0, 0.0), (0.0, 0.0, 0.01), (-0.01, 0.3, 0.02), (0.01, 1.0, 0.0))
+  counts = List.filled_by(36, power => {
+    size = (1.2).powi(power)
+    water = Water { head: 20.0, flow: size * flow, noise: size * noise, surge: size * surge }
+    check_forecast(seed, longest, water).count(width => not width.is_nan())
+  })
+
+  expect counts[35] < counts[0]  // The waves grew until some lanes had no forecast.
 }
 
 test "a forecast for smooth waves is close, even across a joint" {

@@ -10,6 +10,7 @@
 //         +-> node     .             diamond has a twin, one step later, for those that it misses.
 //
 // A tile is four neighboring diamonds and their twins, one in each lane of a vector.
+import ./leeway { Contrast, Leeway, Leeways }
 import ./route { Route }
 
 pub const side = 12  // Twice this many vectors have to fit in the processor's 32 registers.
@@ -58,49 +59,6 @@ pub data Joints {
 // same on both sides. It becomes `ratio` w + `shift` d, if that flow's waves differ by d in the
 // middle.
 data Inward { ratio: F64 = 1.0, shift: F64 = 0.0 }
-
-// How far a diamond's joints and friction can spread its waves. See `Leeway.new`.
-data Leeway { by_joints: F64 = 0.0, by_friction: F64 = 0.0, most: F64 = -1.0, widest: F64 = 0.0 }
-
-pub data Leeways { by_joints: Row, by_friction: Row, most: Row, widest: Row }
-
-// Takes the medium on each side of each of a diamond's nodes, in order.
-//
-// Choose any flow, and take its share BQ out of every wave. Say that what's left of the waves that
-// enter spans W, and of all those in the diamond, S, on the scale of the middle. A joint that
-// reflects a share r moves a wave by at most rS, and a node's friction by at most k(Q + 1.5S)²,
-// where k is the largest scale and Q is the largest 2BQ. A wave passes a joint at most once, and
-// `side` nodes in all. So with R as the sum of each r, any S will do that is at least
-//
-//     W + 2RS + side k (4Q² + 9S²).
-//
-// Up to `most`, the last term takes under an eighth of what 2RS leaves of S. So if the waves of the
-// chosen flow differ by d in the middle, S can be `by_joints` W + `by_friction` d².
-//
-// In the widest pipe they differ by `widest` d. If that's more than S, the flow keeps its
-// direction.
-fn Leeway.new(media: [Medium]) -> Leeway {
-  center = media[middle]
-  var reflected = 0.0, scale = 1.0, impedance = 1.0, widest = 1.0
-  for index, medium in media {
-    scale = max(scale, medium.scale / center.scale)
-    impedance = max(impedance, medium.impedance / center.impedance)
-    widest = min(widest, medium.impedance / center.impedance)
-    if media.get(index + 1) is some(next) {
-      reflected += (next.impedance - medium.impedance).abs() / (next.impedance + medium.impedance)
-    }
-  }
-
-  left = 1.0 - 2.0 * reflected
-  if not left > 0.0 { return Leeway {} }
-  by_joints = 8.0 / (7.0 * left)
-  Leeway {
-    by_joints,
-    by_friction: by_joints * 4.0 * F64(side) * scale * impedance * impedance,
-    most: left / (72.0 * F64(side) * scale),
-    widest,
-  }
-}
 
 // `first_node` is that of the first column, in the first lane.
 pub data Tile {
@@ -187,7 +145,7 @@ fn Tiling.leeways(self, first_node: Int) -> Leeways {
   found = List.filled_by(lanes, lane => {
     nodes = List.filled_by(columns + 1, column => first_node + column + lane / 2 * diamond_pitch)
     media = nodes.filter_map(node => @medium_before(node))
-    if media.size == nodes.size { Leeway(media) } else { Leeway {} }
+    if media.size == nodes.size { Leeway(Contrast(media)) } else { Leeway {} }
   })
 
   Leeways {
