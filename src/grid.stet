@@ -92,7 +92,25 @@ fn slowest_swing(line: Pipeline, reaches: [Reach], time_step: F64) -> F64 {
   tau * total.sqrt()
 }
 
+// The proofs about rounding need a range, and this is far wider than any real pipe's.
+pub spec fn is_ordinary(number: F64) -> Bool { 1e-9 <= number <= 1e9 }
+
+// At the reach's wave speed, a wave passes along the whole section in just one step for each cell,
+// and the adjustment is how far that speed is from the given one.
+pub spec fn fits(reach: Reach, section: Section, time_step: F64) -> Bool {
+  if is_ordinary(section.length_m)
+      and is_ordinary(section.wave_speed_m_s)
+      and is_ordinary(time_step) {
+    (F64(reach.cells) * time_step * reach.wave_speed - section.length_m).abs()
+        <= 1e-14 * section.length_m
+      and (section.wave_speed_m_s * (1.0 + reach.adjustment) - reach.wave_speed).abs()
+        <= 1e-14 * (section.wave_speed_m_s + reach.wave_speed)
+  }
+}
+
 fn divide(section: Section, time_step: F64) -> Reach {
+  claim if succeeds { fits(result, section, time_step) }
+
   exact = travel_time(section) / time_step
   cells = max(exact.round(), 1.0).to_int(1, 1 << 40) else fail Problem.too_many_cells
   cell_length = section.length_m / F64(cells)
@@ -111,6 +129,12 @@ fn divide(section: Section, time_step: F64) -> Reach {
 // Gives the quickest section one more cell at a time, until the others fit too. They always do by
 // the time that it has 51, as none is then rounded by as much as 1%.
 fn choose_time_step(line: Pipeline) -> F64 {
+  claim if succeeds {
+    every section in line.sections {
+      divide(section, result) returns reach and reach.adjustment.abs() <= 0.01
+    }
+  }
+
   times = line.sections.map(section => travel_time(section))
   quickest = times.min() else panic("a pipeline has a section")
   steps_per_second = max(
@@ -131,6 +155,19 @@ fn choose_time_step(line: Pipeline) -> F64 {
 
 pub fn Grid.new(line: Pipeline) -> Grid {
   claim if succeeds { result.reaches.size == line.sections.size }
+
+  // Each section has a whole number of cells, and its reach has any change to its wave speed.
+  claim if succeeds {
+    every index, section in line.sections { fits(result.reaches[index], section, result.time_step) }
+  }
+
+  // A given time step is obeyed, and one that we choose changes no wave speed by over 1%.
+  claim if succeeds {
+    match line.time_step_s {
+      some(given) => result.time_step == given
+      none => every reach in result.reaches { reach.adjustment.abs() <= 0.01 }
+    }
+  }
 
   chosen = choose_time_step(line)
   time_step = line.time_step_s else chosen

@@ -17,6 +17,8 @@ fn rounded(number: F64, digits: Int) -> Text {
 
 // Anything below a part in a trillion comes from rounding floats, and not from the cells.
 fn adjustment_text(fraction: F64) -> Text {
+  claim if fraction.abs() < 1e-12 { result == "none" } else { result.ends_with("%") }
+
   if fraction.abs() < 1e-12 { return "none" }
   "{if fraction > 0.0 { "+" } else { "" }}{rounded(100.0 * fraction, 3)}%"
 }
@@ -25,7 +27,18 @@ fn right_aligned(rows: [List<Text>], columns: Size) -> Text {
   unicode.format_table(rows, List.filled(columns, unicode.Align.right))
 }
 
-pub fn cells(line: Pipeline, grid: Grid) -> Text {
+fn cell_rows(line: Pipeline, grid: Grid) -> List<List<Text>> {
+  require grid.reaches.size == line.sections.size
+
+  // Below the heading, every section has a row with its own cells and its own adjustment.
+  claim result.size == 1 + line.sections.size
+  claim every index, reach in grid.reaches {
+    result[1 + index] is [number, _, count, _, _, adjustment]
+      and number == "{index + 1}"
+      and count == "{reach.cells}"
+      and adjustment == adjustment_text(reach.adjustment)
+  }
+
   var rows: List<List<Text>> = [["Section", "Length", "Cells", "Wave speed", "Used", "Adjustment"]]
   for index, section in line.sections {
     reach = grid.reaches[index]
@@ -39,7 +52,11 @@ pub fn cells(line: Pipeline, grid: Grid) -> Text {
     ])
   }
 
-  "{right_aligned(rows, 6)}The time step is {rounded(grid.time_step, 4)} s.\n"
+  rows
+}
+
+pub fn cells(line: Pipeline, grid: Grid) -> Text {
+  "{right_aligned(cell_rows(line, grid), 6)}The time step is {rounded(grid.time_step, 4)} s.\n"
 }
 
 // Work is counted in updates of one point, and one core takes two seconds or more over this much.

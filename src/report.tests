@@ -1,5 +1,5 @@
 import ./pipeline { AirVessel }
-import ./samples { textbook, village }
+import ./samples { Shapes, generated, textbook, village }
 
 expect rounded(0.0048319, 4) == "0.004832"
 expect rounded(-12.351, 3) == "-12.4"
@@ -19,6 +19,29 @@ test "even a tiny adjustment is reported" {
   line = Pipeline { ..textbook(), time_step_s: 0.0010000001 }
   expect cells(line, Grid(line)).contains(" -0.00001%\n")
   expect cells(textbook(), Grid(textbook())).contains(" none\n")
+}
+
+fn number_in(word: Str) -> F64 {
+  word.trim_suffix("%").to_float() else panic("it's not a number")
+}
+
+test "each section's printed speed and adjustment follow from its printed cells" (
+  shapes: Shapes,
+  milliseconds: u8,
+) {
+  time_step = (1.0 + F64(milliseconds)) / 1000.0
+  line = Pipeline { ..generated(shapes), time_step_s: time_step }
+  rows = cells(line, Grid(line)).lines().map(row => row.words().map(word => "{word}"))
+  expect rows.size == line.sections.size + 2
+  for index, section in line.sections {
+    [_, length, _, count, given, _, used, _, adjustment] = rows[index + 1] else panic("a bad row")
+    expect number_in(length) == section.length_m and number_in(given) == section.wave_speed_m_s
+    speed = section.length_m / (F64(count.to_int() else panic("it's not whole")) * time_step)
+    expect number_in(used).is_near(speed, 0.0501)
+    percent = 100.0 * (speed / section.wave_speed_m_s - 1.0)
+    told = if adjustment == "none" { 0.0 } else { number_in(adjustment) }
+    expect told.is_near(percent, 0.00501 * percent.abs() + 1e-10)
+  }
 }
 
 expect bar(10.00001, :ceiling) == "10.01 bar"
