@@ -1,5 +1,5 @@
 // The points along a pipeline, and their state while the flow is steady.
-import ./grid { Grid }
+import ./grid { Grid, Reach }
 import ./pipeline { Bar, Pipeline }
 import ./vessel { Vessel }
 import ./water
@@ -7,13 +7,33 @@ import ./water
 // `section` is an index, and `distance` is along the pipe from the tank.
 pub data Place { section: Size, distance: F64, height: F64 }
 
-pub data Route {
-  line: Pipeline,
-  grid: Grid,
-  places: List<Place>,
-  steady_heads: List<F64>,  // One for each place.
-  vessels: List<Vessel?>,   // One for each section's end.
-  last_points: List<Size>,  // Where each section ends. The next one starts at the point after.
+pub type Route {
+  pub readonly line: Pipeline,
+  pub readonly grid: Grid,
+  pub readonly places: List<Place>,
+  pub readonly steady_heads: List<F64>,  // One for each place.
+  pub readonly vessels: List<Vessel?>,   // One for each section's end.
+  pub readonly last_points: List<Size>,  // Where each section ends. The next starts just after.
+}
+  claim @grid.reaches.size == @line.sections.size and @last_points.size == @line.sections.size
+  claim @steady_heads.size == @places.size
+  claim lays_out(@places, @last_points, @grid.reaches)
+
+// The places are those of each section in turn, with one at each end of each of its cells.
+pub spec fn lays_out(places: [Place], last_points: [Size], reaches: [Reach]) -> Bool {
+  last_points.size <= reaches.size
+    and places.size == first_point(last_points, last_points.size)
+    and (every section, last in last_points {
+      last == first_point(last_points, section) + reaches[section].cells and last < places.size
+    })
+    and (every point, place in places {
+      place.section < last_points.size
+        and first_point(last_points, place.section) <= point <= last_points[place.section]
+    })
+}
+
+pub spec fn first_point(last_points: [Size], section: Int) -> Int {
+  if last_points.get(section - 1) is some(last) { last + 1 } else { 0 }
 }
 
 pub data FlowTooLarge {}
@@ -23,6 +43,10 @@ FlowTooLarge is Shown {
 }
 
 pub fn Route.new(line: Pipeline) -> Route {
+  claim if succeeds {
+    identical(result.line, line) and identical(result.grid, Grid(line))
+  }
+
   cells = Grid(line)
   flow = grid.flow(line)
   var places = List<Place>(), steady_heads = List<F64>(), last_points = List<Size>()
@@ -31,9 +55,18 @@ pub fn Route.new(line: Pipeline) -> Route {
   places.reserve(cells.point_count())  // If they can't fit in memory, this says so at once.
   steady_heads.reserve(cells.point_count())
   for index, section in line.sections {
+    invariant last_points.size == index and steady_heads.size == places.size
+    invariant lays_out(places, last_points, cells.reaches)
+
+    spec earlier = places
     reach = cells.reaches[index]
     section_loss = F64(reach.cells) * reach.resistance * flow * flow
-    for point in 0..=reach.cells {
+    for point in 0..reach.cells + 1 {
+      invariant places.size == earlier.size + point and steady_heads.size == places.size
+      invariant every at, place in places {
+        place.section == if at < earlier.size { earlier[at].section } else { index }
+      }
+
       share = F64(point) / F64(reach.cells)
       places.push(Place {
         section: index,
