@@ -4,7 +4,7 @@ import ./surge { Problem, Simulation, Surge }
 import ./tiling { Tiling }
 import ./verdict { Run }
 
-type State = waiting | paused(Simulation) | ended(Run) | failed(Problem)
+type State = waiting | paused(Simulation) | ended(Surge) | failed(Problem)
 
 type Job { index: Size, state: State = :waiting }
 
@@ -32,28 +32,17 @@ fn Agenda.put_back(edit self, take job: Job) {
   }
 }
 
-fn take_turn(
-  tiling: Tiling,
-  closing_time: F64,
-  take state: State,
-  to_run: pure fn(F64, Surge) -> Run fails Problem,
-) -> State {
+fn take_turn(tiling: Tiling, closing_time: F64, take state: State) -> State {
   var simulation = match take state {
     :paused(paused) => paused
     else => Simulation(tiling, closing_time)
   }
 
-  ended = simulation.resume(tiling) else return :paused(simulation)
-  :ended(to_run(closing_time, ended))
+  :ended(simulation.resume(tiling) else return :paused(simulation))
 }
 
-// Returns a run for each closing time, or fails as the earliest in the list that fails does.
-pub fn follow_all(
-  tiling: Tiling,
-  closing_times: [F64],
-  cores: Int,
-  to_run: pure fn(F64, Surge) -> Run fails Problem,
-) -> List<Run> {
+// Returns the state that each closing time's job ends in.
+fn work_through(tiling: Tiling, closing_times: [F64], cores: Int) -> List<State> {
   require cores > 0
 
   done = parallel.work_through(
@@ -62,20 +51,29 @@ pub fn follow_all(
     next: (edit agenda) => agenda.queue.pop_front(),
     run: (take job) => {
       Job { index, state } = take job
-      next = take_turn(tiling, closing_times[index], state, to_run) catch e { :failed(e) }
+      next = take_turn(tiling, closing_times[index], state) catch e { :failed(e) }
       Job { index, state: next }
     },
     finish: (edit agenda, take job) => agenda.put_back(job),
   )
 
-  var runs = List<Run>()
-  for state in take done.states {
-    match take state {
-      :ended(run) => runs.push(run)
-      :failed(problem) => fail problem
-      :waiting | :paused(_) => panic("a job is put back until it's over")
-    }
-  }
+  take done.states
+}
 
-  runs
+// Returns a run for each closing time, or fails as the earliest in the list that fails does. The
+// runs are made once the threads have ended, where a proof can see that none is left out.
+pub inline fn follow_all(
+  tiling: Tiling,
+  closing_times: [F64],
+  cores: Int,
+  to_run: fn(F64, Surge) -> Run fails Problem,
+) -> List<Run> {
+  require cores > 0
+
+  var states = work_through(tiling, closing_times, cores)
+  List.filled_by(closing_times.size, index => match replace(edit states[index], :waiting) {
+    :ended(surge) => to_run(closing_times[index], surge)
+    :failed(problem) => fail problem
+    :waiting | :paused(_) => panic("a job is put back until it's over")
+  })
 }

@@ -1,5 +1,5 @@
 // Tries every closing time on a route, and holds the results for the report and the plots.
-import ./pipeline { Bar }
+import ./pipeline { Bar, ClosingTimes }
 import ./route { Route }
 import ./schedule
 import ./surge { Surge }
@@ -21,6 +21,14 @@ pub type Study {
       @recommended is some(chosen) and not run.closing_time < @runs[chosen].closing_time
     }
   }
+  // There's one run for each time on the list, and no other.
+  claim every time in @route.line.closing_times_s {
+    any run in @runs { run.closing_time == time }
+  }
+  claim every run in @runs {
+    any time in @route.line.closing_times_s { run.closing_time == time }
+  }
+  claim every later in 1..@runs.size { @runs[later - 1].closing_time < @runs[later].closing_time }
 
 fn pressure_at(route: Route, point: Size, head: F64) -> Bar {
   water.pressure_under(head - route.places[point].height) else fail surge.Problem.out_of_range
@@ -66,19 +74,44 @@ fn to_run(route: Route, limits: Frozen<List<Limits>>, closing_time: F64, followe
   }
 }
 
-// The results are the same on any number of cores.
-pub fn Study.new(take route: Route, cores: Int = 1) -> Study {
+// Returns each listed time once, from the shortest.
+fn times_to_try(listed: ClosingTimes) -> List<F64> {
+  claim every time in listed { result.has(time) }
+  claim every time in result {
+    any given in listed { time == given }
+  }
+
+  claim every later in 1..result.size { result[later - 1] < result[later] }
+
+  var times: List<F64> = listed.sorted_by(time => time)
+  times.dedup()
+  times
+}
+
+fn run_all(route: Route, times: [F64], cores: Int) -> List<Run> {
   require cores > 0
 
-  var times: List<F64> = route.line.closing_times_s.sorted_by(time => time)
-  times.dedup()
+  claim if succeeds {
+    result.size == times.size
+      and every index, time in times { identical(result[index].closing_time, time) }
+  }
+
   limits = Frozen.of(point_limits(route))
-  runs = schedule.follow_all(
+  schedule.follow_all(
     Tiling(route),
     times,
     cores,
     (time, ended) => to_run(route, limits, time, ended),
   )
+}
+
+// The results are the same on any number of cores.
+pub fn Study.new(take route: Route, cores: Int = 1) -> Study {
+  require cores > 0
+
+  claim if succeeds { identical(result.route, route) }
+
+  runs = run_all(route, times_to_try(route.line.closing_times_s), cores)
   Study { route, recommended: verdict.recommend(runs), runs }
 }
 

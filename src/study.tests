@@ -72,6 +72,19 @@ test "runs that take turns give the same results, on any number of cores" {
   expect Study(route, each(2, 4, 9)).runs == Study(route, 1).runs
 }
 
+test "each run is the one that its time has alone, however the list is written" (
+  halves: List<u8>,
+  cores: u8,
+) {
+  var times: ClosingTimes = [3.0, -0.0]
+  for count in halves.first_items(5) { times.push(F64(count % 16) / 2.0) }
+  study = Study(Route(Pipeline { ..textbook(), closing_times_s: times }), 1 + Int(cores % 5))
+  for time in times {
+    alone = Study(Route(Pipeline { ..textbook(), closing_times_s: [time] }))
+    expect study.runs.filter(run => run.closing_time == time) == alone.runs
+  }
+}
+
 test "one run that fails makes the study fail" {
   route = Route(Pipeline { ..textbook(), closing_times_s: [1.0, 1e300, 2.0] })
   expect Study(route, each(1, 4)) fails surge.Problem.too_many_steps

@@ -101,6 +101,9 @@ pub fn recommend(runs: [Run]) -> Size? {
     }
   }
 
+  // Nor does it empty an air vessel.
+  claim if result is some(chosen) { chosen < runs.size and is_acceptable(runs[chosen]) }
+
   // No shorter time would have done, and none is recommended only if none would do.
   claim every run in runs {
     if is_acceptable(run) {
