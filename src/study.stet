@@ -29,6 +29,52 @@ pub type Study {
     any time in @route.line.closing_times_s { run.closing_time == time }
   }
   claim every later in 1..@runs.size { @runs[later - 1].closing_time < @runs[later].closing_time }
+  claim every run in @runs { is_judged_as_described(run, @route) }
+
+// A run has every point of the route, with the limits of that point's section, and the water's own
+// vapor pressure. It also has every vessel that's described, with its volume.
+spec fn is_judged_as_described(run: Run, route: Route) -> Bool {
+  run.points.size == route.places.size
+    and has_section_limits(run.limits, route)
+    and run.vapor_pressure == route.vapor_pressure()
+    and has_every_vessel(run.vessels, route)
+}
+
+spec fn has_section_limits(limits: [Limits], route: Route) -> Bool {
+  limits.size == route.places.size and every point, place in route.places {
+    route.line.sections.get(place.section) is some(section)
+      and limits[point].min_allowed == section.min_pressure_bar
+      and limits[point].max_allowed == section.max_pressure_bar
+  }
+}
+
+spec fn has_every_vessel(found: [VesselUse], route: Route) -> Bool {
+  every index, section in route.line.sections {
+    if section.air_vessel is some(given) {
+      any vessel in found {
+        vessel.point == route.last_points[index] and vessel.volume_l == given.volume_l
+      }
+    }
+  }
+}
+
+// From one end of each section to the other, the recommended run never bursts the pipe, falls below
+// its limit or boils the water.
+pub proof fn recommended_run_harms_no_section(study: Study, index: Size, point: Size) {
+  spec route = study.route
+
+  require index < route.line.sections.size
+  require route.last_points[index] - route.grid.reaches[index].cells
+    <= point
+    <= route.last_points[index]
+
+  claim if study.recommended is some(chosen) {
+    study.runs[chosen].points.get(point) is some(had)
+      and route.line.sections[index].min_pressure_bar <= had.lowest
+      and had.highest <= route.line.sections[index].max_pressure_bar
+      and had.lowest > route.vapor_pressure()
+  }
+}
 
 fn pressure_at(route: Route, point: Size, head: F64) -> Bar {
   water.pressure_under(head - route.places[point].height) else fail surge.Problem.out_of_range
@@ -43,6 +89,8 @@ fn to_points(route: Route, lowest: [F64], highest: [F64]) -> List<Point> {
 
 // Gives each point its section's limits.
 fn point_limits(route: Route) -> List<Limits> {
+  claim has_section_limits(result, route)
+
   route.places.map(place => {
     section = route.line.sections[place.section]
     Limits { min_allowed: section.min_pressure_bar, max_allowed: section.max_pressure_bar }
@@ -50,6 +98,8 @@ fn point_limits(route: Route) -> List<Limits> {
 }
 
 fn vessel_uses(route: Route, vessels: [Vessel?]) -> List<VesselUse> {
+  claim has_every_vessel(result, route)
+
   var found = List<VesselUse>()
   for index, section in route.line.sections {
     given = section.air_vessel else continue
@@ -65,6 +115,8 @@ fn vessel_uses(route: Route, vessels: [Vessel?]) -> List<VesselUse> {
 }
 
 fn to_run(route: Route, limits: Frozen<List<Limits>>, closing_time: F64, followed: Surge) -> Run {
+  claim if succeeds and has_section_limits(limits, route) { is_judged_as_described(result, route) }
+
   Run {
     closing_time,
     vapor_pressure: route.vapor_pressure(),
@@ -94,6 +146,10 @@ fn run_all(route: Route, times: [F64], cores: Int) -> List<Run> {
   claim if succeeds {
     result.size == times.size
       and every index, time in times { identical(result[index].closing_time, time) }
+  }
+
+  claim if succeeds {
+    every run in result { is_judged_as_described(run, route) }
   }
 
   limits = Frozen.of(point_limits(route))
