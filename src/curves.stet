@@ -14,6 +14,12 @@ pub table Curve | symbol: u8 | title: Str {
 }
 
 pub fn Curve.values(self, run: Run) -> List<F64> {
+  claim result.size == run.points.size
+  claim every index, point in run.points {
+    (self != :highest or result[index] == water.to_float(point.highest))
+      and (self != :lowest or result[index] == water.to_float(point.lowest))
+  }
+
   List.filled_by(run.points.size, index => water.to_float(match self {
     :vapor => run.vapor_pressure
     :minimum => run.limits[index].min_allowed
@@ -31,6 +37,14 @@ pub fn Curve.breaches(self, run: Run, index: Size) -> Bool {
     :lowest => point.lowest < limits.min_allowed or point.lowest <= run.vapor_pressure
     :vapor | :minimum | :maximum => false
   }
+}
+
+// A plot has a breach exactly when the verdict finds a fault in the pressures.
+pub proof fn breaches_match_the_verdict(run: Run) {
+  claim (verdict.is_within_limits(run) and not verdict.vaporizes(run))
+    == every index in 0..run.points.size {
+      not Curve.highest.breaches(run, index) and not Curve.lowest.breaches(run, index)
+    }
 }
 
 pub fn axis_for(values: [F64], max_steps: Int) -> Axis {

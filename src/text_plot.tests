@@ -1,5 +1,6 @@
-import ./pipeline { Pipeline }
-import ./samples { textbook }
+import random
+import ./pipeline { Bar, Pipeline }
+import ./samples { drawn_main, textbook }
 import ./verdict { Limits, Point }
 
 // A run at a steady 5 bar, with far more points than the plot has columns.
@@ -31,6 +32,39 @@ test "a breach is marked, however small" (point: u8) {
   expect not paint(route, run).rows.any(row => row.has('!'))
   run.points[point].highest = 10.00001
   expect paint(route, run).rows.any(row => row.has('!'))
+}
+
+// Reads a printed plot as a person would: what's in this column, beside the nearest label?
+fn read_off(lines: [Str], column: Int, pressure: Bar) -> List<u8> {
+  rows = lines.filter_map(line => {
+    (label, cells) = line.cut('|')
+    distance = ((try label.trim().to_float()) - F64(pressure.units) / 1e5).abs()
+    (distance, (try cells).get(column) else ' ')
+  })
+
+  least = rows.map(row => row.0).min() else panic("a plot has rows")
+  rows.filter(row => row.0 <= least + 1e-9).map(row => row.1)
+}
+
+test "each point's peak and dip can be read off the printed plot, at any scale" (seed: u64) {
+  route = Route(Pipeline { ..drawn_main(seed), time_step_s: 0.05 })
+  var rng = random.new(seed), run = calm_run(route)
+  swing = (10.0).powi(rng.below(5) - 1)
+  for edit point in run.points {
+    if rng.below(10) > 0 { continue }
+    point.highest += water.pressure_under(swing * rng.float()) else panic("it's small")
+    point.lowest -= water.pressure_under(swing * rng.float()) else panic("it's small")
+  }
+
+  text = plot(route, run)
+  lines = text.lines()
+  length = route.line.sections.sum(section => section.length_m)
+  for index, point in run.points {
+    column = nearest(route.places[index].distance / length * 67.0)
+    (peak, dip) = (read_off(lines, column, point.highest), read_off(lines, column, point.lowest))
+    expect peak.any(symbol => symbol == '!' or (symbol == '^' and point.highest <= 10))
+    expect dip.any(symbol => symbol == '!' or (symbol is 'v' | '^' and point.lowest >= 1))
+  }
 }
 
 test "a few points are joined up" {
