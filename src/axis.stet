@@ -8,6 +8,9 @@ pub data Axis { step: F64, places: Int, first: Int, last: Int }
 pub fn covering(low: F64, high: F64, max_steps: Int) -> Axis {
   require low.is_finite(), high.is_finite(), low <= high, max_steps >= 2
 
+  claim F64(result.first) <= low / result.step and high / result.step <= F64(result.last)
+  claim 1 <= result.last - result.first <= max_steps
+
   var exponent = -2
   loop {
     for digit in [1, 2, 5] {
