@@ -35,6 +35,11 @@ WouldOverwrite is Shown {
 }
 
 fn read_and_study(options: Options) -> Study {
+  // The study is of the description that was read.
+  claim if succeeds {
+    any pipeline.parse(_) returned line { identical(result.route.line, line) }
+  }
+
   if (options.file.path(), options.svg) is (some(input), some(picture))
       and io.is_same_file(input, picture.path()) {
     fail WouldOverwrite {}
@@ -58,6 +63,11 @@ fn full_report(study: Study, plot_all: Bool) -> Text {
 }
 
 fn main() -> u8 {
+  // Once it has a study, it never exits with 0 if no time will do, or with 1 if one will.
+  claim every read_and_study(_) returned study {
+    if study.recommended is none { result != 0 } else { result != exit_none_safe }
+  }
+
   options = cli.read<Options>("hammer") catch e { return cli.report(e) }
   study = read_and_study(options) catch e { return complain(exit_bad_input, "{e}") }
   io.write_stdout(full_report(study, options.plot_all)) catch e {

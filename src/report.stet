@@ -89,6 +89,9 @@ fn distance(route: Route, point: Size) -> Text { "{route.places[point].distance.
 
 // Says that a run passes, or where each of its faults is worst.
 pub fn outcome(route: Route, run: Run) -> Text {
+  claim (result == "within limits") == verdict.is_acceptable(run)
+  claim result.starts_with("VAPORIZES") == verdict.vaporizes(run)
+
   if run.passes() { return "within limits" }
   faults = run.faults()
   var parts = List<Text>()
@@ -103,7 +106,15 @@ pub fn outcome(route: Route, run: Run) -> Text {
   parts.join(", ")
 }
 
-pub fn runs(study: Study) -> Text {
+fn run_rows(study: Study) -> List<List<Text>> {
+  // Below the heading, every run has a row with its own time and its own outcome.
+  claim result.size == 1 + study.runs.size
+  claim every index, run in study.runs {
+    result[1 + index] is [time, _, _, _, _, words]
+      and time == seconds(run.closing_time)
+      and words == outcome(study.route, run)
+  }
+
   var rows: List<List<Text>> = [["Closing", "Highest", "at", "Lowest", "at", "Result"]]
   for run in study.runs {
     peak = run.points.find_max_by(point => point.highest) else panic("a route has points")
@@ -118,7 +129,11 @@ pub fn runs(study: Study) -> Text {
     ])
   }
 
-  var text = right_aligned(rows, 5)
+  rows
+}
+
+pub fn runs(study: Study) -> Text {
+  var text = right_aligned(run_rows(study), 5)
   if study.runs.any(run => run.faults().vaporizes is not none) {
     text.add("Where water vaporizes, the real pressures differ, and the peaks may be far higher.\n")
   }
@@ -127,6 +142,12 @@ pub fn runs(study: Study) -> Text {
 }
 
 pub fn recommendation(study: Study) -> Text {
+  claim match study.recommended {
+    some(chosen) =>
+      result.starts_with("Recommended closing time: {seconds(study.runs[chosen].closing_time)},")
+    none => result.starts_with("No tried closing time")
+  }
+
   chosen = study.recommended else return "No tried closing time keeps the pipe within its limits.\n"
   time = seconds(study.runs[chosen].closing_time)
   var text =

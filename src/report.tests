@@ -67,6 +67,20 @@ test "each run has a row, and one that vaporizes is flagged" {
     """
 }
 
+test "a run's row bounds all its pressures, to the next hundredth of a bar" (shapes: Shapes) {
+  study = Study(Route(generated(shapes)))
+  rows = runs(study).lines().map(row => row.words().map(word => "{word}"))
+  for index, run in study.runs {
+    [time, _, highest, _, _, _, lowest, ..] = rows[index + 1] else panic("a bad row")
+    expect number_in(time) == run.closing_time
+    (most, least) = (number_in(highest), number_in(lowest))
+    pressures =
+      run.points.flat_map(point => [point.lowest, point.highest].map(had => F64(had.units) / 1e5))
+    expect pressures.all(had => least <= had <= most)
+    expect pressures.any(had => had > most - 0.01) and pressures.any(had => had < least + 0.01)
+  }
+}
+
 test "a vessel cushions a sudden closing, unless it's so small that it empties" {
   var line = Pipeline { ..textbook(), closing_times_s: [0.0] }
   line.sections[0].air_vessel = AirVessel { volume_l: 700.0, air_l: 500.0 }
