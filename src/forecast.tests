@@ -22,12 +22,16 @@ fn random_route(edit rng: random.Rng, longest: Int) -> Route {
   Route(Pipeline { ..textbook(), sections })
 }
 
+fn section_before(tiles: Tiling, node: Int) -> Size {
+  tiles.section_before(node) else panic("the tile is inside the pipe")
+}
+
 // The water around a tile. Each wave is off by `noise`, one way or the other, which is the worst
 // case. Behind the first two waves to meet, the flow is larger by `surge`.
 data Water { head: F64, flow: F64, noise: F64, surge: F64 = 0.0 }
 
 fn Water.wave(self, edit rng: random.Rng, tiles: Tiling, cell_end: Int, direction: F64) -> F64 {
-  section = tiles.section_before(cell_end) else panic("the tile is inside the pipe")
+  section = section_before(tiles, cell_end)
   impedance = tiles.route.grid.reaches[section].impedance
   error = if rng.below(2) == 0 { @noise } else { -@noise }
   tiles.scale(section) * (@head + direction * impedance * @flow + error)
@@ -48,11 +52,44 @@ fn Water.block(self, edit rng: random.Rng, tiles: Tiling, tile: Tile) -> Block {
 
 // Returns what a column's sum is multiplied by, to put it on the scale of the middle.
 fn to_middle(tiles: Tiling, tile: Tile, column: Int, lane: Int) -> F64 {
-  scales = [middle, column].map(at => {
-    tiles.scale(tiles.section_before(tile.node(at, lane)) else panic("the tile is inside the pipe"))
+  scales = [middle, column].map(at => tiles.scale(section_before(tiles, tile.node(at, lane))))
+  scales[0] / scales[1]
+}
+
+// Works out the bound in leeway.stet afresh for one lane, in meters, from the pipes and the waves
+// themselves. Real waves stay well inside it, so a crossing wouldn't show that a forecast is short.
+fn expect_within_bound(tiles: Tiling, tile: Tile, block: Block, lane: Int) {
+  sections = List.filled_by(columns + 1, column => section_before(tiles, tile.node(column, lane)))
+  scales = sections.map(section => tiles.scale(section))
+  impedances = sections.map(section => tiles.route.grid.reaches[section].impedance)
+  given = Forecast(block, tile)
+  spread = given.spread[lane] / scales[middle]
+  if spread.is_nan() { return }
+
+  forward = List.filled_by(side, i => block.forward[i][lane] / scales[middle - i])
+  backward = List.filled_by(side, i => block.backward[i][lane] / scales[side + i])
+  flow = (forward[0] - backward[0]) / (impedances[middle] + impedances[side])
+  var low = F64.infinity(), high = -F64.infinity()
+  for i in 0..side {
+    for rest in [
+      forward[i] - impedances[middle - i] * flow,
+      backward[i] + impedances[side + i] * flow,
+    ] {
+      (low, high) = (min(low, rest), max(high, rest))
+    }
+  }
+
+  reflected = List.filled_by(columns, i => {
+    (impedances[i + 1] - impedances[i]).abs() / (impedances[i + 1] + impedances[i])
   })
 
-  scales[0] / scales[1]
+  gaps = impedances.map(impedance => 2.0 * impedance * flow.abs()).sorted_by(gap => gap)
+  scale = scales.max() else panic("there are pipes")
+  by_friction = F64(side) * scale * (4.0 * gaps[columns].powi(2) + 9.0 * spread * spread)
+  expect high - low + 2.0 * reflected.sum() * spread + by_friction <= spread + 1e-9
+  expect given.sums.low[lane] / scales[middle] <= low + high - spread + 1e-9
+  expect given.sums.high[lane] / scales[middle] >= low + high + spread - 1e-9
+  expect given.gap[lane].abs() / scales[middle] <= gaps[0] + 1e-9
 }
 
 // Crosses a random tile, checks its forecast, and returns the width of that in meters of head.
@@ -62,6 +99,7 @@ fn check_forecast(seed: u64, longest: Int, water: Water) -> List<F64> {
   tiles = Tiling(route)
   tile = tiles.sweeps[rng.below(2)][1]
   var block = water.block(edit rng, tiles, tile), seen = [Span.empty(); columns]
+  for lane in 0..lanes { expect_within_bound(tiles, tile, block, lane) }
   expected = Forecast(block, tile)
   sums = expected.sums
   var by_flow = copy block
@@ -70,8 +108,7 @@ fn check_forecast(seed: u64, longest: Int, water: Water) -> List<F64> {
   expect by_flow == block
   had = known(seen, tile)
   List.filled_by(lanes, lane => {
-    section =
-      tiles.section_before(tile.node(middle, lane)) else panic("the tile is inside the pipe")
+    section = section_before(tiles, tile.node(middle, lane))
     rounding = 1e-10 * tiles.scale(section)
     for column in 0..columns {
       low = seen[column].low[lane] * to_middle(tiles, tile, column, lane)
