@@ -157,6 +157,32 @@ test "a run that vaporizes ends after that round, though its peaks haven't settl
   expect follow(route, 0.0).duration <= swings_per_round * route.grid.slowest_swing + 0.05
 }
 
+// A run that was cut short, and then not flagged, could be recommended with its peaks still to
+// come.
+test "a run is cut short for vapor only if its pressure will be judged to vaporize" {
+  line = Pipeline {
+    ..village(),
+    time_step_s: 0.1,
+    water_temperature_c: each(0.0, 20.0, 95.0),
+    air_pressure_bar: each(0.7, 1.01325),
+  }
+
+  route = Route(line)
+  for point, place in route.places {
+    for tenths_of_a_pascal in -20..=20 {
+      above_vapor = F64(tenths_of_a_pascal) / 98_066.5
+      var lowest = copy route.steady_heads
+      lowest[point] = place.height + water.to_meters(route.vapor_pressure()) + above_vapor
+      judged = water.pressure_under(lowest[point] - place.height) else panic("it's small")
+      if has_vaporized(route, lowest) {
+        expect judged <= route.vapor_pressure()
+      } else {
+        expect tenths_of_a_pascal >= 0
+      }
+    }
+  }
+}
+
 test "a peak that comes many swings after the valve has shut is caught" {
   pipe = Section { ..textbook().sections[0], friction_factor: 0.015 }
   sections: List<Section> = [

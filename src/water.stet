@@ -20,6 +20,7 @@ pub fn vapor_pressure(celsius: Celsius) -> Bar {
 
 expect pressure_under(100.0) == 9.80665
 expect pressure_under(F64.nan()) is none
+expect vapor_pressure(20.0) == 0.02339  // The formula gives 2,338.3 Pa, and up is the safe side.
 
 test "vapor pressures agree with the steam tables" {
   (celsius, bar) = each((0.0, 0.00611), (20.0, 0.02339), (60.0, 0.19946), (100.0, 1.01418))
