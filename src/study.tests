@@ -24,6 +24,25 @@ test "the pressures that are judged are the plain model's, at every point of a h
   }
 }
 
+test "each vessel's most air is what the gas law gives at its own lowest pressure" {
+  var line = Pipeline { ..village(), closing_times_s: [2.0], time_step_s: 0.02 }
+  line.air_pressure_bar = each(0.7, 1.01325)
+  line.sections[0].air_vessel = AirVessel { volume_l: 900.0, air_l: 300.0, gas_exponent: 1.4 }
+  line.sections[2].air_vessel = AirVessel { volume_l: 500.0, air_l: 100.0, gas_exponent: 1.0 }
+  study = Study(Route(line))
+  run = study.runs[0]
+  expect run.vessels.size == 2
+  for index, section in [0, 2] {
+    given = line.sections[section].air_vessel else panic("it was just added")
+    point = study.route.last_points[section]
+    outside = water.to_float(line.air_pressure_bar)
+    steady = outside + 0.0980665 * study.route.steady_pressure_head(point)
+    lowest = outside + water.to_float(run.points[point].lowest)
+    most_air_l = given.air_l * (steady / lowest).pow(1.0 / given.gas_exponent)
+    expect run.vessels[index].most_air_l.is_near(most_air_l, 1e-4 * most_air_l)
+  }
+}
+
 test "a joint has to meet the limits of both its sections" {
   // The joint is the lowest place on the route, so only it gets over 24.5 bar.
   var line = Pipeline { ..textbook(), closing_times_s: [1000.0] }
