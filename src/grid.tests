@@ -1,6 +1,11 @@
 import ./pipeline { AirVessel }
 import ./samples { Shapes, generated, textbook }
 
+// Returns the textbook's pipe as equal sections.
+fn pieces(count: Int) -> List<Section> {
+  List.filled(count, Section { ..textbook().sections[0], length_m: 1000.0 / F64(count) })
+}
+
 test "a chosen time step gives fine cells, and changes no wave speed by over 1%" (shapes: Shapes) {
   line = Pipeline { ..generated(shapes), time_step_s: none }
   grid = Grid(line)
@@ -42,11 +47,29 @@ test "heavy friction shortens a chosen step, and refuses a long one" {
   expect Grid(line) fails Problem.unstable_step
 }
 
+test "the roughest section decides that, wherever it is" {
+  var line = Pipeline { ..textbook(), sections: pieces(3), time_step_s: none }
+  line.sections[each(0..3)].friction_factor = 4.0
+  expect Grid(line).time_step <= 0.001
+  line.time_step_s = 0.06
+  expect Grid(line) fails Problem.unstable_step
+}
+
+test "any step that's longer than the chosen one is coarse" {
+  chosen = Grid(Pipeline { ..textbook(), time_step_s: none }).time_step
+  expect not Grid(Pipeline { ..textbook(), time_step_s: chosen }).is_coarse
+  expect Grid(Pipeline { ..textbook(), time_step_s: 1.001 * chosen }).is_coarse
+}
+
 test "a small air vessel shortens a chosen step" {
   // 50 ml at 160 m takes in 0.26 ml for each meter, so at 3246 s/m² it responds in 0.84 ms.
   var line = Pipeline { ..textbook(), time_step_s: none }
   line.sections[0].air_vessel = AirVessel { volume_l: 1.0, air_l: 0.05 }
   expect Grid(line).time_step.is_near(0.00042, 0.00001)
+
+  // With a pipe on each side, it responds twice as quickly.
+  line.sections.push(textbook().sections[0])
+  expect Grid(line).time_step.is_near(0.00021, 0.00001)
 }
 
 test "the slowest swing is a little over the true one" {
@@ -56,6 +79,18 @@ test "the slowest swing is a little over the true one" {
   // A rigid column swings against this air in 2π √(LV/gAnH), which is 51.6 s.
   line.sections[0].air_vessel = AirVessel { volume_l: 9000.0, air_l: 4000.0 }
   expect 51.6 <= Grid(line).slowest_swing <= 52.0
+}
+
+// A swing that came out too short would shorten every round, in the plain version too.
+test "cutting a pipe into sections doesn't change its slowest swing" {
+  vessel: AirVessel? = each(none, AirVessel { volume_l: 9000.0, air_l: 4000.0 })
+  swings = [1, 2, 5, 20].map(count => {
+    var sections = pieces(count)
+    sections[count - 1].air_vessel = vessel
+    Grid(Pipeline { ..textbook(), sections }).slowest_swing
+  })
+
+  expect swings.all(swing => swing.is_near(swings[0], 1e-9))
 }
 
 test "absurd sizes are refused" {
