@@ -20,6 +20,12 @@ pub fn Curve.values(self, run: Run) -> List<F64> {
       and (self != :lowest or result[index] == water.to_float(point.lowest))
   }
 
+  // The limits that are drawn at a point are that point's own.
+  claim every index, limits in run.limits {
+    (self != :maximum or result[index] == water.to_float(limits.max_allowed))
+      and (self != :minimum or result[index] == water.to_float(limits.min_allowed))
+  }
+
   List.filled_by(run.points.size, index => water.to_float(match self {
     :vapor => run.vapor_pressure
     :minimum => run.limits[index].min_allowed

@@ -45,6 +45,19 @@ test "the recommended run is plotted, or else the longest, or all of them" with 
   })
 }
 
+test "the report has the cells, the runs, each run's own plot and the advice" with scenarios {
+  description = textbook_json.replace("0.05", "0.3").replace("150", "50")
+  study = Study(Route(pipeline.parse(description)))
+  route = study.route
+  tables: List<Text> = [report.cells(route.line, route.grid), report.runs(study)]
+  plots = study.runs.map(run => text_plot.plot(route, run))
+  expected = (tables + plots + [report.recommendation(study)]).join("\n")
+  expect expected.contains(" +11.1%\n") and expected.contains(" VAPORIZES at ")
+  with_tool(() => {
+    expect run_command("- --plot-all", input: description) == CommandResult { stdout: expected }
+  })
+}
+
 test "--svg saves a picture, but never over the description" with scenarios {
   with_tool(() => {
     expect run_command("pipe.json --svg out.svg") == run_command("pipe.json")

@@ -133,6 +133,10 @@ fn run_rows(study: Study) -> List<List<Text>> {
 }
 
 pub fn runs(study: Study) -> Text {
+  claim if any run in study.runs { verdict.vaporizes(run) } {
+    result.ends_with("may be far higher.\n")
+  }
+
   var text = right_aligned(run_rows(study), 5)
   if study.runs.any(run => run.faults().vaporizes is not none) {
     text.add("Where water vaporizes, the real pressures differ, and the peaks may be far higher.\n")

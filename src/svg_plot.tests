@@ -40,8 +40,8 @@ fn ticks_in(panel: Str) -> List<Tick> {
 }
 
 // Checks that a panel's labels read a solid line as these pressures, and that none is off the
-// scale.
-fn expect_line(panel: Str, color: Str, route: Route, pressures: [Bar]) {
+// scale. It returns the line's corners.
+fn read_line(panel: Str, color: Str, route: Route, pressures: [Bar]) -> List<Text> {
   ticks = ticks_in(panel)
   (bottom, top) = (ticks[0], ticks[ticks.size - 1])
   lines = panel.lines().filter(line => line.contains(color) and line.contains(`dasharray="none"`))
@@ -56,6 +56,17 @@ fn expect_line(panel: Str, color: Str, route: Route, pressures: [Bar]) {
     expect number(y).is_near(bottom.y + share * (top.y - bottom.y), 0.051)
     expect top.y <= number(y) <= bottom.y
   }
+
+  corners.map(corner => "{corner}")
+}
+
+// Returns the corners of a panel's red marks.
+fn marks_in(panel: Str) -> List<Text> {
+  paths = panel.lines().filter(line => line.starts_with("<path"))
+  paths.flat_map(path => {
+    corners = between(path, ` d="`, `"`).replace("h0", "").replace("M", " ").replace("L", " ")
+    corners.words().map(corner => "{corner}")
+  })
 }
 
 test "every run's peaks, dips and breaches can be read off its own panel" (shapes: Shapes) {
@@ -68,16 +79,15 @@ test "every run's peaks, dips and breaches can be read off its own panel" (shape
   for index, run in study.runs {
     panel = panels[1 + index]
     expect panel.starts_with("{run.closing_time} s: ")
-    expect_line(panel, "#d9730d", study.route, run.points.map(point => point.highest))
-    expect_line(panel, "#0969da", study.route, run.points.map(point => point.lowest))
+    peaks = read_line(panel, "#d9730d", study.route, run.points.map(point => point.highest))
+    dips = read_line(panel, "#0969da", study.route, run.points.map(point => point.lowest))
 
-    var breaches = 0
+    var breaches = List<Text>()
     for at, point in run.points {
-      if point.highest > run.limits[at].max_allowed { breaches += 1 }
-      if point.lowest < run.limits[at].min_allowed { breaches += 1 }
+      if point.highest > run.limits[at].max_allowed { breaches.push(peaks[at]) }
+      if point.lowest < run.limits[at].min_allowed { breaches.push(dips[at]) }
     }
 
-    expect panel.lines().filter(text => text.starts_with("<path")).sum(path => path.count(","))
-      == breaches
+    expect marks_in(panel).sorted() == breaches.sorted()
   }
 }
