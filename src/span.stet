@@ -19,6 +19,8 @@ pub inline fn in_every_lane(holds: fn(Int) -> Bool) -> Bool {
 
 // It's false if either has a NaN.
 pub inline fn Span.is_within(self, outer: Span) -> Bool {
+  claim result == every k in 0..lanes { outer.low[k] <= @low[k] and @high[k] <= outer.high[k] }
+
   in_every_lane(k => (outer.low[k] <= @low[k]) & (@high[k] <= outer.high[k]))
 }
 
@@ -33,6 +35,11 @@ pub inline fn greater(a: F64, b: F64) -> F64 {
 
 // A NaN in `row` changes nothing.
 pub inline fn Span.widen(edit self, row: Row) {
+  // No sum is left out, and none that was recorded is lost.
+  claim every k in 0..lanes {
+    not (row[k] < @low[k] or row[k] > @high[k] or old @low[k] < @low[k] or old @high[k] > @high[k])
+  }
+
   for k in 0..lanes {
     @low[k] = lesser(row[k], @low[k])
     @high[k] = greater(row[k], @high[k])
