@@ -26,6 +26,23 @@ test "bad input exits with 2" with scenarios {
   })
 }
 
+test "a route is plotted if its length can be added up, and is refused if not" with scenarios {
+  section = """
+    \{ "length_m": 1e308, "diameter_mm": 1e150, "end_height_m": 0,
+      "wave_speed_m_s": 1e308, "friction_factor": 0, "max_pressure_bar": 16 }
+    """
+  start = """
+    \{ "tank": \{ "water_level_m": 100, "outlet_height_m": 0 }, "flow_l_s": 1e-20,
+      "closing_times_s": [1], "time_step_s": 0.1, "sections":
+    """
+  with_tool(() => {
+    expect run_command("- --svg out.svg", input: "{start} [{section}] }").exit_code == 0
+    expect read_file("out.svg") is some(picture) and not picture.contains("Infinity")
+    expect run_command("-", input: "{start} [{section}, {section}] }")
+      == CommandResult { exit_code: 2, stderr: "hammer: the sections are too long to add up\n" }
+  })
+}
+
 test "the exit code says whether a time is recommended" with scenarios {
   with_tool(() => {
     expect run_command("pipe.json").exit_code == 0

@@ -42,6 +42,12 @@ FlowTooLarge is Shown {
   fn text(self) -> LogLine { "the tank is too low to drive flow_l_s out of the valve" }
 }
 
+pub data TooLong {}
+
+TooLong is Shown {
+  fn text(self) -> LogLine { "the sections are too long to add up" }
+}
+
 pub fn Route.new(line: Pipeline) -> Route {
   claim if succeeds {
     identical(result.line, line) and identical(result.grid, Grid(line))
@@ -85,6 +91,7 @@ pub fn Route.new(line: Pipeline) -> Route {
     vessels.push(section.air_vessel.map(given => Vessel(given, head, vacuum_head)))
   }
 
+  if not distance.is_finite() { fail TooLong {} }
   if not head > height { fail FlowTooLarge {} }
   Route { line, grid: cells, places, steady_heads, vessels, last_points }
 }

@@ -33,7 +33,7 @@ table pen(curve: Curve) -> Pen {
 type Panel { route: read Route, top: Int, scale: Axis }
 
 fn Panel.x(self, distance: F64) -> Text {
-  (F64(left) + F64(right - left) * distance / curves.length(@route)).to_fixed(1)
+  (F64(left) + F64(right - left) * (distance / curves.length(@route))).to_fixed(1)
 }
 
 fn Panel.y(self, value: F64) -> Text {
