@@ -199,4 +199,15 @@ test "a peak that comes many swings after the valve has shut is caught" {
   expect largest_gap(surge.lowest, record.lowest) < 0.02
 }
 
+// With no friction the waves never die down, and a higher peak can come at any time. See NOTES.md.
+test "on a main with friction, going on for three times as long finds no higher peak" {
+  var line = Pipeline { ..drawn_main(u64(each(0..12))), time_step_s: 0.03 }
+  for edit section in line.sections { section.friction_factor = 0.015 }
+  (route, closing_time) = (Route(line), line.closing_times_s[0])
+  surge = follow(route, closing_time)
+  record = record_after(route, closing_time, 3.0 * surge.duration)
+  expect largest_gap(surge.highest, record.highest) < 0.02
+  expect largest_gap(surge.lowest, record.lowest) < 0.02
+}
+
 expect follow(Route(textbook()), 1e300) fails Problem.too_many_steps
