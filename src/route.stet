@@ -62,7 +62,7 @@ pub fn Route.new(line: Pipeline) -> Route {
   steady_heads.reserve(cells.point_count())
   for index, section in line.sections {
     invariant last_points.size == index and steady_heads.size == places.size
-    invariant lays_out(places, last_points, cells.reaches)
+    invariant lays_out(places, last_points, cells.reaches)  // So far as the sections are done.
 
     spec earlier = places
     reach = cells.reaches[index]

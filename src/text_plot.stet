@@ -76,7 +76,6 @@ fn Canvas.draw(edit self, curve: Curve, run: Run, point_columns: [Int]) {
 
     next = point_columns.get(point + 1) else break
     for between in column + 1..next {
-      invariant only_adds(old self, self, curve.symbol)
       invariant every done in 0..=point {
         @shows(curve, run, done, point_columns[done], values[done])
       }

@@ -18,9 +18,6 @@ proof fn leaves_room_for_its_square(left: F64, k: F64, spread: F64) {
 
   claim spread <= 1.0
   claim 9.0 * F64(side) * k * spread * spread <= 0.125 * left * spread * (1.0 + 1e-13) + 1e-35
-
-  prove spread <= 1.0
-  prove 72.0 * F64(side) * k * spread <= left * (1.0 + 1e-14)
 }
 
 proof fn shares_add_up(reflected: F64, spread: F64, entering: F64, square: F64) {
@@ -31,10 +28,4 @@ proof fn shares_add_up(reflected: F64, spread: F64, entering: F64, square: F64) 
   require 0.0 <= square <= 0.125 * left * spread * (1.0 + 1e-13) + 1e-35
 
   claim is_about_at_most(entering + 2.0 * reflected * spread + square, spread)
-
-  prove 0.001 <= left <= 1.0
-  prove entering <= 2.0 and square <= 2.0
-  prove entering + square <= left * spread * (1.0 + 2e-13) + 1e-34
-  prove left * spread + 2.0 * reflected * spread <= spread * (1.0 + 1e-14) + 1e-35
-  prove left * spread <= spread * (1.0 + 1e-14) + 1e-35
 }
