@@ -8,6 +8,9 @@
   lets out into open air.
 - **For how long must a point stay within limits?** Also after the valve has shut. A run goes on
   until its highest and lowest pressures have stopped growing.
+- **Should a pipeline with no friction be refused, or get a caution?** Its waves never die down, so a
+  higher peak can come after any run has ended, and rule 4 then holds only for the time that was
+  followed. Real pipes have friction. It's accepted for now, so that textbook cases can be checked.
 - **What if a time passes, and a longer one fails?** The shorter is recommended, as the spec says,
   and the report warns that closing more slowly isn't always safe.
 
@@ -33,8 +36,11 @@
   takes two steps to respond.
 - A longer `time_step_s` is obeyed, with a caution, however far it changes the wave speeds. It's
   refused only if friction would take over half the flow in one step, which is unstable.
+- A change in wave speed of under a part in a trillion is rounding error, and is reported as "none".
+- A text plot puts each pressure in the nearest row, on a scale that also takes in the limits, so a
+  very high limit flattens it. Where marks share a cell, a breach wins, and then a highest pressure.
 - A description is refused if it has an unknown name, if the tank can't drive its flow out of the
-  valve, or if an air vessel would start in a vacuum.
+  valve, if an air vessel would start in a vacuum, or if its numbers are too large to calculate with.
 - A pipeline's size has no limit. A job of over about 15 billion updates of a point is announced on
   standard error before it starts. That's two seconds or more of one core's work.
 - `--svg` may not name the description.
