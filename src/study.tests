@@ -76,6 +76,22 @@ test "water vaporizes at a summit sooner when it's hot, or the air is thin" {
   expect study.runs[0].faults().vaporizes == 20
 }
 
+test "shutting at once vaporizes the water just below a tower, though its riser is one cell" {
+  // Stopping 0.22 m/s sends a dip of about 16 m up the riser, and the tank holds only 2 m.
+  pipe = Section { ..textbook().sections[0], friction_factor: 0.02 }
+  line = Pipeline {
+    tank: Tank { water_level_m: 32.0, outlet_height_m: 30.0 },
+    sections: [Section { ..pipe, length_m: 30.0 }, Section { ..pipe, length_m: 15_000.0 }],
+    flow_l_s: 7.0,
+    closing_times_s: [0.0, 5.0],
+  }
+
+  study = Study(Route(line))
+  expect study.route.grid.reaches[0].cells == 1
+  expect study.runs[0].faults().vaporizes == 0
+  expect study.recommended == 1
+}
+
 test "a tank that's level with its outlet isn't below a limit of 0 by rounding" (level: u8) {
   var line = Pipeline { ..textbook(), closing_times_s: [20.0] }
   line.tank = Tank {
