@@ -1,6 +1,6 @@
 // Descriptions that several modules' tests share.
 import random
-import ./pipeline { AirVessel, Pipeline, Section }
+import ./pipeline { AirVessel, Pipeline, Section, Tank }
 
 // A level pipe with no friction, whose answers can be worked out by hand. Water moves at 1 m/s
 // under a head of 150 m, and a wave takes 1 s to pass along its 20 cells.
@@ -74,6 +74,33 @@ pub fn drawn_main(seed: u64) -> Pipeline {
     sections,
     flow_l_s: 5.0 + 35.0 * rng.float(),
     closing_times_s: [30.0 * rng.float().powi(2)],
+    time_step_s: 0.01,
+  }
+}
+
+// Draws a main of about 40 cells, whose sections may be as steep as a tower's riser. Each is a
+// whole number of cells long, so dividing the time step changes no wave speed.
+pub fn steep_main(seed: u64) -> Pipeline {
+  var rng = random.new(seed), height = 100.0
+  var sections = List<Section>()
+  for cells in [1 + rng.below(3), 1 + rng.below(8), 20 + rng.below(20)] {
+    length_m = 10.0 * F64(cells)
+    height -= min(length_m, 30.0) * (1.2 * rng.float() - 0.2)
+    sections.push(Section {
+      length_m,
+      diameter_mm: 180.0 + 40.0 * rng.float(),
+      end_height_m: height,
+      wave_speed_m_s: 1000.0,
+      friction_factor: 0.03,
+      max_pressure_bar: 20,
+    })
+  }
+
+  Pipeline {
+    tank: Tank { water_level_m: 150.0, outlet_height_m: 100.0 },
+    sections,
+    flow_l_s: 3.0 + 4.0 * rng.float(),
+    closing_times_s: [0.0],
     time_step_s: 0.01,
   }
 }

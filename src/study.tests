@@ -1,6 +1,7 @@
 import ./model
 import ./pipeline { AirVessel, Pipeline, Section, Tank }
-import ./samples { textbook, village }
+import ./plain
+import ./samples { steep_main, textbook, village }
 
 test "each time is tried once, from the shortest" {
   study = Study(Route(Pipeline { ..textbook(), closing_times_s: [8.0, 0.0, 4.0, 8.0] }))
@@ -90,6 +91,30 @@ test "shutting at once vaporizes the water just below a tower, though its riser 
   expect study.route.grid.reaches[0].cells == 1
   expect study.runs[0].faults().vaporizes == 0
   expect study.recommended == 1
+}
+
+// Returns each section's lowest and highest pressure, in bar, which is what its verdict rests on.
+fn section_extremes(line: Pipeline) -> List<F64> {
+  study = Study(Route(line))
+  var extremes = List<F64>()
+  for section, last in study.route.last_points {
+    points = study.runs[0].points[last - study.route.grid.reaches[section].cells..=last]
+    pressures = points.flat_map(point => [point.lowest, point.highest].map(water.to_float))
+    extremes.push(pressures.min() else panic("a section has points"))
+    extremes.push(pressures.max() else panic("a section has points"))
+  }
+
+  extremes
+}
+
+// Whatever is between two points is still pipe. Too low a peak could burst it, and too high a one
+// would fail a time that's safe.
+test "a section's extremes are those of far finer cells, however suddenly the valve shuts" {
+  closing_time = each(0.0, 0.005, 0.015, 0.2)
+  line = Pipeline { ..steep_main(u64(each(0..8))), closing_times_s: [closing_time] }
+  finer = Pipeline { ..line, time_step_s: 0.001 }
+  joukowsky = 10.0 * line.flow_l_s / 31.4  // In bar.
+  expect plain.largest_gap(section_extremes(line), section_extremes(finer)) <= 0.1 * joukowsky
 }
 
 test "a tank that's level with its outlet isn't below a limit of 0 by rounding" (level: u8) {
