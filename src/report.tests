@@ -54,7 +54,7 @@ test "each run has a row, and one that vaporizes is flagged" {
   study = Study(Route(line))
   expect runs(study) == """
     Closing    Highest      at     Lowest      at  Result
-        0 s  14.91 bar    50 m  -5.10 bar    50 m  VAPORIZES at 50 m, too high at 50 m
+        0 s  14.91 bar     0 m  -5.10 bar     0 m  VAPORIZES at 0 m, too high at 0 m
         4 s   8.67 bar  1000 m   1.83 bar  1000 m  within limits
         8 s   6.42 bar  1000 m   3.48 bar  1000 m  within limits
     Where water vaporizes, the real pressures differ, and the peaks may be far higher.

@@ -2,6 +2,7 @@
 import ./pipeline { Bar, ClosingTimes }
 import ./route { Route }
 import ./schedule
+import ./sudden
 import ./surge { Surge }
 import ./tiling { Tiling }
 import ./vessel { Vessel }
@@ -80,10 +81,10 @@ fn pressure_at(route: Route, point: Size, head: F64) -> Bar {
   water.pressure_under(head - route.places[point].height) else fail surge.Problem.out_of_range
 }
 
-fn to_points(route: Route, lowest: [F64], highest: [F64]) -> List<Point> {
+fn to_points(route: Route, heads: Surge) -> List<Point> {
   List.filled_by(route.places.size, point => Point {
-    lowest: pressure_at(route, point, lowest[point]),
-    highest: pressure_at(route, point, highest[point]),
+    lowest: pressure_at(route, point, heads.lowest[point]),
+    highest: pressure_at(route, point, heads.highest[point]),
   })
 }
 
@@ -120,7 +121,7 @@ fn to_run(route: Route, limits: Frozen<List<Limits>>, closing_time: F64, followe
   Run {
     closing_time,
     vapor_pressure: route.vapor_pressure(),
-    points: to_points(route, followed.lowest, followed.highest),
+    points: to_points(route, sudden.with_spots(route, closing_time, followed)),
     limits,
     vessels: vessel_uses(route, followed.vessels),
   }

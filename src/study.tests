@@ -117,6 +117,12 @@ test "a section's extremes are those of far finer cells, however suddenly the va
   expect plain.largest_gap(section_extremes(line), section_extremes(finer)) <= 0.1 * joukowsky
 }
 
+test "a sudden closing behind a vessel sends no dip to the tank's outlet" {
+  var line = Pipeline { ..village(), closing_times_s: [0.0], time_step_s: 0.02 }
+  line.sections[each(0..3)].air_vessel = AirVessel { volume_l: 3000.0, air_l: 1600.0 }
+  expect Study(Route(line)).runs[0].points[0] == Point { lowest: 0.5884, highest: 0.5884 }
+}
+
 test "a tank that's level with its outlet isn't below a limit of 0 by rounding" (level: u8) {
   var line = Pipeline { ..textbook(), closing_times_s: [20.0] }
   line.tank = Tank {

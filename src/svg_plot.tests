@@ -3,7 +3,7 @@ import ./samples { Shapes, generated, textbook }
 
 test "each run has a panel, and only one that fails has a red mark" {
   picture = plot(Study(Route(textbook())))
-  expect picture.contains(">Closing in 0 s: too high at 50 m<")
+  expect picture.contains(">Closing in 0 s: too high at 0 m<")
   expect picture.contains(">Closing in 4 s: within limits (recommended)<")
   expect picture.contains(">Closing in 8 s: within limits<")
   expect picture.count("<path") == 1

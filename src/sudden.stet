@@ -1,0 +1,36 @@
+// What a sudden closing does between the points.
+//
+// A tank, a vessel or a joint echoes a wave, and near it the echo cancels some of that wave. So the
+// wave is first felt in full at half its front's length from the section's end. If the valve shuts
+// in under two steps, that spot is inside the end's cell, and on a slope it's worse off than either
+// of the cell's points.
+import ./route { Route }
+import ./surge { Surge }
+
+// A vessel smooths a front, so only the sections between the last one and the valve get it sharp.
+fn first_sharp_section(route: Route) -> Size {
+  last_vessel = route.vessels.find_last_where(vessel => vessel is not none) else return 0
+  last_vessel + 1
+}
+
+// Has each section's end answer for that spot too, which swings as far as the end's neighbor does.
+pub fn with_spots(route: Route, closing_time: F64, followed: Surge) -> Surge {
+  var widened = copy followed
+  cells_in = closing_time / (2.0 * route.grid.time_step)
+  if cells_in >= 1.0 { return widened }
+
+  for section in first_sharp_section(route)..route.last_points.size {
+    last = route.last_points[section]
+    first = last - route.grid.reaches[section].cells
+    for (end, neighbor) in [(first, first + 1), (last, last - 1)] {
+      // This turns the neighbor's head into one that gives the spot's pressure at the end's height.
+      steady_gap = route.steady_pressure_head(end) - route.steady_pressure_head(neighbor)
+      shift =
+        (1.0 - cells_in) * steady_gap + route.places[end].height - route.places[neighbor].height
+      widened.lowest[end] = min(widened.lowest[end], followed.lowest[neighbor] + shift)
+      widened.highest[end] = max(widened.highest[end], followed.highest[neighbor] + shift)
+    }
+  }
+
+  widened
+}
