@@ -97,6 +97,20 @@ test "a longer time that fails gets a caution" {
   expect recommendation(Study(Route(line))).contains("These fail: 5 s, 6 s.")
 }
 
+test "a coarse step gets its caution when it's why no time will do" {
+  // Three cells make the wave 11% faster, and so the surge 11% larger.
+  var line = Pipeline { ..textbook(), closing_times_s: [1.0], time_step_s: none }
+  line.sections[0].max_pressure_bar = 25
+  expect Study(Route(line)).recommended == 0
+
+  line.time_step_s = 0.3
+  expect recommendation(Study(Route(line))) == """
+    No tried closing time keeps the pipe within its limits.
+    Caution: time_step_s is coarse, and may miss peaks. Leave it out for a finer one.
+
+    """
+}
+
 test "a slow job is announced, and an ordinary one isn't" {
   var line = village()
   expect slow_notice(line, Grid(line)) is none
