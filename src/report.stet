@@ -152,6 +152,9 @@ pub fn recommendation(study: Study) -> Text {
     none => result.starts_with("No tried closing time")
   }
 
+  // Whatever the advice is, it never comes from a coarse step without saying so.
+  claim if study.route.grid.is_coarse { result.ends_with("Leave it out for a finer one.\n") }
+
   chosen = study.recommended else return "No tried closing time keeps the pipe within its limits.\n"
   time = seconds(study.runs[chosen].closing_time)
   var text =
