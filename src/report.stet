@@ -155,10 +155,13 @@ pub fn recommendation(study: Study) -> Text {
   // Whatever the advice is, it never comes from a coarse step without saying so.
   claim if study.route.grid.is_coarse { result.ends_with("Leave it out for a finer one.\n") }
 
-  chosen = study.recommended else return "No tried closing time keeps the pipe within its limits.\n"
-  time = seconds(study.runs[chosen].closing_time)
-  var text =
+  var text = if study.recommended is some(chosen) {
+    time = seconds(study.runs[chosen].closing_time)
     "Recommended closing time: {time}, with the valve's opening shrinking at an even rate.\n"
+  } else {
+    "No tried closing time keeps the pipe within its limits.\n"
+  }
+
   failures = study.longer_failures().map(longer => seconds(longer))
   if not failures.is_empty() {
     text.add("Caution: slower isn't always safer here. These fail: {failures.join(", ")}.\n")
