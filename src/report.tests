@@ -1,4 +1,4 @@
-import ./pipeline { AirVessel }
+import ./pipeline { AirVessel, Section }
 import ./samples { Shapes, generated, textbook, village }
 
 expect rounded(0.0048319, 4) == "0.004832"
@@ -107,6 +107,31 @@ test "a coarse step gets its caution when it's why no time will do" {
   expect recommendation(Study(Route(line))) == """
     No tried closing time keeps the pipe within its limits.
     Caution: time_step_s is coarse, and may miss peaks. Leave it out for a finer one.
+
+    """
+}
+
+test "shutting at once, past a small vessel, gets a caution, since finer cells find more" {
+  set_time_limit(120s)
+  pipe = Section { ..textbook().sections[0], friction_factor: 0.02, max_pressure_bar: 19.8 }
+  vessel = AirVessel { volume_l: 100.0, air_l: 10.0 }
+  line = Pipeline {
+    ..textbook(),
+    sections: [
+      Section { ..pipe, length_m: 700.0, air_vessel: vessel },
+      Section { ..pipe, length_m: 70.0 },
+    ],
+    flow_l_s: 5.0,
+    closing_times_s: [0.0],
+    time_step_s: none,
+  }
+
+  study = Study(Route(line))
+  finer = Pipeline { ..line, time_step_s: study.route.grid.time_step / 2.0 }
+  expect Study(Route(finer)).recommended is none
+  expect recommendation(study) == """
+    Recommended closing time: 0 s, with the valve's opening shrinking at an even rate.
+    Caution: a closing this sudden can make brief peaks that the cells miss.
 
     """
 }
