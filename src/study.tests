@@ -1,6 +1,7 @@
 import ./model
 import ./pipeline { AirVessel, Pipeline, Section, Tank }
 import ./plain
+import ./report
 import ./samples { steep_main, textbook, village }
 
 test "each time is tried once, from the shortest" {
@@ -115,6 +116,21 @@ test "a section's extremes are those of far finer cells, however suddenly the va
   finer = Pipeline { ..line, time_step_s: 0.001 }
   joukowsky = 10.0 * line.flow_l_s / 31.4  // In bar.
   expect plain.largest_gap(section_extremes(line), section_extremes(finer)) <= 0.1 * joukowsky
+}
+
+test "wherever finer cells find 5% more of a surge, the advice has a caution" {
+  set_time_limit(120s)
+  closing_time = each(0.0, 0.025, 0.05, 0.1)
+  var line = Pipeline { ..steep_main(u64(each(0..4))), closing_times_s: [closing_time] }
+  if each(none, 1, 2) is some(index) {
+    line.sections[index].air_vessel = AirVessel { volume_l: 100.0, air_l: 10.0 }
+  }
+
+  finer = Pipeline { ..line, time_step_s: 0.002 }
+  joukowsky = 10.0 * line.flow_l_s / 31.4  // In bar.
+  if plain.largest_gap(section_extremes(line), section_extremes(finer)) > 0.05 * joukowsky {
+    expect report.recommendation(Study(Route(line))).contains("peaks that the cells miss")
+  }
 }
 
 test "a sudden closing behind a vessel sends no dip to the tank's outlet" {
