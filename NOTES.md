@@ -30,6 +30,7 @@
 - If the valve shuts in under two time steps, the wave is felt in full inside the first and last cell
   of each section that has no vessel between it and the valve. Those sections' end points then also
   take the pressures from there, so a fault can be reported at the tank's own outlet.
+- A recommended time of under ten time steps gets a caution, unless there's a vessel at the valve.
 - A time that's listed twice is tried once, and the results go from the shortest to the longest.
 - A fault is reported at the point where it's worst. A run that vaporizes isn't also called too low.
 - Once the valve has shut, a run goes on in rounds of 20 of the pipeline's slowest swings. It ends

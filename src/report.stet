@@ -4,6 +4,7 @@ import ./grid { Grid }
 import ./pipeline { Bar, Pipeline }
 import ./route { Route }
 import ./study { Study }
+import ./sudden
 import ./surge
 import ./verdict { Run }
 
@@ -165,6 +166,11 @@ pub fn recommendation(study: Study) -> Text {
   failures = study.longer_failures().map(longer => seconds(longer))
   if not failures.is_empty() {
     text.add("Caution: slower isn't always safer here. These fail: {failures.join(", ")}.\n")
+  }
+
+  if study.recommended is some(chosen)
+      and sudden.outruns_cells(study.route, study.runs[chosen].closing_time) {
+    text.add("Caution: a closing this sudden can make brief peaks that the cells miss.\n")
   }
 
   if study.route.grid.is_coarse {

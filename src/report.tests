@@ -136,6 +136,19 @@ test "shutting at once, past a small vessel, gets a caution, since finer cells f
     """
 }
 
+test "a closing of ten steps gets no caution, and nor does a sudden one behind a vessel" {
+  var line = Pipeline { ..textbook(), flow_l_s: 5.0, time_step_s: 0.002 }
+  (closing_time, has_vessel, is_cautioned) =
+    each((0.019, false, true), (0.02, false, false), (0.0, true, false))
+  line.closing_times_s = [closing_time]
+  if has_vessel {
+    line.sections[0].air_vessel = AirVessel { volume_l: 100.0, air_l: 10.0 }
+  }
+
+  advice = recommendation(Study(Route(line)))
+  expect advice.starts_with("Recommended") and advice.contains("Caution") == is_cautioned
+}
+
 test "a slow job is announced, and an ordinary one isn't" {
   var line = village()
   expect slow_notice(line, Grid(line)) is none

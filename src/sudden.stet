@@ -7,6 +7,10 @@
 import ./route { Route }
 import ./surge { Surge }
 
+// On drawn mains, six times the cells found up to 29% more of the surge from a quicker closing than
+// this, and under 3% more from a slower one.
+const steps_to_follow = 10.0
+
 // A vessel smooths a front, so only the sections between the last one and the valve get it sharp.
 fn first_sharp_section(route: Route) -> Size {
   last_vessel = route.vessels.find_last_where(vessel => vessel is not none) else return 0
@@ -33,4 +37,11 @@ pub fn with_spots(route: Route, closing_time: F64, followed: Surge) -> Surge {
   }
 
   widened
+}
+
+// Whether a closing is too quick for the cells to follow, even with its spots. A vessel echoes its
+// front as spikes that are briefer than a step, and its spot may be between two inner points.
+pub fn outruns_cells(route: Route, closing_time: F64) -> Bool {
+  closing_time < steps_to_follow * route.grid.time_step
+    and first_sharp_section(route) < route.last_points.size
 }
