@@ -85,3 +85,10 @@ test "--svg saves a picture, but never over the description" with scenarios {
     expect run_command("pipe.json --svg missing/out.svg").exit_code == 3
   })
 }
+
+test "--svg doesn't overwrite a description that comes on standard input" with scenarios {
+  with_tool(() => {
+    expect run_command("- --svg pipe.json", input: textbook_json).exit_code == 2
+    expect read_file("pipe.json") == textbook_json
+  })
+}
