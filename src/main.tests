@@ -1,5 +1,5 @@
 // These tests run the real main on a simulated machine.
-import server/scenarios { CommandResult, read_file, run_command }
+import server/scenarios { CommandResult, read_file, run_command, write_file }
 import ./samples { textbook_json }
 
 fn with_tool(scene: fn()) {
@@ -90,5 +90,19 @@ test "--svg doesn't overwrite a description that comes on standard input" with s
   with_tool(() => {
     expect run_command("- --svg pipe.json", input: textbook_json).exit_code == 2
     expect read_file("pipe.json") == textbook_json
+  })
+}
+
+test "no run replaces a description, and any run may replace a picture" with scenarios {
+  source = each("pipe.json", "other.json", "-")
+  input = each(textbook_json, textbook_json.replace("[8, 0, 4]", "[9]"))
+  with_tool(() => {
+    write_file("other.json", input)
+    expect run_command("{source} --svg pipe.json", input: input).exit_code == 2
+    expect read_file("pipe.json") == textbook_json
+
+    write_file("out.svg", each("", "<svg/>"))
+    expect run_command("{source} --svg out.svg", input: input).exit_code == 0
+    expect read_file("out.svg") is some(picture) and picture.contains(">Closing in ")
   })
 }
