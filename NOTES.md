@@ -47,4 +47,4 @@
   valve, if an air vessel would start in a vacuum, or if its numbers are too large to calculate with.
 - A pipeline's size has no limit. A job of over about 15 billion updates of a point is announced on
   standard error before it starts. That's two seconds or more of one core's work.
-- `--svg` may not name the description.
+- `--svg` may not name a file that holds a description, whether or not it's the one being checked.

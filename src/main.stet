@@ -31,7 +31,15 @@ fn complain(exit_code: u8, message: Str) -> u8 {
 data WouldOverwrite {}
 
 WouldOverwrite is Shown {
-  fn text(self) -> LogLine { "--svg would overwrite the description" }
+  fn text(self) -> LogLine { "--svg would overwrite a description" }
+}
+
+// This goes by what's in the file, since input from a pipe has no name to compare.
+fn holds_description(path: Path) -> Bool {
+  if not (io.stat(path) is some(found) and found.kind is :file) { return false }
+  contents = io.read(path)
+  _ = pipeline.parse(contents) catch _ { return false }
+  true
 }
 
 fn read_and_study(options: Options) -> Study {
@@ -40,11 +48,7 @@ fn read_and_study(options: Options) -> Study {
     any pipeline.parse(_) returned line { identical(result.route.line, line) }
   }
 
-  if (options.file.path(), options.svg) is (some(input), some(picture))
-      and io.is_same_file(input, picture.path()) {
-    fail WouldOverwrite {}
-  }
-
+  if options.svg is some(picture) and holds_description(picture.path()) { fail WouldOverwrite {} }
   line = pipeline.parse(io.reader_or_stdin(options.file.path()).read_all())
   if report.slow_notice(line, Grid(line)) is some(notice) { io.print_error("hammer: {notice}") }
   Study(Route(line), cores.count())

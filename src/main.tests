@@ -80,7 +80,7 @@ test "--svg saves a picture, but never over the description" with scenarios {
     expect run_command("pipe.json --svg out.svg") == run_command("pipe.json")
     expect read_file("out.svg") is some(picture) and picture.count(">Closing in ") == 3
     expect run_command("pipe.json --svg ./pipe.json")
-      == CommandResult { exit_code: 2, stderr: "hammer: --svg would overwrite the description\n" }
+      == CommandResult { exit_code: 2, stderr: "hammer: --svg would overwrite a description\n" }
     expect read_file("pipe.json") == textbook_json
     expect run_command("pipe.json --svg missing/out.svg").exit_code == 3
   })
