@@ -72,6 +72,10 @@ fn main() -> u8 {
     if study.recommended is none { result != 0 } else { result != exit_none_safe }
   }
 
+  // Nor does it exit with either after refusing the description, or without reading it.
+  claim cli.read<Options>(_) called
+  claim after cli.read<Options>(_) returned _ { result > 1 or read_and_study(_) returned _ }
+
   options = cli.read<Options>("hammer") catch e { return cli.report(e) }
   study = read_and_study(options) catch e { return complain(exit_bad_input, "{e}") }
   io.write_stdout(full_report(study, options.plot_all)) catch e {
