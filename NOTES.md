@@ -8,9 +8,18 @@
   lets out into open air.
 - **For how long must a point stay within limits?** Also after the valve has shut. A run goes on
   until its highest and lowest pressures have stopped growing.
-- **Should a pipeline with no friction be refused, or get a caution?** Its waves never die down, so a
-  higher peak can come after any run has ended, and rule 4 then holds only for the time that was
-  followed. Real pipes have friction. It's accepted for now, so that textbook cases can be checked.
+- **Should a recommendation need a margin?** It has none, so a run that only just passes may not be
+  safe. A higher peak can come after a run has ended, even with friction, and finer cells can find a
+  little more. README.md has the figures. So rules 1, 2 and 4 hold only for the time and the points
+  that were followed. A margin of 5% of the surge would have covered every miss that was seen with
+  friction, but for closings that get a caution. It would also fail some times that are safe.
+- **Should a pipeline with no friction be refused, or get a caution?** Its waves never die down, so
+  late peaks are common there. Real pipes have friction. It's accepted for now, so that textbook cases
+  can be checked.
+- **Should a section be refused if it rises or falls by more than its length?** No pipe can, but it's
+  accepted. So lengths that are typed in kilometers get a recommendation that's far too short.
+- **Should a text plot leave out a limit that's far above the pressures?** It's kept, so a 100 bar
+  limit puts a 12 bar surge in two rows. The table still has the peak and the dip.
 - **What if a time passes, and a longer one fails?** The shorter is recommended, as the spec says,
   and the report warns that closing more slowly isn't always safe.
 
