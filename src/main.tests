@@ -1,9 +1,13 @@
 // These tests run the real main on a simulated machine.
 import server/scenarios { CommandResult, read_file, run_command, write_file }
-import ./samples { textbook_json }
+import ./samples { textbook_json, village_json }
 
 fn with_tool(scene: fn()) {
   scenarios.run(main, autostart: false, files: [("pipe.json", textbook_json)], scene)
+}
+
+fn village_with_step(time_step: F64) -> Text {
+  village_json.replace(`"flow_l_s"`, "\"time_step_s\": {time_step}, \"flow_l_s\"")
 }
 
 test "a description comes from a file or from standard input" with scenarios {
@@ -104,5 +108,49 @@ test "no run replaces a description, and any run may replace a picture" with sce
     write_file("out.svg", each("", "<svg/>"))
     expect run_command("{source} --svg out.svg", input: input).exit_code == 0
     expect read_file("out.svg") is some(picture) and picture.contains(">Closing in ")
+  })
+}
+
+test "the village with a step of 5 s gets a rough look, and no recommendation" with scenarios {
+  expected = """
+    Section  Length  Cells  Wave speed       Used  Adjustment
+          1   900 m      1    1150 m/s  180.0 m/s      -84.3%
+          2   650 m      1    1150 m/s  130.0 m/s      -88.7%
+          3  1240 m      1    1210 m/s  248.0 m/s      -79.5%
+    The time step is 5 s.
+
+    Closing   Highest      at    Lowest   at  Result
+        2 s  9.51 bar  2790 m  0.58 bar  0 m  within limits
+       10 s  9.51 bar  2790 m  0.58 bar  0 m  within limits
+       15 s  9.38 bar  2790 m  0.58 bar  0 m  within limits
+       20 s  9.20 bar  2790 m  0.58 bar  0 m  within limits
+       30 s  9.16 bar  2790 m  0.58 bar  0 m  within limits
+       60 s  8.25 bar  2790 m  0.58 bar  0 m  within limits
+
+    Pressure in bar, closing in 2 s: within limits
+        11 |                                     ===============================
+        10 |======================================                             ^
+         9 |                                                          ^^^^^^^^^
+         8 |                                                 ^^^^^^^^^
+         7 |                                        ^^^^^^^^^
+         6 |                      ^              ^^^
+         5 |              ^^^^^^^^ ^^^^^^^^^^                              vvvvv
+         4 |      ^^^^^^^^                   ^^^^^                vvvvvvvvv
+         3 |^^^^^^          vvvvvvvvvvvvvv               vvvvvvvvv
+         2 |        vvvvvvvv              vvvvvvvvvvvvvvv
+         1 |vvvvvvvv
+         0 |--------------------------------------------------------------------
+        -1 |~~~~~~~~~~~~~~~~~~~~~~~~~~~~~~~~~~~~~~~~~~~~~~~~~~~~~~~~~~~~~~~~~~~~
+           +--------------------------------------------------------------------
+            tank                                                   valve, 2790 m
+    ^ highest  v lowest  = upper limit  - lower limit  ~ vapor pressure  ! breach
+
+    Rough look only: time_step_s is coarse, and may miss peaks. Leave it out for a recommendation.
+
+    """
+  with_tool(() => {
+    expect run_command("- --svg out.svg", input: village_with_step(5.0))
+      == CommandResult { exit_code: 4, stdout: expected }
+    expect read_file("out.svg") is some(picture) and not picture.contains("recommended")
   })
 }

@@ -19,7 +19,7 @@ pub const textbook_json = """
 
 pub fn textbook() -> Pipeline { pipeline.parse(textbook_json) }
 
-const village_json: [u8] = embed "../examples/village.json"
+pub const village_json: Str = embed "../examples/village.json"
 
 pub fn village() -> Pipeline { pipeline.parse(village_json) }
 
