@@ -72,6 +72,11 @@ fn main() -> u8 {
     if study.recommended is none { result != 0 } else { result != exit_none_safe }
   }
 
+  // A rough look says neither that a time will do nor that none will.
+  claim every read_and_study(_) returned study {
+    if study.route.grid.is_coarse { result > 1 }
+  }
+
   // Nor does it exit with either after refusing the description, or without reading it.
   claim cli.read<Options>(_) called
   claim after cli.read<Options>(_) returned _ { result > 1 or read_and_study(_) returned _ }

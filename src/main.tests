@@ -154,3 +154,19 @@ test "the village with a step of 5 s gets a rough look, and no recommendation" w
     expect read_file("out.svg") is some(picture) and not picture.contains("recommended")
   })
 }
+
+test "no coarse step recommends a time, in words, picture or exit code" (step: u8) with scenarios {
+  // The village's chosen step is 0.00471 s. Every run fails a limit of 7 bar, and meets one of 90.
+  description = village_with_step(0.02 * (1.0 + F64(step)))
+    .replace(`"max_pressure_bar": 11`, "\"max_pressure_bar\": {each(7, 11, 90)}")
+  with_tool(() => {
+    result = run_command("- --svg out.svg", input: description)
+    expect result.exit_code == 4
+    expect result.stdout.ends_with(
+      "! breach\n\nRough look only: time_step_s is coarse, and may miss peaks. "
+        + "Leave it out for a recommendation.\n"
+    )
+    expect not ["Recommended", "No tried", "Caution"].any(word => result.stdout.contains(word))
+    expect read_file("out.svg") is some(picture) and not picture.contains("recommended")
+  })
+}

@@ -14,6 +14,8 @@ pub type Study {
   pub readonly runs: List<Run>,  // From the shortest time to the longest.
   pub readonly recommended: Size?,
 }
+  // A coarse step can miss any peak, so it gives only a rough look.
+  claim if @route.grid.is_coarse { @recommended is none }
   claim if @recommended is some(chosen) {
     chosen < @runs.size and verdict.is_acceptable(@runs[chosen])
   }
