@@ -26,7 +26,8 @@
 ## Rules that must always hold
 1. A recommended time keeps every point of my pipe within its section's limits.
 2. A run in which the water would vaporize is flagged, and is never recommended.
-3. No shorter time on my list would have done, and if any would do, one is recommended.
+3. No time is ever recommended from a coarse step, in words, in the picture or by the exit code. At
+   any other step, the shortest time that passes is.
 4. The pressures are those of the water hammer equations, and no peak is missed.
 5. Each section has a whole number of cells, and I'm told of any change to its wave speed.
 6. A plot never hides a peak or a dip.
@@ -47,8 +48,8 @@
 - A chosen time step gives about 500 cells or more, and changes no wave speed by over 1%. It's also
   short enough that friction takes at most 1% of the flow in a step, and that the quickest air vessel
   takes two steps to respond.
-- A longer `time_step_s` is obeyed, with a caution, however far it changes the wave speeds. It's
-  refused only if friction would take over half the flow in one step, which is unstable.
+- A longer `time_step_s` is coarse. It's obeyed, as a rough look, however far it changes the wave
+  speeds. It's refused only if friction would take over half the flow in one step, which is unstable.
 - A change in wave speed of under a part in a trillion is rounding error, and is reported as "none".
 - A text plot puts each pressure in the nearest row, on a scale that also takes in the limits, so a
   very high limit flattens it. Where marks share a cell, a breach wins, and then a highest pressure.

@@ -14,6 +14,7 @@ import ./text_plot
 const exit_none_safe: u8 = 1
 const exit_bad_input: u8 = 2
 const exit_output_lost: u8 = 3
+const exit_rough_look: u8 = 4
 
 // Finds the shortest valve closing time that keeps a pipeline within its pressure limits.
 data Options {
@@ -54,10 +55,10 @@ fn read_and_study(options: Options) -> Study {
   Study(Route(line), cores.count())
 }
 
-// Unless `plot_all` is set, this plots only the recommended run, or else the longest.
+// Unless `plot_all` is set, this plots only the shortest run that passes, or else the longest.
 fn full_report(study: Study, plot_all: Bool) -> Text {
   var parts: List<Text> = [report.cells(study.route.line, study.route.grid), report.runs(study)]
-  featured = study.recommended else (study.runs.size - 1)
+  featured = study.shortest_passing() else (study.runs.size - 1)
   for index, run in study.runs {
     if plot_all or index == featured { parts.push(text_plot.plot(study.route, run)) }
   }
@@ -93,5 +94,6 @@ fn main() -> u8 {
     }
   }
 
+  if study.route.grid.is_coarse { return exit_rough_look }
   if study.recommended is none { exit_none_safe } else { 0 }
 }

@@ -2,6 +2,9 @@
 import server/scenarios { CommandResult, read_file, run_command, write_file }
 import ./samples { textbook_json, village_json }
 
+// The textbook's own step is coarse, and so only gives a rough look.
+const fine_json: Text = textbook_json.replace("0.05", "0.002")
+
 fn with_tool(scene: fn()) {
   scenarios.run(main, autostart: false, files: [("pipe.json", textbook_json)], scene)
 }
@@ -12,8 +15,10 @@ fn village_with_step(time_step: F64) -> Text {
 
 test "a description comes from a file or from standard input" with scenarios {
   with_tool(() => {
-    expect run_command("pipe.json").stdout.contains("Recommended closing time: 4 s,")
-    expect run_command("-", input: textbook_json) == run_command("pipe.json")
+    write_file("fine.json", fine_json)
+    result = run_command("fine.json")
+    expect result.stdout.contains("Recommended closing time: 4 s,")
+    expect run_command("-", input: fine_json) == result
   })
 }
 
@@ -37,7 +42,7 @@ test "a route is plotted if its length can be added up, and is refused if not" w
     """
   start = """
     \{ "tank": \{ "water_level_m": 100, "outlet_height_m": 0 }, "flow_l_s": 1e-20,
-      "closing_times_s": [1], "time_step_s": 0.1, "sections":
+      "closing_times_s": [1], "sections":
     """
   with_tool(() => {
     expect run_command("- --svg out.svg", input: "{start} [{section}] }").exit_code == 0
@@ -49,14 +54,14 @@ test "a route is plotted if its length can be added up, and is refused if not" w
 
 test "the exit code says whether a time is recommended" with scenarios {
   with_tool(() => {
-    expect run_command("pipe.json").exit_code == 0
-    result = run_command("-", input: textbook_json.replace("[8, 0, 4]", "[0, 1]"))
+    expect run_command("-", input: fine_json).exit_code == 0
+    result = run_command("-", input: fine_json.replace("[8, 0, 4]", "[0, 1]"))
     expect result.exit_code == 1
     expect result.stdout.contains("No tried closing time keeps the pipe within its limits.")
   })
 }
 
-test "the recommended run is plotted, or else the longest, or all of them" with scenarios {
+test "the shortest run that passes is plotted, or else the longest, or all of them" with scenarios {
   with_tool(() => {
     one = run_command("pipe.json").stdout
     expect one.count("Pressure in bar") == 1 and one.contains("closing in 4 s: within limits")
@@ -75,7 +80,8 @@ test "the report has the cells, the runs, each run's own plot and the advice" wi
   expected = (tables + plots + [report.recommendation(study)]).join("\n")
   expect expected.contains(" +11.1%\n") and expected.contains(" VAPORIZES at ")
   with_tool(() => {
-    expect run_command("- --plot-all", input: description) == CommandResult { stdout: expected }
+    expect run_command("- --plot-all", input: description)
+      == CommandResult { exit_code: 4, stdout: expected }
   })
 }
 
@@ -106,7 +112,7 @@ test "no run replaces a description, and any run may replace a picture" with sce
     expect read_file("pipe.json") == textbook_json
 
     write_file("out.svg", each("", "<svg/>"))
-    expect run_command("{source} --svg out.svg", input: input).exit_code == 0
+    expect run_command("{source} --svg out.svg", input: input).exit_code == 4
     expect read_file("out.svg") is some(picture) and picture.contains(">Closing in ")
   })
 }

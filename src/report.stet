@@ -146,16 +146,28 @@ pub fn runs(study: Study) -> Text {
   text
 }
 
+const rough_look =
+  "Rough look only: time_step_s is coarse, and may miss peaks. Leave it out for a recommendation.\n"
+
+const sudden_caution = "Caution: a closing this sudden can make brief peaks that the cells miss.\n"
+
 pub fn recommendation(study: Study) -> Text {
   claim match study.recommended {
     some(chosen) =>
       result.starts_with("Recommended closing time: {seconds(study.runs[chosen].closing_time)},")
-    none => result.starts_with("No tried closing time")
+    none => study.route.grid.is_coarse or result.starts_with("No tried closing time")
   }
 
-  // Whatever the advice is, it never comes from a coarse step without saying so.
-  claim if study.route.grid.is_coarse { result.ends_with("Leave it out for a finer one.\n") }
+  // A coarse step gets this line and no advice, and no other step gets it.
+  claim (result == rough_look) == study.route.grid.is_coarse
 
+  // A closing that the cells can't follow is never recommended without saying so.
+  claim if study.recommended is some(chosen)
+      and sudden.outruns_cells(study.route, study.runs[chosen].closing_time) {
+    result.contains(sudden_caution)
+  }
+
+  if study.route.grid.is_coarse { return rough_look }
   var text = if study.recommended is some(chosen) {
     time = seconds(study.runs[chosen].closing_time)
     "Recommended closing time: {time}, with the valve's opening shrinking at an even rate.\n"
@@ -170,11 +182,7 @@ pub fn recommendation(study: Study) -> Text {
 
   if study.recommended is some(chosen)
       and sudden.outruns_cells(study.route, study.runs[chosen].closing_time) {
-    text.add("Caution: a closing this sudden can make brief peaks that the cells miss.\n")
-  }
-
-  if study.route.grid.is_coarse {
-    text.add("Caution: time_step_s is coarse, and may miss peaks. Leave it out for a finer one.\n")
+    text.add(sudden_caution)
   }
 
   text

@@ -60,9 +60,8 @@ test "each run has a row, and one that vaporizes is flagged" {
     Where water vaporizes, the real pressures differ, and the peaks may be far higher.
 
     """
-  expect recommendation(study) == """
+  expect recommendation(Study(Route(Pipeline { ..line, time_step_s: none }))) == """
     Recommended closing time: 4 s, with the valve's opening shrinking at an even rate.
-    Caution: time_step_s is coarse, and may miss peaks. Leave it out for a finer one.
 
     """
 }
@@ -91,13 +90,14 @@ test "a vessel cushions a sudden closing, unless it's so small that it empties" 
 
 test "a longer time that fails gets a caution" {
   // With no friction, a closing that lasts a whole swing leaves less of a dip than a longer one.
-  var line = Pipeline { ..textbook(), closing_times_s: [4.0, 5.0, 6.0, 20.0] }
+  var line = Pipeline { ..textbook(), closing_times_s: [4.0, 5.0, 6.0, 20.0], time_step_s: none }
   line.sections[0].min_pressure_bar = 13
-  expect runs(Study(Route(line))).count("too low at 1000 m") == 2
-  expect recommendation(Study(Route(line))).contains("These fail: 5 s, 6 s.")
+  study = Study(Route(line))
+  expect runs(study).count("too low at 1000 m") == 2
+  expect recommendation(study).contains("These fail: 5 s, 6 s.")
 }
 
-test "a coarse step gets its caution when it's why no time will do" {
+test "a coarse step gives a rough look when it's why no time will do" {
   // Three cells make the wave 11% faster, and so the surge 11% larger.
   var line = Pipeline { ..textbook(), closing_times_s: [1.0], time_step_s: none }
   line.sections[0].max_pressure_bar = 25
@@ -105,8 +105,7 @@ test "a coarse step gets its caution when it's why no time will do" {
 
   line.time_step_s = 0.3
   expect recommendation(Study(Route(line))) == """
-    No tried closing time keeps the pipe within its limits.
-    Caution: time_step_s is coarse, and may miss peaks. Leave it out for a finer one.
+    Rough look only: time_step_s is coarse, and may miss peaks. Leave it out for a recommendation.
 
     """
 }

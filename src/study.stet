@@ -20,7 +20,7 @@ pub type Study {
     chosen < @runs.size and verdict.is_acceptable(@runs[chosen])
   }
   claim every run in @runs {
-    if verdict.is_acceptable(run) {
+    if verdict.is_acceptable(run) and not @route.grid.is_coarse {
       @recommended is some(chosen) and not run.closing_time < @runs[chosen].closing_time
     }
   }
@@ -171,8 +171,12 @@ pub fn Study.new(take route: Route, cores: Int = 1) -> Study {
   claim if succeeds { identical(result.route, route) }
 
   runs = run_all(route, times_to_try(route.line.closing_times_s), cores)
-  Study { route, recommended: verdict.recommend(runs), runs }
+  recommended = if route.grid.is_coarse { none } else { verdict.shortest_passing(runs) }
+  Study { route, runs, recommended }
 }
+
+// Unlike `recommended`, this has an answer in a rough look too.
+pub fn Study.shortest_passing(self) -> Size? { verdict.shortest_passing(@runs) }
 
 // Returns the times that fail although they're longer than the recommended one.
 pub fn Study.longer_failures(self) -> List<F64> {

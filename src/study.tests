@@ -1,7 +1,6 @@
 import ./model
 import ./pipeline { AirVessel, Pipeline, Section, Tank }
 import ./plain
-import ./report
 import ./samples { steep_main, textbook, village }
 
 test "each time is tried once, from the shortest" {
@@ -11,7 +10,7 @@ test "each time is tried once, from the shortest" {
   // The tank gives 14.71 bar, and stopping 1 m/s at once adds 10.
   expect study.runs[0].points[20].highest == 24.70998
   expect study.runs[0].points[20].lowest == 4.70997
-  expect study.recommended == 1
+  expect study.shortest_passing() == 1
 }
 
 test "the pressures that are judged are the plain model's, at every point of a hilly route" {
@@ -50,12 +49,12 @@ test "a joint has to meet the limits of both its sections" {
   var line = Pipeline { ..textbook(), closing_times_s: [1000.0] }
   line.sections.insert(0, Section { ..line.sections[0], end_height_m: -100.0 })
   for edit section in line.sections { section.max_pressure_bar = 30 }
-  expect Study(Route(line)).recommended == 0
+  expect Study(Route(line)).shortest_passing() == 0
 
   weak = each(0, 1)
   line.sections[weak].max_pressure_bar = 24.5
   study = Study(Route(line))
-  expect study.recommended is none
+  expect study.shortest_passing() is none
   expect study.runs[0].faults().too_high == 20 + weak
 }
 
@@ -64,7 +63,7 @@ test "water vaporizes at a summit sooner when it's hot, or the air is thin" {
   var line = Pipeline { ..textbook(), closing_times_s: [0.0] }
   line.sections[0] = Section { ..line.sections[0], min_pressure_bar: -5, max_pressure_bar: 30 }
   line.sections.insert(0, Section { ..line.sections[0], end_height_m: 56.0 })
-  expect Study(Route(line)).recommended == 0
+  expect Study(Route(line)).shortest_passing() == 0
 
   study = Study(
     Route(
@@ -74,7 +73,7 @@ test "water vaporizes at a summit sooner when it's hot, or the air is thin" {
       )
     )
   )
-  expect study.recommended is none
+  expect study.shortest_passing() is none
   expect study.runs[0].faults().vaporizes == 20
 }
 
@@ -118,7 +117,8 @@ test "a section's extremes are those of far finer cells, however suddenly the va
   expect plain.largest_gap(section_extremes(line), section_extremes(finer)) <= 0.1 * joukowsky
 }
 
-test "wherever finer cells find 5% more of a surge, the advice has a caution" {
+// These cells are coarse, to be quick. `report.recommendation` claims that advice has the caution.
+test "wherever finer cells find 5% more of a surge, the closing is one that gets a caution" {
   set_time_limit(120s)
   closing_time = each(0.0, 0.025, 0.05, 0.1)
   var line = Pipeline { ..steep_main(u64(each(0..4))), closing_times_s: [closing_time] }
@@ -129,7 +129,8 @@ test "wherever finer cells find 5% more of a surge, the advice has a caution" {
   finer = Pipeline { ..line, time_step_s: 0.002 }
   joukowsky = 10.0 * line.flow_l_s / 31.4  // In bar.
   if plain.largest_gap(section_extremes(line), section_extremes(finer)) > 0.05 * joukowsky {
-    expect report.recommendation(Study(Route(line))).contains("peaks that the cells miss")
+    expect Study(Route(line)).shortest_passing() == 0
+    expect sudden.outruns_cells(Route(line), closing_time)
   }
 }
 
@@ -146,7 +147,7 @@ test "a tank that's level with its outlet isn't below a limit of 0 by rounding" 
     outlet_height_m: 150.0 + F64(level) / 7.0,
   }
 
-  expect Study(Route(line)).recommended == 0
+  expect Study(Route(line)).shortest_passing() == 0
 }
 
 test "runs that take turns give the same results, on any number of cores" {

@@ -1,8 +1,8 @@
-import ./pipeline { Bar, Section }
+import ./pipeline { Bar, Pipeline, Section }
 import ./samples { Shapes, generated, textbook }
 
 test "each run has a panel, and only one that fails has a red mark" {
-  picture = plot(Study(Route(textbook())))
+  picture = plot(Study(Route(Pipeline { ..textbook(), time_step_s: none })))
   expect picture.contains(">Closing in 0 s: too high at 0 m<")
   expect picture.contains(">Closing in 4 s: within limits (recommended)<")
   expect picture.contains(">Closing in 8 s: within limits<")

@@ -1,4 +1,4 @@
-// Judges each run, and chooses the closing time to recommend.
+// Judges each run, and finds the shortest closing time that passes.
 import ./pipeline { Bar }
 
 // The pressures that one point had during a run.
@@ -90,9 +90,9 @@ pub fn Run.passes(self) -> Bool {
   @faults() == Faults {}
 }
 
-// Returns the index of the run to recommend. The runs may be in any order.
-pub fn recommend(runs: [Run]) -> Size? {
-  // The recommended run never bursts the pipe, falls below its limit or vaporizes the water.
+// Returns the index of the shortest run that passes. The runs may be in any order.
+pub fn shortest_passing(runs: [Run]) -> Size? {
+  // The chosen run never bursts the pipe, falls below its limit or vaporizes the water.
   claim if result is some(chosen) {
     chosen < runs.size and every at in 0..runs[chosen].points.size {
       runs[chosen].points[at].highest <= runs[chosen].limits[at].max_allowed
@@ -104,7 +104,7 @@ pub fn recommend(runs: [Run]) -> Size? {
   // Nor does it empty an air vessel.
   claim if result is some(chosen) { chosen < runs.size and is_acceptable(runs[chosen]) }
 
-  // No shorter time would have done, and none is recommended only if none would do.
+  // No shorter time would have done, and none is chosen only if none would do.
   claim every run in runs {
     if is_acceptable(run) {
       result is some(chosen) and not run.closing_time < runs[chosen].closing_time

@@ -20,19 +20,19 @@ test "a pressure may reach a limit, but not pass it" {
 test "a run that vaporizes is never recommended, however low the pipe's limit is" {
   boiling = run(1.0, -0.99, 5, min_allowed: -5)
   expect boiling.faults() == Faults { vaporizes: 1 }
-  expect recommend([boiling, run(2.0, -0.98999, 5, min_allowed: -5)]) == 1
+  expect shortest_passing([boiling, run(2.0, -0.98999, 5, min_allowed: -5)]) == 1
 }
 
 test "the shortest time that passes is chosen, in any order, and the first of a tie" {
-  expect recommend([
+  expect shortest_passing([
     run(9.0, 1, 5),
     run(1.0, 1, 11),
     run(3.0, 1, 5),
     run(5.0, 1, 11),
     run(3.0, 1, 5),
   ]) == 2
-  expect recommend([run(1.0, 1, 11)]) is none
-  expect recommend([]) is none
+  expect shortest_passing([run(1.0, 1, 11)]) is none
+  expect shortest_passing([]) is none
 }
 
 test "a run that empties an air vessel doesn't pass" {

@@ -13,7 +13,10 @@ awk 'BEGIN {
   print "], \"flow_l_s\": 220, \"closing_times_s\": [5, 60, 300, 600], \"time_step_s\": 0.0136}"
 }' > main.json
 
-"$PROGRAM" main.json --svg main.svg > out
+# That step is coarse, so this is a rough look.
+code=0
+"$PROGRAM" main.json --svg main.svg > out || code=$?
+test "$code" = 4
 grep -q '^ *200 ' out
 
 # These results are from before the program was tuned. Each run is paused many times in a round, and
@@ -26,5 +29,7 @@ diff - results <<'END'
   600 s  17.29 bar  54561 m  0.98 bar  0 m  within limits
 END
 
-grep -q '^Recommended closing time: 300 s' out
+# The time that's plotted is chosen just as a recommended one is.
+grep -q '^Pressure in bar, closing in 300 s: within limits' out
+grep -q '^Rough look only: ' out
 test "$(grep -c '>Closing in ' main.svg)" = 4

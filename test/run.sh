@@ -20,6 +20,7 @@ expect_text() {
 
 examples=$(dirname "$0")/../examples
 
+echo '<svg/>' > plot.svg
 expect_exit 0 "$PROGRAM" "$examples/village.json" --svg plot.svg
 expect_text plot.svg '(recommended)'
 expect_text out 'Recommended closing time: 15 s'
