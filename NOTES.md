@@ -51,6 +51,7 @@
 - A longer `time_step_s` is coarse. It's obeyed, as a rough look, however far it changes the wave
   speeds. It's refused only if friction would take over half the flow in one step, which is unstable.
 - A change in wave speed of under a part in a trillion is rounding error, and is reported as "none".
+  Nor is a `time_step_s` coarse if it's only that much longer than the chosen one.
 - A text plot puts each pressure in the nearest row, on a scale that also takes in the limits, so a
   very high limit flattens it. Where marks share a cell, a breach wins, and then a highest pressure.
 - A description is refused if it has an unknown name, if the tank can't drive its flow out of the

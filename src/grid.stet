@@ -12,6 +12,9 @@ const wanted_steps_per_response = 2.0
 // If friction takes a larger share of the flow than this in one step, the method is unstable.
 const max_friction_per_step = 0.5
 
+// Floats can make a chosen step of 0.00012 s a hair shorter, and giving 0.00012 isn't coarse.
+const rounding_error = 1e-12
+
 pub type Cells = Size where it >= 1
 
 // A section in cells. It has a point at each end of each cell, so a joint has one on either side.
@@ -169,13 +172,20 @@ pub fn Grid.new(line: Pipeline) -> Grid {
     }
   }
 
+  // A step is coarse just when it's given, and is longer than we'd choose by more than rounding.
+  claim if succeeds {
+    choose_time_step(line) returns ours
+      and result.is_coarse == (line.time_step_s is some(given) and given > ours * (1.0 + 1e-12))
+  }
+
   chosen = choose_time_step(line)
+  longest_fine_step = chosen * (1.0 + rounding_error)
   time_step = line.time_step_s else chosen
   if time_step * friction_rate(line) > max_friction_per_step { fail Problem.unstable_step }
   reaches = line.sections.map(section => divide(section, time_step))
   Grid {
     time_step,
-    is_coarse: time_step > chosen,
+    is_coarse: line.time_step_s is some(given) and given > longest_fine_step,
     slowest_swing: slowest_swing(line, reaches, time_step),
     reaches,
   }

@@ -61,6 +61,14 @@ test "any step that's longer than the chosen one is coarse" {
   expect Grid(Pipeline { ..textbook(), time_step_s: 1.001 * chosen }).is_coarse
 }
 
+test "the chosen step isn't coarse when it's written out, though floats made it a hair shorter" {
+  var line = Pipeline { ..textbook(), time_step_s: none }
+  line.sections[0].length_m = 60.0
+  expect Grid(line).time_step < 0.00012
+  expect not Grid(Pipeline { ..line, time_step_s: 0.00012 }).is_coarse
+  expect Grid(Pipeline { ..line, time_step_s: 0.00012000001 }).is_coarse
+}
+
 test "a small air vessel shortens a chosen step" {
   // 50 ml at 160 m takes in 0.26 ml for each meter, so at 3246 s/m² it responds in 0.84 ms.
   var line = Pipeline { ..textbook(), time_step_s: none }
