@@ -176,3 +176,18 @@ test "no coarse step recommends a time, in words, picture or exit code" (step: u
     expect read_file("out.svg") is some(picture) and not picture.contains("recommended")
   })
 }
+
+test "the village with its lengths in kilometers is refused" with scenarios {
+  description = village_json.replace("900", "0.9").replace("650", "0.65").replace("1240", "1.24")
+  with_tool(() => {
+    expect run_command("-", input: description) == CommandResult {
+      exit_code: 2,
+      stderr: "hammer: \"sections[0]\": rises or falls by more than its length_m\n",
+    }
+
+    // It's still a description, which its author will want to mend.
+    write_file("km.json", description)
+    expect run_command("pipe.json --svg km.json").exit_code == 2
+    expect read_file("km.json") == description
+  })
+}
