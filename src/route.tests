@@ -1,4 +1,5 @@
-import ./samples { village }
+import ./pipeline { Section, Tank }
+import ./samples { textbook, village }
 
 test "a joint has a point on each side, at the height that was given" {
   route = Route(village())
@@ -20,4 +21,43 @@ test "a flow that the tank can't drive is refused" {
   // The 78 m between the tank's level and the valve are used up at 96.1 l/s.
   expect Route(Pipeline { ..village(), flow_l_s: 96.0 }).places.size > 0
   expect Route(Pipeline { ..village(), flow_l_s: 96.2 }) fails FlowTooLarge {}
+}
+
+// A section that's about upright. It's measured in whole millimeters, so that the rule is exact.
+data Riser { length_mm: u16, excess_mm: Int where -2 <= it <= 12, falls: Bool }
+type Risers = List<Riser> where 1 <= it.size <= 5
+
+fn with_risers(outlet_mm: Int, risers: Risers) -> Pipeline {
+  var sections = List<Section>(), height_mm = outlet_mm
+  for riser in risers {
+    length_mm = 100 + Int(riser.length_mm)
+    height_mm += (length_mm + riser.excess_mm) * if riser.falls { -1 } else { 1 }
+    sections.push(Section {
+      ..textbook().sections[0],
+      length_m: F64(length_mm) / 1000.0,
+      end_height_m: F64(height_mm) / 1000.0,
+    })
+  }
+
+  tank = Tank { water_level_m: 9000.0, outlet_height_m: F64(outlet_mm) / 1000.0 }
+  Pipeline { ..textbook(), tank, sections }
+}
+
+fn refusal(line: Pipeline) -> Text? {
+  _ = Route(line) catch e { return "{e}" }
+  none
+}
+
+test "the first section that's over 1 cm too short for its heights is refused, and no other" (
+  outlet_dm: i16,
+  risers: Risers,
+) {
+  first = risers.find_where(riser => riser.excess_mm > 10)
+  expect refusal(with_risers(100 * Int(outlet_dm), risers))
+    == first.map(index => "\"sections[{index}]\": rises or falls by more than its length_m")
+}
+
+test "a section may be upright, or just 1 cm too short" (outlet_dm: i16, length_mm: u16) {
+  riser = Riser { length_mm, excess_mm: each(0, 5, 10), falls: each(true, false) }
+  expect refusal(with_risers(100 * Int(outlet_dm), [riser])) is none
 }
