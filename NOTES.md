@@ -16,8 +16,6 @@
 - **Should a pipeline with no friction be refused, or get a caution?** Its waves never die down, so
   late peaks are common there. Real pipes have friction. It's accepted for now, so that textbook cases
   can be checked.
-- **Should a section be refused if it rises or falls by more than its length?** No pipe can, but it's
-  accepted. So lengths that are typed in kilometers get a recommendation that's far too short.
 - **Should a text plot leave out a limit that's far above the pressures?** It's kept, so a 100 bar
   limit squeezes 0 to 12 bar into two rows. The table still has the peak and the dip.
 - **What if a time passes, and a longer one fails?** The shorter is recommended, as the spec says,

@@ -3,7 +3,6 @@ import cli
 import cores
 import io
 import system
-import ./grid { Grid }
 import ./pipeline
 import ./report
 import ./route { Route }
@@ -51,8 +50,9 @@ fn read_and_study(options: Options) -> Study {
 
   if options.svg is some(picture) and holds_description(picture.path()) { fail WouldOverwrite {} }
   line = pipeline.parse(io.reader_or_stdin(options.file.path()).read_all())
-  if report.slow_notice(line, Grid(line)) is some(notice) { io.print_error("hammer: {notice}") }
-  Study(Route(line), cores.count())
+  route = Route(line)
+  if report.slow_notice(line, route.grid) is some(notice) { io.print_error("hammer: {notice}") }
+  Study(route, cores.count())
 }
 
 // Unless `plot_all` is set, this plots only the shortest run that passes, or else the longest.

@@ -191,3 +191,27 @@ test "the village with its lengths in kilometers is refused" with scenarios {
     expect read_file("km.json") == description
   })
 }
+
+// Describes a tower's main by each section's length and end height.
+fn tower_with(sections: [(F64, F64)]) -> Text {
+  described = sections.map(((length, height)) => """
+    \{ "length_m": {length}, "diameter_mm": 200, "end_height_m": {height},
+      "wave_speed_m_s": 1000, "friction_factor": 0.02, "max_pressure_bar": 10 }
+    """)
+  """
+    \{ "tank": \{ "water_level_m": 156.5, "outlet_height_m": 156 },
+      "sections": [{described.join(",")}], "flow_l_s": 25, "closing_times_s": [10] }
+    """
+}
+
+test "a riser that's 5 mm too short gets advice, and one of 15 mm is named" with scenarios {
+  with_tool(() => {
+    upright = run_command("-", input: tower_with([(30.0, 125.995), (970.0, 100.0)]))
+    expect upright.exit_code == 0
+    expect upright.stdout.contains("10 s  6.44 bar  1000 m  0.04 bar  0 m  within limits\n")
+    expect upright.stdout.ends_with("10 s, with the valve's opening shrinking at an even rate.\n")
+
+    steep = run_command("-", input: tower_with([(30.0, 125.995), (10.0, 136.015), (970.0, 100.0)]))
+    expect steep.exit_code == 2 and steep.stdout == "" and steep.stderr.contains("sections[1]")
+  })
+}

@@ -48,11 +48,33 @@ TooLong is Shown {
   fn text(self) -> LogLine { "the sections are too long to add up" }
 }
 
+pub data TooSteep { section: Size }
+
+TooSteep is Shown {
+  fn text(self) -> LogLine {
+    "\"sections[{@section}]\": rises or falls by more than its length_m"
+  }
+}
+
+// This is 1 cm, and a nanometer more so that rounding floats never refuses exactly 1 cm.
+const spare_meters = 0.01 + 1e-9
+
+// `pipeline.parse` mustn't do this, or --svg could replace a description that has this mistake.
+fn check_slopes(line: Pipeline) {
+  var height = line.tank.outlet_height_m
+  for index, section in line.sections {
+    climb = (section.end_height_m - height).abs()
+    if climb - section.length_m > spare_meters { fail TooSteep { section: index } }
+    height = section.end_height_m
+  }
+}
+
 pub fn Route.new(line: Pipeline) -> Route {
   claim if succeeds {
     identical(result.line, line) and identical(result.grid, Grid(line))
   }
 
+  check_slopes(line)
   cells = Grid(line)
   flow = grid.flow(line)
   var places = List<Place>(), steady_heads = List<F64>(), last_points = List<Size>()

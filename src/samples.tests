@@ -41,7 +41,14 @@ fn Shape.section(self) -> Section {
 pub type Shapes = List<Shape> where 1 <= it.size <= 4
 
 pub fn generated(shapes: Shapes) -> Pipeline {
-  Pipeline { ..textbook(), sections: shapes.map(shape => shape.section()), flow_l_s: 15.0 }
+  var sections = shapes.map(shape => shape.section()), height = 0.0
+  for edit section in sections {
+    // One that can't reach its height would be refused, so it's made upright.
+    height = section.end_height_m.clamp(height - section.length_m, height + section.length_m)
+    section.end_height_m = height
+  }
+
+  Pipeline { ..textbook(), sections, flow_l_s: 15.0 }
 }
 
 // Draws a main of up to 24 sections and about 500 cells, as a real job has. That's several tiles,
