@@ -154,3 +154,31 @@ test "a slow job is announced, and an ordinary one isn't" {
   line.sections[0].length_m = 0.1
   expect slow_notice(line, Grid(line)) is some(notice) and notice.contains(" million steps of ")
 }
+
+test "a time that only just passes is recommended, with a caution" {
+  var line = Pipeline { ..village(), closing_times_s: [10.0, 15.0, 20.0] }
+  line.sections[2].max_pressure_bar = 10.4  // Closing in 15 s reaches 10.27.
+  expect recommendation(Study(Route(line))) == """
+    Recommended closing time: 15 s, with the valve's opening shrinking at an even rate.
+    Caution: this time only just passes, and a later or briefer peak could break a limit.
+
+    """
+}
+
+test "a dip that nearly vaporizes gets a caution, and so does a pipe with no friction" {
+  var line = Pipeline {
+    ..textbook(),
+    flow_l_s: 17.5,
+    closing_times_s: [1.0, 8.0],
+    time_step_s: 0.0016,
+  }
+
+  line.tank.water_level_m = 50.0
+  line.sections[0] = Section { ..line.sections[0], min_pressure_bar: -2, max_pressure_bar: 16 }
+  expect recommendation(Study(Route(line))) == """
+    Recommended closing time: 1 s, with the valve's opening shrinking at an even rate.
+    Caution: this time only just passes, and a later or briefer peak could break a limit.
+    Caution: with no friction the waves never die down, so a higher peak may come later.
+
+    """
+}
