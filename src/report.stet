@@ -151,6 +151,12 @@ const rough_look =
 
 const sudden_caution = "Caution: a closing this sudden can make brief peaks that the cells miss.\n"
 
+const margin_caution =
+  "Caution: this time only just passes, and a later or briefer peak could break a limit.\n"
+
+const friction_caution =
+  "Caution: with no friction the waves never die down, so a higher peak may come later.\n"
+
 pub fn recommendation(study: Study) -> Text {
   claim match study.recommended {
     some(chosen) =>
@@ -165,6 +171,16 @@ pub fn recommendation(study: Study) -> Text {
   claim if study.recommended is some(chosen)
       and sudden.outruns_cells(study.route, study.runs[chosen].closing_time) {
     result.contains(sudden_caution)
+  }
+
+  // Nor is a time that only just passes, at any point, or any time for a pipe with no friction.
+  claim if study.recommended is some(chosen) and verdict.has_thin_margin(study.runs[chosen]) {
+    result.contains(margin_caution)
+  }
+
+  claim if study.recommended is not none
+      and (every section in study.route.line.sections { section.friction_factor == 0.0 }) {
+    result.ends_with(friction_caution)
   }
 
   if study.route.grid.is_coarse { return rough_look }

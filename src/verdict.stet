@@ -47,6 +47,16 @@ pub spec fn is_acceptable(run: Run) -> Bool {
   is_within_limits(run) and not vaporizes(run) and keeps_its_air(run)
 }
 
+// Some point comes nearer than 5% of its own swing to either limit, or to the vapor pressure.
+pub spec fn has_thin_margin(run: Run) -> Bool {
+  any at, point in run.points {
+    swing = point.highest.units - point.lowest.units
+    100 * (run.limits[at].max_allowed.units - point.highest.units) < 5 * swing
+      or 100 * (point.lowest.units - run.limits[at].min_allowed.units) < 5 * swing
+      or 100 * (point.lowest.units - run.vapor_pressure.units) < 5 * swing
+  }
+}
+
 // Returns the index of the first point with the least margin, if that margin is negative.
 inline fn worst_breach(count: Size, margin: fn(Int) -> i128) -> Size? {
   var worst: Size? = none, least: i128 = 0
