@@ -8,14 +8,6 @@
   lets out into open air.
 - **For how long must a point stay within limits?** Also after the valve has shut. A run goes on
   until its highest and lowest pressures have stopped growing.
-- **Should a recommendation need a margin?** It has none, so a run that only just passes may not be
-  safe. A higher peak can come after a run has ended, even with friction, and finer cells can find a
-  little more. README.md has the figures. So rules 1, 2 and 4 hold only for the time and the points
-  that were followed. A margin of 5% of the surge would have covered every miss that was seen with
-  friction, but for closings that get a caution. It would also fail some times that are safe.
-- **Should a pipeline with no friction be refused, or get a caution?** Its waves never die down, so
-  late peaks are common there. Real pipes have friction. It's accepted for now, so that textbook cases
-  can be checked.
 - **Should a text plot leave out a limit that's far above the pressures?** It's kept, so a 100 bar
   limit squeezes 0 to 12 bar into two rows. The table still has the peak and the dip.
 - **What if a time passes, and a longer one fails?** The shorter is recommended, as the spec says,
@@ -29,6 +21,7 @@
 4. The pressures are those of the water hammer equations, and no peak is missed.
 5. Each section has a whole number of cells, and I'm told of any change to its wave speed.
 6. A plot never hides a peak or a dip.
+7. If the recommended time only just passes, at any point of my pipe, I'm told.
 
 ## Other rules
 - Pressures are judged to the nearest pascal. One may equal a limit, but reaching the vapor pressure

@@ -184,21 +184,21 @@ pub fn recommendation(study: Study) -> Text {
   }
 
   if study.route.grid.is_coarse { return rough_look }
-  var text = if study.recommended is some(chosen) {
-    time = seconds(study.runs[chosen].closing_time)
+  chosen = study.recommended else return "No tried closing time keeps the pipe within its limits.\n"
+  run = study.runs[chosen]
+  time = seconds(run.closing_time)
+  var text =
     "Recommended closing time: {time}, with the valve's opening shrinking at an even rate.\n"
-  } else {
-    "No tried closing time keeps the pipe within its limits.\n"
-  }
 
   failures = study.longer_failures().map(longer => seconds(longer))
   if not failures.is_empty() {
     text.add("Caution: slower isn't always safer here. These fail: {failures.join(", ")}.\n")
   }
 
-  if study.recommended is some(chosen)
-      and sudden.outruns_cells(study.route, study.runs[chosen].closing_time) {
-    text.add(sudden_caution)
+  if sudden.outruns_cells(study.route, run.closing_time) { text.add(sudden_caution) }
+  if run.is_near_a_limit() { text.add(margin_caution) }
+  if study.route.line.sections.all(section => section.friction_factor == 0.0) {
+    text.add(friction_caution)
   }
 
   text

@@ -62,6 +62,7 @@ test "each run has a row, and one that vaporizes is flagged" {
     """
   expect recommendation(Study(Route(Pipeline { ..line, time_step_s: none }))) == """
     Recommended closing time: 4 s, with the valve's opening shrinking at an even rate.
+    Caution: with no friction the waves never die down, so a higher peak may come later.
 
     """
 }
@@ -131,6 +132,7 @@ test "shutting at once, past a small vessel, gets a caution, since finer cells f
   expect recommendation(study) == """
     Recommended closing time: 0 s, with the valve's opening shrinking at an even rate.
     Caution: a closing this sudden can make brief peaks that the cells miss.
+    Caution: this time only just passes, and a later or briefer peak could break a limit.
 
     """
 }
@@ -145,7 +147,8 @@ test "a closing of ten steps gets no caution, and nor does a sudden one behind a
   }
 
   advice = recommendation(Study(Route(line)))
-  expect advice.starts_with("Recommended") and advice.contains("Caution") == is_cautioned
+  expect advice.starts_with("Recommended")
+  expect advice.trim_suffix(friction_caution).contains("Caution") == is_cautioned
 }
 
 test "a slow job is announced, and an ordinary one isn't" {
@@ -181,4 +184,16 @@ test "a dip that nearly vaporizes gets a caution, and so does a pipe with no fri
     Caution: with no friction the waves never die down, so a higher peak may come later.
 
     """
+}
+
+test "friction in any one section spares that caution, and so does recommending nothing" {
+  var line = Pipeline { ..village(), closing_times_s: [2.0] }
+  for edit section in line.sections { section.friction_factor = 0.0 }
+  expect recommendation(Study(Route(line)))
+    == "No tried closing time keeps the pipe within its limits.\n"
+
+  line.closing_times_s = [60.0]
+  line.sections[each(0..3)].friction_factor = 0.02
+  advice = recommendation(Study(Route(line)))
+  expect advice.starts_with("Recommended") and not advice.contains("Caution")
 }

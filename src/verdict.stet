@@ -100,6 +100,21 @@ pub fn Run.passes(self) -> Bool {
   @faults() == Faults {}
 }
 
+// A rule of thumb for how much of a point's swing a run can miss. README.md has the figures.
+const margin_percent = 5
+
+pub fn Run.is_near_a_limit(self) -> Bool {
+  claim result == has_thin_margin(self)
+
+  for at, point in @points {
+    floor = max(@limits[at].min_allowed, @vapor_pressure)
+    room = min(difference(@limits[at].max_allowed, point.highest), difference(point.lowest, floor))
+    if 100 * room < margin_percent * difference(point.highest, point.lowest) { return true }
+  }
+
+  false
+}
+
 // Returns the index of the shortest run that passes. The runs may be in any order.
 pub fn shortest_passing(runs: [Run]) -> Size? {
   // The chosen run never bursts the pipe, falls below its limit or vaporizes the water.

@@ -48,3 +48,16 @@ test "a fault is reported where it's worst, and at the first of a tie" {
   high.points[2].highest = 18.00001
   expect high.faults().too_high == 2
 }
+
+test "a run is near a limit if a point comes within 5% of its own swing, and not at just 5%" {
+  expect not run(1.0, 4.75, 9.75).is_near_a_limit()
+  expect run(1.0, 4.74999, 9.75).is_near_a_limit()
+  expect not run(1.0, 0.25, 5.25).is_near_a_limit()
+  expect run(1.0, 0.25, 5.25001).is_near_a_limit()
+  expect not run(1.0, -0.74, 4.26, min_allowed: -5).is_near_a_limit()
+  expect run(1.0, -0.74, 4.26001, min_allowed: -5).is_near_a_limit()
+}
+
+test "a point that never moves may rest on its limit, as a tank's outlet can" {
+  expect not run(1.0, 0, 0).is_near_a_limit()
+}
