@@ -215,3 +215,16 @@ test "a riser that's 5 mm too short gets advice, and one of 15 mm is named" with
     expect steep.exit_code == 2 and steep.stdout == "" and steep.stderr.contains("sections[1]")
   })
 }
+
+fn refused(message: Str) -> CommandResult {
+  CommandResult { exit_code: 2, stderr: "hammer: {message}\n" }
+}
+
+test "a closing time of 1e308, or a flow of 500 l/s, is refused with no notice" with scenarios {
+  with_tool(() => {
+    expect run_command("-", input: village_with_step(0.0002).replace("42", "500"))
+      == refused("the tank is too low to drive flow_l_s out of the valve")
+    expect run_command("-", input: village_json.replace("2, 10, 15, 20, 30, 60", "1e308"))
+      == refused("a run would take more time steps than can be counted")
+  })
+}
