@@ -228,3 +228,25 @@ test "a closing time of 1e308, or a flow of 500 l/s, is refused with no notice" 
       == refused("a run would take more time steps than can be counted")
   })
 }
+
+// Each changes some text in the village to something that's refused without a run's results.
+const mistakes: List<(Str, Str)> = [
+  ("900", "9"),
+  ("42", "500"),
+  ("162", "1e20"),
+  ("250", "1e100"),
+  ("200", "1e20"),
+  ("60]", "60, 1e20]"),
+  ("[2,", "[1e308, 2,"),
+  ("136,", `236, "air_vessel": { "volume_l": 900, "air_l": 300 },`),
+  ("84,", `84, "air_vessel": { "volume_l": 1e101, "air_l": 1e100 },`),
+]
+
+test "a refusal that needs no run is one line, and the same for a slow job" with scenarios {
+  (right, wrong) = each(mistakes)
+  with_tool(() => {
+    quick = run_command("-", input: village_with_step(0.1).replace(right, wrong))
+    expect quick.exit_code == 2 and quick.stderr.count("\n") == 1
+    expect run_command("-", input: village_with_step(0.0002).replace(right, wrong)) == quick
+  })
+}
