@@ -51,6 +51,7 @@ fn read_and_study(options: Options) -> Study {
   if options.svg is some(picture) and holds_description(picture.path()) { fail WouldOverwrite {} }
   line = pipeline.parse(io.reader_or_stdin(options.file.path()).read_all())
   route = Route(line)
+  study.check_start(route)  // A job that will be refused isn't announced.
   if report.slow_notice(line, route.grid) is some(notice) { io.print_error("hammer: {notice}") }
   Study(route, cores.count())
 }

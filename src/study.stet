@@ -164,6 +164,13 @@ fn run_all(route: Route, times: [F64], cores: Int) -> List<Run> {
   )
 }
 
+// Fails as the study would, wherever that can be known before its runs start.
+pub fn check_start(route: Route) {
+  longest = route.line.closing_times_s.max() else panic("a pipeline has a closing time")
+  surge.check_start(Tiling(route), longest)
+  for point, head in route.steady_heads { _ = pressure_at(route, point, head) }
+}
+
 // The results are the same on any number of cores.
 pub fn Study.new(take route: Route, cores: Int = 1) -> Study {
   require cores > 0

@@ -40,8 +40,21 @@ fn steps_in(route: Route, seconds: F64) -> Int {
   (seconds / route.grid.time_step).ceil().to_int() else fail Problem.too_many_steps
 }
 
+// Returns the last step of the round that follows a step.
+fn round_end(route: Route, step: Int) -> Int {
+  round = steps_in(route, swings_per_round * route.grid.slowest_swing)
+  step.checked_add(round) else fail Problem.too_many_steps
+}
+
 pub fn Simulation.new(tiling: Tiling, closing_time: F64) -> Simulation {
   Simulation { waves: Waves(tiling, closing_time), stage_end: steps_in(tiling.route, closing_time) }
+}
+
+// Fails as a run would if its steady waves aren't finite, or its first round can't be counted.
+pub fn check_start(tiling: Tiling, closing_time: F64) {
+  var simulation = Simulation(tiling, closing_time)
+  _ = simulation.waves.run_to(tiling, 0) catch _ { fail Problem.out_of_range }
+  _ = round_end(tiling.route, simulation.stage_end)
 }
 
 // Returns about how many steps a run will take. Most runs take two rounds.
@@ -108,8 +121,7 @@ pub fn Simulation.resume(edit self, tiling: Tiling, updates: Int = updates_per_t
     return Surge { duration: F64(@steps) * route.grid.time_step, highest, lowest, vessels }
   }
 
-  round = steps_in(route, swings_per_round * route.grid.slowest_swing)
-  @stage_end = @steps.checked_add(round) else fail Problem.too_many_steps
+  @stage_end = round_end(route, @steps)
   @before = record
   none
 }
