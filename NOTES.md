@@ -47,6 +47,9 @@
   very high limit flattens it. Where marks share a cell, a breach wins, and then a highest pressure.
 - A description is refused if it has an unknown name, if the tank can't drive its flow out of the
   valve, if an air vessel would start in a vacuum, or if its numbers are too large to calculate with.
-- A pipeline's size has no limit. A job of over about 15 billion updates of a point is announced on
-  standard error before it starts. That's two seconds or more of one core's work.
+- A pipeline's size has no limit. A job of over about 50 billion updates of a point is announced on
+  standard error before it starts. That's several seconds of one core's work. The notice names the
+  step that would be chosen, rounded down so that giving it isn't coarse.
+- A refusal that can be known before the runs start comes with no notice. One for a surge that grows
+  too large to calculate can still follow it.
 - `--svg` may not name a file that holds a description, whether or not it's the one being checked.

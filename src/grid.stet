@@ -28,8 +28,9 @@ pub data Reach {
 
 pub data Grid {
   time_step: F64,
-  is_coarse: Bool,     // The description asked for a longer step than we'd have chosen.
-  slowest_swing: F64,  // In seconds.
+  longest_fine_step: F64,  // The one that we'd choose, and its rounding error.
+  is_coarse: Bool,         // The description asked for a longer step than that.
+  slowest_swing: F64,      // In seconds.
   reaches: List<Reach>,
 }
 
@@ -185,6 +186,7 @@ pub fn Grid.new(line: Pipeline) -> Grid {
   reaches = line.sections.map(section => divide(section, time_step))
   Grid {
     time_step,
+    longest_fine_step,
     is_coarse: line.time_step_s is some(given) and given > longest_fine_step,
     slowest_swing: slowest_swing(line, reaches, time_step),
     reaches,

@@ -9,10 +9,10 @@ import ./surge
 import ./verdict { Run }
 
 // Writes a number to a few significant digits, with no exponent.
-fn rounded(number: F64, digits: Int) -> Text {
+fn rounded(number: F64, digits: Int, rounding: Round = :half_up) -> Text {
   (mantissa, exponent) = number.decimal_digits() else return "{number}"
   extra = max("{mantissa.abs()}".size - digits, 0)
-  kept = mantissa.mul_div(1, 10.pow(extra), :half_up) else panic("dividing can't overflow")
+  kept = mantissa.mul_div(1, 10.pow(extra), rounding) else panic("dividing can't overflow")
   F64.from_decimal(kept, exponent + extra).without_exponent()
 }
 
@@ -60,20 +60,23 @@ pub fn cells(line: Pipeline, grid: Grid) -> Text {
   "{right_aligned(cell_rows(line, grid), 6)}The time step is {rounded(grid.time_step, 4)} s.\n"
 }
 
-// Work is counted in updates of one point, and one core takes two seconds or more over this much.
-const notable_work = 1.5e10
+// Work is counted in updates of one point, and one core takes several seconds over this much.
+const notable_work = 5e10
 const work_per_joint = 10
 const work_per_vessel = 300
 
 // One very short section or tiny air vessel can make every run slow, so say so before they start.
 pub fn slow_notice(line: Pipeline, grid: Grid) -> Text? {
-  steps = line.closing_times_s.sum(time => surge.expected_steps(grid, time))
+  steps = study.times_to_try(line.closing_times_s).sum(time => surge.expected_steps(grid, time))
   vessels = line.sections.count(section => section.air_vessel is not none)
   work_per_step =
     grid.point_count() + work_per_joint * line.sections.size + work_per_vessel * vessels
   if not steps * F64(work_per_step) > notable_work { return none }
+
+  // This is rounded down, so that giving it as time_step_s still gets a recommendation.
+  fine_step = rounded(grid.longest_fine_step, 4, :floor)
   "this will take a while: about {rounded(steps / 1e6, 2)} million steps of {grid.point_count()} points. "
-    + "A time_step_s above {rounded(grid.time_step, 4)} is quicker, but coarser."
+    + "A time_step_s above {fine_step} is quicker, but gives only a rough look."
 }
 
 pub fn seconds(time: F64) -> Text { "{time.abs().without_exponent()} s" }

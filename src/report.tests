@@ -158,6 +158,35 @@ test "a slow job is announced, and an ordinary one isn't" {
   expect slow_notice(line, Grid(line)) is some(notice) and notice.contains(" million steps of ")
 }
 
+test "the notice starts at 50 billion updates, and names the step that would be chosen" {
+  // These two come to 47 billion, and then to 52 billion.
+  var line = Pipeline { ..village(), closing_times_s: [15.0, 20.0], time_step_s: 0.0002 }
+  expect slow_notice(line, Grid(line)) is none
+  line.closing_times_s = [15.0, 100.0]
+  expect slow_notice(line, Grid(line))
+    == "this will take a while: about 4.4 million steps of 11866 points. "
+      + "A time_step_s above 0.00471 is quicker, but gives only a rough look."
+}
+
+test "a time that's listed again adds no work" {
+  line = Pipeline { ..village(), closing_times_s: [15.0, 15.0, 15.0], time_step_s: 0.0002 }
+  expect slow_notice(line, Grid(line)) is none
+}
+
+test "the step that a notice names isn't coarse, and one just above it is" (shapes: Shapes) {
+  line = Pipeline {
+    ..generated(shapes),
+    closing_times_s: [1e12],
+    time_step_s: each(none, 1e-5, 0.1),
+  }
+
+  notice = slow_notice(line, Grid(line)) else panic("it's slow")
+  rest = notice.cut_text(" above ").1 else panic("it names a step")
+  named = number_in(rest.cut(' ').0)
+  expect not Grid(Pipeline { ..line, time_step_s: named }).is_coarse
+  expect Grid(Pipeline { ..line, time_step_s: 1.0011 * named }).is_coarse
+}
+
 test "a time that only just passes is recommended, with a caution" {
   var line = Pipeline { ..village(), closing_times_s: [10.0, 15.0, 20.0] }
   line.sections[2].max_pressure_bar = 10.4  // Closing in 15 s reaches 10.27.

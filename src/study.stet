@@ -130,7 +130,7 @@ fn to_run(route: Route, limits: Frozen<List<Limits>>, closing_time: F64, followe
 }
 
 // Returns each listed time once, from the shortest.
-fn times_to_try(listed: ClosingTimes) -> List<F64> {
+pub fn times_to_try(listed: ClosingTimes) -> List<F64> {
   claim every time in listed { result.has(time) }
   claim every time in result {
     any given in listed { time == given }
