@@ -151,6 +151,16 @@ test "a closing of ten steps gets no caution, and nor does a sudden one behind a
   expect advice.trim_suffix(friction_caution).contains("Caution") == is_cautioned
 }
 
+test "a vessel at the valve smooths a sudden closing, whatever other vessels there are" {
+  var line = Pipeline { ..village(), closing_times_s: [0.0] }
+  line.sections[0].air_vessel = AirVessel { volume_l: 900.0, air_l: 300.0 }
+  line.sections[2].air_vessel = AirVessel { volume_l: 3000.0, air_l: 1600.0 }
+  study = Study(Route(line))
+  expect runs(study).ends_with("0 s  10.19 bar  2790 m  0.58 bar  0 m  within limits\n")
+  expect recommendation(study)
+    == "Recommended closing time: 0 s, with the valve's opening shrinking at an even rate.\n"
+}
+
 test "a slow job is announced, and an ordinary one isn't" {
   var line = village()
   expect slow_notice(line, Grid(line)) is none

@@ -13,6 +13,9 @@ const steps_to_follow = 10.0
 
 // A vessel smooths a front, so only the sections between the last one and the valve get it sharp.
 fn first_sharp_section(route: Route) -> Size {
+  claim every section in result..route.vessels.size { route.vessels[section] is none }
+  claim result == 0 or route.vessels[result - 1] is not none
+
   last_vessel = route.vessels.find_last_where(vessel => vessel is not none) else return 0
   last_vessel + 1
 }
