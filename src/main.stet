@@ -48,6 +48,11 @@ fn read_and_study(options: Options) -> Study {
     any pipeline.parse(_) returned line { identical(result.route.line, line) }
   }
 
+  // If a job has a notice, that's printed before its runs start.
+  claim before Study.new(_, _) {
+    report.slow_notice(_, _) returned none or io.print_error(_) called
+  }
+
   if options.svg is some(picture) and holds_description(picture.path()) { fail WouldOverwrite {} }
   line = pipeline.parse(io.reader_or_stdin(options.file.path()).read_all())
   route = Route(line)

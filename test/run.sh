@@ -57,3 +57,18 @@ expect_exit 0 env STET_CORES=1 "$PROGRAM" "$examples/village.json" --plot-all
 mv out alone
 expect_exit 0 env STET_CORES=4 "$PROGRAM" "$examples/village.json" --plot-all
 cmp alone out
+
+# A quick job isn't announced, and a slow one is. It's stopped once it has been, and
+# slow/fine_village.sh runs it to its end.
+test ! -s err
+sed 's/2, 10, //; s/"flow_l_s"/"time_step_s": 0.0002, &/' "$examples/village.json" > slow.json
+"$PROGRAM" slow.json > out 2> err &
+job=$!
+for _ in $(seq 300); do
+  if grep -q 'rough look' err; then break; fi
+  sleep 0.1
+done
+kill "$job" 2> /dev/null || true
+wait "$job" 2> /dev/null || true
+expect_text err 'hammer: this will take a while: about 8.2 million steps of 11866 points.'
+expect_text err 'A time_step_s above 0.00471 is quicker, but gives only a rough look.'
