@@ -79,9 +79,9 @@ fn main() -> u8 {
     if study.recommended is none { result != 0 } else { result != exit_none_safe }
   }
 
-  // A rough look says neither that a time will do nor that none will.
+  // A rough look says neither that a time will do nor that none will, and no other study is one.
   claim every read_and_study(_) returned study {
-    if study.route.grid.is_coarse { result > 1 }
+    if study.route.grid.is_coarse { result > 1 } else { result != exit_rough_look }
   }
 
   // Nor does it exit with either after refusing the description, or without reading it.
