@@ -1,17 +1,11 @@
 # Notes
 
 ## Open questions about the spec
-- **How does the valve close?** The spec doesn't say, so its effective opening shrinks at an even
-  rate. Many gate and ball valves throttle only near the end of their travel, which gives a larger
-  surge. The report says what it assumed.
-- **Where does the water go?** The spec names only a supply tank, so the valve is at the far end and
-  lets out into open air.
-- **For how long must a point stay within limits?** Also after the valve has shut. A run goes on
-  until its highest and lowest pressures have stopped growing.
-- **Should a text plot leave out a limit that's far above the pressures?** It's kept, so a 100 bar
-  limit squeezes 0 to 12 bar into two rows. The table still has the peak and the dip.
-- **What if a time passes, and a longer one fails?** The shorter is recommended, as the spec says,
-  and the report warns that closing more slowly isn't always safe.
+- **Should the step that a report prints be safe to give back?** It's rounded to the nearest, so
+  surveyed_main.json prints 0.004899 s, which is a hair coarse as a `time_step_s`. The slow notice
+  rounds down, and says 0.004898.
+- **Should a vessel that nearly empties get a caution too?** It doesn't, since "only just passes" goes
+  by the pressures alone.
 
 ## Rules that must always hold
 1. A recommended time keeps every point of my pipe within its section's limits.
@@ -23,7 +17,11 @@
 6. A plot never hides a peak or a dip.
 7. If the recommended time only just passes, at any point of my pipe, I'm told.
 
+Rules 1, 2, 4 and 7 are about the time and the points that were followed. README.md says how close
+that is.
+
 ## Other rules
+- If a time passes and a longer one fails, the shorter is recommended, with a caution.
 - Pressures are judged to the nearest pascal. One may equal a limit, but reaching the vapor pressure
   counts as vaporizing. The table rounds the highest up and the lowest down.
 - A pressure that's within rounding error of half a pascal may be rounded either way.
@@ -35,7 +33,8 @@
 - A time that's listed twice is tried once, and the results go from the shortest to the longest.
 - A fault is reported at the point where it's worst. A run that vaporizes isn't also called too low.
 - Once the valve has shut, a run goes on in rounds of 20 of the pipeline's slowest swings. It ends
-  after a round in which no point's extremes moved by over 1 cm of water, or the water vaporized.
+  after a round in which no point's extremes moved by over 1 cm of water, or the water vaporized, and
+  no sooner.
 - A chosen time step gives about 500 cells or more, and changes no wave speed by over 1%. It's also
   short enough that friction takes at most 1% of the flow in a step, and that the quickest air vessel
   takes two steps to respond.
@@ -43,7 +42,7 @@
   speeds. It's refused only if friction would take over half the flow in one step, which is unstable.
 - A change in wave speed of under a part in a trillion is rounding error, and is reported as "none".
   Nor is a `time_step_s` coarse if it's only that much longer than the chosen one.
-- A text plot puts each pressure in the nearest row, on a scale that also takes in the limits, so a
+- A text plot puts each pressure in the nearest row, on a scale that also takes in every limit, so a
   very high limit flattens it. Where marks share a cell, a breach wins, and then a highest pressure.
 - A description is refused if it has an unknown name, if the tank can't drive its flow out of the
   valve, if an air vessel would start in a vacuum, or if its numbers are too large to calculate with.
