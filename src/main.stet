@@ -84,7 +84,7 @@ fn main() -> u8 {
     if study.route.grid.is_coarse { result > 1 } else { result != exit_rough_look }
   }
 
-  // Nor does it exit with either after refusing the description, or without reading it.
+  // It never exits with 0 or 1 after refusing the description, or without reading it.
   claim cli.read<Options>(_) called
   claim after cli.read<Options>(_) returned _ { result > 1 or read_and_study(_) returned _ }
 

@@ -162,7 +162,7 @@ test "the village with a step of 5 s gets a rough look, and no recommendation" w
 }
 
 test "no coarse step recommends a time, in words, picture or exit code" (step: u8) with scenarios {
-  // The village's chosen step is 0.00471 s. Every run fails a limit of 7 bar, and meets one of 90.
+  // The village's chosen step is 0.00471 s. No run meets a limit of 7 bar.
   description = village_with_step(0.02 * (1.0 + F64(step)))
     .replace(`"max_pressure_bar": 11`, "\"max_pressure_bar\": {each(7, 11, 90)}")
   with_tool(() => {
