@@ -1,11 +1,9 @@
 # Notes
 
 ## Open questions about the spec
-- **Should the step that a report prints be safe to give back?** It's rounded to the nearest, so
-  surveyed_main.json prints 0.004899 s, which is a hair coarse as a `time_step_s`. The slow notice
-  rounds down, and says 0.004898.
-- **Should a vessel that nearly empties get a caution too?** It doesn't, since "only just passes" goes
-  by the pressures alone.
+- **Is "any one time step" one of the run's own steps, or any stretch of that length?** It's taken as
+  the run's own, counted from when the valve starts to move. So a brief fall that straddles two steps
+  counts as two smaller ones, and one of up to a fifth can go without a caution.
 
 ## Rules that must always hold
 1. A recommended time keeps every point of my pipe within its section's limits.
@@ -15,7 +13,11 @@
 4. The pressures are those of the water hammer equations, and no peak is missed.
 5. Each section has a whole number of cells, and I'm told of any change to its wave speed.
 6. A plot never hides a peak or a dip.
-7. If the recommended time only just passes, at any point of my pipe, I'm told.
+7. If the recommended time only just passes, at any point of my pipe or in any vessel, I'm told.
+8. Whatever its curve and stages, the valve starts at my steady flow, its opening never grows, and
+   it's shut by the closing time.
+9. A closing that's too sudden for the cells is never recommended without its caution, however long
+   the whole travel takes.
 
 Rules 1, 2, 4 and 7 are about the time and the points that were followed. README.md says how close
 that is.
@@ -30,14 +32,23 @@ that is.
   of each section that has no vessel between it and the valve. Those sections' end points then also
   take the pressures from there, so a fault can be reported at the tank's own outlet.
 - A recommended time of under ten time steps gets a caution, unless there's a vessel at the valve.
+- With `valve`, those two rules go by the largest fall of its opening in one step, in either stage,
+  and not by the closing time. Over a half is judged as 0 s is, and over a tenth gets the caution.
+- A valve's *opening* is the flow that it and its outlet would pass at the steady pressure, as a share
+  of the steady flow. The outlet loses whatever steady pressure the fully open valve doesn't.
+- A vessel only just passes if under 5% of its volume is ever water, even at the start. Exactly 5% is
+  enough, to a part in a trillion.
+- The positions at which a valve cuts the flow by a tenth and by half count the pipe's friction. On a
+  tie, along a flat part of the curve or between two decimals, they're the most open.
 - A time that's listed twice is tried once, and the results go from the shortest to the longest.
 - A fault is reported at the point where it's worst. A run that vaporizes isn't also called too low.
-- Once the valve has shut, a run goes on in rounds of 20 of the pipeline's slowest swings. It ends
-  after a round in which no point's extremes moved by over 1 cm of water, or the water vaporized, and
-  no sooner.
+- From the closing time, even if the Kv reached 0 sooner, a run goes on in rounds of 20 of the
+  pipeline's slowest swings. It ends after a round in which no point's extremes moved by over 1 cm of
+  water, or the water vaporized, and no sooner.
 - A chosen time step gives about 500 cells or more, and changes no wave speed by over 1%. It's also
   short enough that friction takes at most 1% of the flow in a step, and that the quickest air vessel
-  takes two steps to respond.
+  takes two steps to respond. The valve doesn't affect it.
+- The report rounds a chosen step down, so that it's safe to give back, and a given one to the nearest.
 - A longer `time_step_s` is coarse. It's obeyed, as a rough look, however far it changes the wave
   speeds. It's refused only if friction would take over half the flow in one step, which is unstable.
 - A change in wave speed of under a part in a trillion is rounding error, and is reported as "none".
@@ -46,9 +57,12 @@ that is.
   very high limit flattens it. Where marks share a cell, a breach wins, and then a highest pressure.
 - A description is refused if it has an unknown name, if the tank can't drive its flow out of the
   valve, if an air vessel would start in a vacuum, or if its numbers are too large to calculate with.
+- A `valve` is refused for its `curve`, then for its `first_stage`, and then for being too small to
+  pass the steady flow. A tank that's too low is refused before any of those.
 - A pipeline's size has no limit. A job of over about 50 billion updates of a point is announced on
   standard error before it starts. That's several seconds of one core's work. The notice names the
   step that would be chosen, rounded down so that giving it isn't coarse.
 - A refusal that can be known before the runs start comes with no notice. One for a surge that grows
   too large to calculate can still follow it.
-- `--svg` may not name a file that holds a description, whether or not it's the one being checked.
+- `--svg` may not name a file that holds a description, whether or not it's the one being checked,
+  and even if its slopes or its valve's numbers would be refused.
