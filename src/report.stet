@@ -56,8 +56,12 @@ fn cell_rows(line: Pipeline, grid: Grid) -> List<List<Text>> {
   rows
 }
 
+// This is rounded down, so that giving it as time_step_s still gets a recommendation.
+fn chosen_step(grid: Grid) -> Text { rounded(grid.longest_fine_step, 4, :floor) }
+
 pub fn cells(line: Pipeline, grid: Grid) -> Text {
-  "{right_aligned(cell_rows(line, grid), 6)}The time step is {rounded(grid.time_step, 4)} s.\n"
+  step = if line.time_step_s is none { chosen_step(grid) } else { rounded(grid.time_step, 4) }
+  "{right_aligned(cell_rows(line, grid), 6)}The time step is {step} s.\n"
 }
 
 // Work is counted in updates of one point, and one core takes several seconds over this much.
@@ -73,10 +77,8 @@ pub fn slow_notice(line: Pipeline, grid: Grid) -> Text? {
     grid.point_count() + work_per_joint * line.sections.size + work_per_vessel * vessels
   if not steps * F64(work_per_step) > notable_work { return none }
 
-  // This is rounded down, so that giving it as time_step_s still gets a recommendation.
-  fine_step = rounded(grid.longest_fine_step, 4, :floor)
   "this will take a while: about {rounded(steps / 1e6, 2)} million steps of {grid.point_count()} points. "
-    + "A time_step_s above {fine_step} is quicker, but gives only a rough look."
+    + "A time_step_s above {chosen_step(grid)} is quicker, but gives only a rough look."
 }
 
 pub fn seconds(time: F64) -> Text { "{time.abs().without_exponent()} s" }

@@ -44,6 +44,27 @@ test "each section's printed speed and adjustment follow from its printed cells"
   }
 }
 
+fn printed_step(line: Pipeline) -> F64 {
+  text = cells(line, Grid(line))
+  rest = text.cut_text("The time step is ").1 else panic("it names a step")
+  number_in(rest.cut(' ').0)
+}
+
+test "a chosen step is rounded down, but not over a rounding error, and a given one isn't" {
+  var line = Pipeline { ..textbook(), time_step_s: none }
+  line.sections[0].length_m = 2449.4
+  expect printed_step(line) == 0.004898
+  expect printed_step(Pipeline { ..line, time_step_s: 0.0048988 }) == 0.004899
+  line.sections[0].length_m = 60.0
+  expect printed_step(line) == 0.00012
+}
+
+test "a chosen step is safe to give back as it's printed" (shapes: Shapes) {
+  line = Pipeline { ..generated(shapes), time_step_s: none }
+  expect not Grid(Pipeline { ..line, time_step_s: printed_step(line) }).is_coarse
+  expect Grid(Pipeline { ..line, time_step_s: 1.0011 * printed_step(line) }).is_coarse
+}
+
 expect bar(10.00001, :ceiling) == "10.01 bar"
 expect bar(-0.00001, :floor) == "-0.01 bar"
 
