@@ -178,8 +178,12 @@ pub fn recommendation(study: Study) -> Text {
     result.contains(sudden_caution)
   }
 
-  // Nor is a time that only just passes, at any point, or any time for a pipe with no friction.
+  // Nor is a time that only just passes, anywhere, or any time for a pipe with no friction.
   claim if study.recommended is some(chosen) and verdict.has_thin_margin(study.runs[chosen]) {
+    result.contains(margin_caution)
+  }
+
+  claim if study.recommended is some(chosen) and verdict.nearly_empties(study.runs[chosen]) {
     result.contains(margin_caution)
   }
 

@@ -257,3 +257,13 @@ test "friction in any one section spares that caution, and so does recommending 
   advice = recommendation(Study(Route(line)))
   expect advice.starts_with("Recommended") and not advice.contains("Caution")
 }
+
+test "a vessel that nearly empties gets a caution, and one that starts at 5% and fills doesn't" {
+  (air_l, closing_time, is_cautioned) =
+    each((600.0, 5.0, true), (550.0, 5.0, false), (665.0, 300.0, false), (665.1, 300.0, true))
+  var line = Pipeline { ..village(), closing_times_s: [closing_time] }
+  line.sections[2].max_pressure_bar = 16
+  line.sections[2].air_vessel = AirVessel { volume_l: 700.0, air_l }
+  advice = recommendation(Study(Route(line)))
+  expect advice.starts_with("Recommended") and advice.contains(margin_caution) == is_cautioned
+}

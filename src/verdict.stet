@@ -57,6 +57,11 @@ pub spec fn has_thin_margin(run: Run) -> Bool {
   }
 }
 
+// Some vessel's water falls below 5% of its volume, by more than rounding.
+pub spec fn nearly_empties(run: Run) -> Bool {
+  any vessel in run.vessels { 1.0 - vessel.most_air_l / vessel.volume_l < 0.05 - 1e-12 }
+}
+
 // Returns the index of the first point with the least margin, if that margin is negative.
 inline fn worst_breach(count: Size, margin: fn(Int) -> i128) -> Size? {
   var worst: Size? = none, least: i128 = 0
@@ -103,8 +108,12 @@ pub fn Run.passes(self) -> Bool {
 // A rule of thumb for how much of a point's swing a run can miss. README.md has the figures.
 const margin_percent = 5
 
+// This is a hair under 5%, so that rounding floats never cautions a vessel that starts at just
+// that.
+const least_water_share = 0.05 - 1e-12
+
 pub fn Run.is_near_a_limit(self) -> Bool {
-  claim result == has_thin_margin(self)
+  claim result == (has_thin_margin(self) or nearly_empties(self))
 
   for at, point in @points {
     floor = max(@limits[at].min_allowed, @vapor_pressure)
@@ -112,7 +121,7 @@ pub fn Run.is_near_a_limit(self) -> Bool {
     if 100 * room < margin_percent * difference(point.highest, point.lowest) { return true }
   }
 
-  false
+  @vessels.any(vessel => 1.0 - vessel.most_air_l / vessel.volume_l < least_water_share)
 }
 
 // Returns the index of the shortest run that passes. The runs may be in any order.

@@ -61,3 +61,10 @@ test "a run is near a limit if a point comes within 5% of its own swing, and not
 test "a point that never moves may rest on its limit, as a tank's outlet can" {
   expect not run(1.0, 0, 0).is_near_a_limit()
 }
+
+test "a run is near a limit if any vessel's water falls below 5%, and not at just 5%" {
+  (most_air_l, is_near) = each((665.0, false), (665.001, true))
+  var vessels = List.filled(2, VesselUse { point: 2, most_air_l: 10.0, volume_l: 700.0 })
+  vessels[each(0, 1)].most_air_l = most_air_l
+  expect Run { ..run(1.0, 1, 5), vessels }.is_near_a_limit() == is_near
+}
