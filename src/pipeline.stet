@@ -43,6 +43,12 @@ pub data Section {
 pub data AirVessel { volume_l: Positive, air_l: Positive, gas_exponent: GasExponent = 1.2 }
   where air_l < volume_l, "needs a volume_l above its air_l"
 
+// valve.stet checks its numbers.
+pub data GivenValve { curve: List<CurvePoint> }
+
+// At Q m³/h, the valve loses (Q/Kv)² bar.
+pub data CurvePoint { open_percent: F64, kv_m3_h: F64 }
+
 pub Pipeline is Json
 pub Tank is Json
 pub Section is Json

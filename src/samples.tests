@@ -1,6 +1,6 @@
 // Descriptions that several modules' tests share.
 import random
-import ./pipeline { AirVessel, Pipeline, Section, Tank }
+import ./pipeline { AirVessel, CurvePoint, GivenValve, Pipeline, Section, Tank }
 
 // A level pipe with no friction, whose answers can be worked out by hand. Water moves at 1 m/s
 // under a head of 150 m, and a wave takes 1 s to pass along its 20 cells.
@@ -22,6 +22,35 @@ pub fn textbook() -> Pipeline { pipeline.parse(textbook_json) }
 pub const village_json: Str = embed "../examples/village.json"
 
 pub fn village() -> Pipeline { pipeline.parse(village_json) }
+
+// Each point is a percent and its Kv.
+pub fn with_curve(points: [(F64, F64)]) -> GivenValve {
+  GivenValve {
+    curve: points.map(((open_percent, kv_m3_h)) => CurvePoint { open_percent, kv_m3_h }),
+  }
+}
+
+pub fn gate() -> GivenValve {
+  with_curve([(10.0, 130.0), (25.0, 390.0), (50.0, 1100.0), (75.0, 3100.0), (100.0, 5000.0)])
+}
+
+// The makings of a generated valve, whose curve may have flat parts and cliffs anywhere.
+pub data ValveShape { pieces: Pieces }
+pub data Piece { width: u8, rise: u8? }
+pub type Pieces = List<Piece> where 1 <= it.size <= 6
+
+pub fn ValveShape.valve(self) -> GivenValve {
+  whole = @pieces.sum(piece => 1 + Int(piece.width))
+  var points = List<(F64, F64)>(), done = 0, kv = 0.0
+  for piece in @pieces {
+    done += 1 + Int(piece.width)
+    kv += F64(piece.rise else 0).powi(2) / 8.0
+    if done == whole { kv = max(kv, 30.0) }  // Less could be too small for a generated pipeline.
+    points.push((F64(100 * done) / F64(whole), kv))
+  }
+
+  with_curve(points)
+}
 
 // The makings of a generated section, which may be level, rough or very short.
 pub data Shape { length: u8, diameter: u8, height: u8, wave_speed: u8, friction: u8, air: u8? }

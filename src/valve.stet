@@ -1,0 +1,74 @@
+// A real valve, and the fixed outlet just past it.
+//
+// Its opening is the flow that the two would pass at the steady pressure, as a share of the steady
+// flow. Both losses go with the flow's square, so they act as one ideal valve with that opening.
+import ./joints
+import ./pipeline { CurvePoint, GivenValve }
+
+pub type Valve {
+  curve: List<CurvePoint>,  // It starts at 0%, whether or not that was listed.
+  steady_kv: F64,           // That of the fully open valve and the outlet together.
+}
+
+pub table Problem | message: LogLine {
+  bad_percents    | "\"valve.curve\": open_percent must rise strictly, from 0 or more, to 100"
+  bad_kvs         | "\"valve.curve\": kv_m3_h must be 0 at 0% open, never be negative or fall, and end above 0"
+  too_small       | "the valve is too small to pass flow_l_s, even when it's fully open"
+}
+
+Problem is Shown {
+  fn text(self) -> LogLine { @message }
+}
+
+fn whole_curve(listed: [CurvePoint]) -> List<CurvePoint> {
+  last = listed.last() else fail Problem.bad_percents
+  var curve = copy listed
+  if listed[0].open_percent != 0.0 {
+    curve.insert(0, CurvePoint { open_percent: 0.0, kv_m3_h: 0.0 })
+  }
+
+  if last.open_percent != 100.0 { fail Problem.bad_percents }
+  for at in 1..curve.size {
+    if not curve[at - 1].open_percent < curve[at].open_percent { fail Problem.bad_percents }
+    if not curve[at - 1].kv_m3_h <= curve[at].kv_m3_h { fail Problem.bad_kvs }
+  }
+
+  if curve[0].kv_m3_h != 0.0 or not 0.0 < last.kv_m3_h < F64.infinity() { fail Problem.bad_kvs }
+  curve
+}
+
+// `pipeline.parse` mustn't make these refusals, or --svg could replace a description that gets one.
+pub fn Valve.new(given: GivenValve, flow_l_s: F64, steady_bar: F64) -> Valve {
+  curve = whole_curve(given.curve)
+  steady_kv = 3.6 * flow_l_s / steady_bar.sqrt()
+  if not 0.0 <= steady_kv <= curve[curve.size - 1].kv_m3_h { fail Problem.too_small }
+  Valve { curve, steady_kv }
+}
+
+// Goes a share of the way from `low` to `high`. Without the `min`, rounding could overshoot.
+fn between(low: F64, high: F64, share: F64) -> F64 { min(low + (high - low) * share, high) }
+
+fn share_of_way(low: F64, high: F64, value: F64) -> F64 { (value - low) / (high - low) }
+
+fn Valve.full_kv(self) -> F64 { @curve[@curve.size - 1].kv_m3_h }
+
+fn Valve.kv_at(self, percent: F64) -> F64 {
+  next = @curve.partition_point(point => point.open_percent <= percent)
+  high = @curve.get(next) else return @full_kv()
+  low = @curve[next - 1]
+  between(low.kv_m3_h, high.kv_m3_h, share_of_way(low.open_percent, high.open_percent, percent))
+}
+
+// Returns what the valve alone would lose at the steady flow, as a share of the steady pressure.
+fn Valve.loss(self, kv: F64) -> F64 {
+  ratio = @steady_kv / kv
+  ratio * ratio
+}
+
+fn Valve.opening_with(self, kv: F64) -> F64 {
+  if kv == 0.0 { 0.0 } else { 1.0 / (1.0 + (@loss(kv) - @loss(@full_kv()))).sqrt() }
+}
+
+pub fn Valve.opening(self, time: F64, closing_time: F64) -> F64 {
+  @opening_with(@kv_at(100.0 * joints.opening(time, closing_time)))
+}
