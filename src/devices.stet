@@ -1,4 +1,5 @@
 // The valve and the air vessels during one run. Unlike other joints, they change as it goes on.
+import ./closing { Closing }
 import ./grid
 import ./joints { Beyond, Joint }
 import ./route { Route }
@@ -9,7 +10,7 @@ pub type Devices {
   tank_level: F64,
   valve_height: F64,
   time_step: F64,
-  closing_time: F64,
+  closing: Closing,
   open_coefficient: F64,  // The valve's, before it starts to close.
   pub readonly vessels: List<Vessel?>,
 }
@@ -20,18 +21,13 @@ pub fn Devices.new(route: Route, closing_time: F64) -> Devices {
     tank_level: route.line.tank.water_level_m,
     valve_height: route.places[valve].height,
     time_step: route.grid.time_step,
-    closing_time,
+    closing: Closing(route, closing_time),
     open_coefficient: grid.flow(route.line) / route.steady_pressure_head(valve).sqrt(),
     vessels: route.vessels,
   }
 }
 
-// The flow is steady up to step 0.
-inline fn Devices.opening(self, step: Int) -> F64 {
-  if step <= 0 { 1.0 } else { joints.opening(F64(step) * @time_step, @closing_time) }
-}
-
-pub inline fn Devices.is_valve_open(self, step: Int) -> Bool { @opening(step) > 0.0 }
+pub inline fn Devices.is_valve_open(self, step: Int) -> Bool { @closing.opening(step) > 0.0 }
 
 // Takes a step at a device, where these waves arrive, and returns the sum of the two waves on the
 // tank's side of it. All three are scaled as `tiling.Medium` says.
@@ -45,7 +41,7 @@ pub inline fn Devices.step(
   beyond: Beyond = if device.after is some(after) {
     :pipe(backward.mul_add(1.0 / after.scale, @tank_level), after.impedance)
   } else {
-    :valve(@open_coefficient * @opening(step), @valve_height)
+    :valve(@open_coefficient * @closing.opening(step), @valve_height)
   }
 
   wave = forward.mul_add(1.0 / device.before.scale, @tank_level)

@@ -229,6 +229,40 @@ test "a closing time of 1e308, or a flow of 500 l/s, is refused with no notice" 
   })
 }
 
+fn village_with_valve(times: Str, valve: Str) -> Text {
+  village_json.replace("[2, 10, 15, 20, 30, 60]", "{times}, \"valve\": \{ {valve} }")
+}
+
+const gate_curve = """
+  "curve": [
+    \{ "open_percent": 10, "kv_m3_h": 130 }, \{ "open_percent": 25, "kv_m3_h": 390 },
+    \{ "open_percent": 50, "kv_m3_h": 1100 }, \{ "open_percent": 75, "kv_m3_h": 3100 },
+    \{ "open_percent": 100, "kv_m3_h": 5000 }
+  ]
+  """
+
+test "a valve that's too small is refused, unless the tank is too low" with scenarios {
+  small = village_with_valve("[15]", `"curve": [{ "open_percent": 100, "kv_m3_h": 60 }]`)
+  with_tool(() => {
+    expect run_command("-", input: small)
+      == refused("the valve is too small to pass flow_l_s, even when it's fully open")
+    expect run_command("-", input: small.replace("42", "500"))
+      == refused("the tank is too low to drive flow_l_s out of the valve")
+  })
+}
+
+test "a curve that falls is refused by name, and --svg spares its description" with scenarios {
+  description = village_with_valve("[15]", gate_curve.replace("3100", "1000"))
+  with_tool(() => {
+    write_file("falls.json", description)
+    expect run_command("falls.json") == refused(
+      `"valve.curve": kv_m3_h must be 0 at 0% open, never be negative or fall, and end above 0`
+    )
+    expect run_command("pipe.json --svg falls.json").exit_code == 2
+    expect read_file("falls.json") == description
+  })
+}
+
 // Each changes some text in the village to something that's refused without a run's results.
 const mistakes: List<(Str, Str)> = [
   ("900", "9"),
@@ -240,6 +274,8 @@ const mistakes: List<(Str, Str)> = [
   ("[2,", "[1e308, 2,"),
   ("136,", `236, "air_vessel": { "volume_l": 900, "air_l": 300 },`),
   ("84,", `84, "air_vessel": { "volume_l": 1e101, "air_l": 1e100 },`),
+  ("60]", `60], "valve": { "curve": [] }`),
+  ("60]", `60], "valve": { "curve": [{ "open_percent": 100, "kv_m3_h": 60 }] }`),
 ]
 
 test "a refusal that needs no run is one line, and the same for a slow job" with scenarios {

@@ -1,7 +1,7 @@
 // A slow, plain version of the whole calculation, in the textbook's heads and flows. It shares no
 // code with the program, and solves every joint by bisection.
 import math { pi }
-import ./pipeline { Pipeline, Section }
+import ./pipeline { GivenValve, Pipeline, Section }
 
 const g = 9.80665
 
@@ -61,6 +61,45 @@ fn bisect(from: F64, to: F64, f: fn(F64) -> F64) -> F64 {
   low
 }
 
+fn kv(valve: GivenValve, percent: F64) -> F64 {
+  var x = 0.0, y = 0.0
+  for point in valve.curve {
+    if percent <= point.open_percent {
+      return y + (percent - x) * (point.kv_m3_h - y) / (point.open_percent - x)
+    }
+
+    (x, y) = (point.open_percent, point.kv_m3_h)
+  }
+
+  panic("a curve ends at 100%")
+}
+
+// Returns the pressure at the valve in bar, while a share of the described flow runs steadily.
+fn steady_bar(line: Pipeline, share: F64) -> F64 {
+  friction = line.sections.sum(section => {
+    d = section.diameter_mm / 1000.0
+    speed = share * line.flow_l_s / 1000.0 / (pi * d * d / 4.0)
+    section.friction_factor * section.length_m / d * speed * speed / (2.0 * g)
+  })
+
+  drop = line.tank.water_level_m - line.sections[line.sections.size - 1].end_height_m
+  (drop - friction) * g / 100.0
+}
+
+// Returns the share of the described flow that the valve and its outlet pass at a pressure.
+fn passed(line: Pipeline, valve: GivenValve, percent: F64, bar: F64) -> F64 {
+  if percent <= 0.0 or kv(valve, percent) <= 0.0 { return 0.0 }
+  q = line.flow_l_s * 3.6
+  outlet_bar = steady_bar(line, 1.0) - (q / kv(valve, 100.0)).powi(2)
+  (bar / (outlet_bar + (q / kv(valve, percent)).powi(2))).sqrt()
+}
+
+pub fn opening(line: Pipeline, closing_time: F64, time: F64) -> F64 {
+  if time >= closing_time { return 0.0 }
+  valve = line.valve else return 1.0 - time / closing_time
+  passed(line, valve, 100.0 - 100.0 * time / closing_time, steady_bar(line, 1.0))
+}
+
 // Returns each point's lowest and highest pressure in bar. The line has to give its time step.
 pub fn pressures(line: Pipeline, closing_time: F64, steps: Int) -> List<(F64, F64)> {
   dt = line.time_step_s else panic("the model doesn't choose a time step")
@@ -71,7 +110,7 @@ pub fn pressures(line: Pipeline, closing_time: F64, steps: Int) -> List<(F64, F6
   var extremes = steady.flat_map(pipe => pipe.heads.map(head => (head, head)))
   for step in 1..=steps {
     before = copy pipes
-    opening = if closing_time == 0.0 { 0.0 } else { max(1.0 - F64(step) * dt / closing_time, 0.0) }
+    flow = opening(line, closing_time, F64(step) * dt) * line.flow_l_s / 1000.0
     pipes[0].flows[0] = (pipes[0].heads[0] - before[0].minus(1)) / before[0].b
     for s, pipe in before {
       for i in 1..pipe.last() {
@@ -79,12 +118,7 @@ pub fn pressures(line: Pipeline, closing_time: F64, steps: Int) -> List<(F64, F6
         pipes[s].flows[i] = (pipe.plus(i - 1) - pipe.minus(i + 1)) / (2.0 * pipe.b)
       }
 
-      end = End {
-        before,
-        at: s,
-        steady_head: steady[s].heads[pipe.last()],
-        flow: opening * line.flow_l_s / 1000.0,
-      }
+      end = End { before, at: s, steady_head: steady[s].heads[pipe.last()], flow }
 
       var head = bisect(-1e4, 1e4, h => end.outflow(h) - end.inflow(h))
       if pipe.section.air_vessel is not none {

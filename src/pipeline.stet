@@ -22,6 +22,7 @@ pub data Pipeline {
   water_temperature_c: Celsius = 20.0,
   air_pressure_bar: AirPressure = 1.01325,
   time_step_s: Positive? = none,
+  valve: GivenValve? = none,
 }
 
 pub data Tank { water_level_m: F64, outlet_height_m: F64 }
@@ -53,6 +54,8 @@ pub Pipeline is Json
 pub Tank is Json
 pub Section is Json
 pub AirVessel is Json
+pub GivenValve is Json
+pub CurvePoint is Json
 
 // An unknown name is refused, since a misspelled limit would otherwise take its default.
 pub fn parse(source: [u8]) -> Pipeline {

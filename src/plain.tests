@@ -44,7 +44,8 @@ pub fn Simulation.joint_at(self, point: Size, time: F64) -> Joint {
     :pipe(@backward[point + 1], @impedance(point + 1))
   } else {
     open = grid.flow(@route.line) / @route.steady_pressure_head(point).sqrt()
-    :valve(open * joints.opening(time, @closing_time), @route.places[point].height)
+    opening = @route.valve?.opening(time, @closing_time) else joints.opening(time, @closing_time)
+    :valve(open * opening, @route.places[point].height)
   }
 
   Joint { wave: @forward[point], impedance: @impedance(point), beyond }

@@ -162,6 +162,12 @@ const margin_caution =
 const friction_caution =
   "Caution: with no friction the waves never die down, so a higher peak may come later.\n"
 
+// Says how the valve has to move in the recommended time.
+fn manner(line: Pipeline) -> Text {
+  if line.valve is none { return "with the valve's opening shrinking at an even rate" }
+  "for the valve's whole travel at one speed"
+}
+
 pub fn recommendation(study: Study) -> Text {
   claim match study.recommended {
     some(chosen) =>
@@ -196,8 +202,7 @@ pub fn recommendation(study: Study) -> Text {
   chosen = study.recommended else return "No tried closing time keeps the pipe within its limits.\n"
   run = study.runs[chosen]
   time = seconds(run.closing_time)
-  var text =
-    "Recommended closing time: {time}, with the valve's opening shrinking at an even rate.\n"
+  var text = "Recommended closing time: {time}, {manner(study.route.line)}.\n"
 
   failures = study.longer_failures().map(longer => seconds(longer))
   if not failures.is_empty() {

@@ -1,5 +1,5 @@
 import ./pipeline { AirVessel, Section }
-import ./samples { Shapes, generated, textbook, village }
+import ./samples { Shapes, gate, generated, textbook, village, with_curve }
 
 expect rounded(0.0048319, 4) == "0.004832"
 expect rounded(-12.351, 3) == "-12.4"
@@ -266,4 +266,50 @@ test "a vessel that nearly empties gets a caution, and one that starts at 5% and
   line.sections[2].air_vessel = AirVessel { volume_l: 700.0, air_l }
   advice = recommendation(Study(Route(line)))
   expect advice.starts_with("Recommended") and advice.contains(margin_caution) == is_cautioned
+}
+
+test "the village's gate valve needs 300 s at one speed" {
+  line = Pipeline { ..village(), closing_times_s: [15.0, 120.0, 240.0, 300.0], valve: gate() }
+  study = Study(Route(line))
+  expect runs(study) == """
+    Closing    Highest      at      Lowest      at  Result
+       15 s  24.57 bar  2790 m  -12.54 bar  1937 m  VAPORIZES at 1937 m, too high at 2790 m
+      120 s  15.98 bar  2790 m   -2.54 bar  1550 m  VAPORIZES at 1550 m, too high at 2790 m
+      240 s  11.57 bar  2790 m    0.27 bar  1550 m  too high at 2790 m
+      300 s  10.61 bar  2790 m    0.58 bar     0 m  within limits
+    Where water vaporizes, the real pressures differ, and the peaks may be far higher.
+
+    """
+  expect recommendation(study)
+    == "Recommended closing time: 300 s, for the valve's whole travel at one speed.\n"
+}
+
+test "a vessel comes before a real valve, and smooths its closing" {
+  valve = with_curve([
+    (0.0, 0.0),
+    (5.0, 0.0),
+    (20.0, 70.0),
+    (40.0, 300.0),
+    (60.0, 800.0),
+    (80.0, 1750.0),
+    (100.0, 2700.0),
+  ])
+  var line = Pipeline { ..village(), closing_times_s: [5.0, 30.0, 90.0], valve }
+  line.sections[1].length_m = 665.0
+  line.sections[2].max_pressure_bar = 16
+  line.sections[2].air_vessel = AirVessel { volume_l: 700.0, air_l: 600.0 }
+  study = Study(Route(line))
+  expect printed_step(line) == 0.004739
+  expect runs(study) == """
+    Closing    Highest      at    Lowest   at  Result
+        5 s  13.10 bar  2805 m  0.58 bar  0 m  within limits
+       30 s  12.80 bar  2805 m  0.58 bar  0 m  within limits
+       90 s  11.30 bar  2805 m  0.58 bar  0 m  within limits
+
+    """
+  expect recommendation(study) == """
+    Recommended closing time: 5 s, for the valve's whole travel at one speed.
+    Caution: this time only just passes, and a later or briefer peak could break a limit.
+
+    """
 }

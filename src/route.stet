@@ -1,6 +1,7 @@
 // The points along a pipeline, and their state while the flow is steady.
 import ./grid { Grid, Reach }
 import ./pipeline { Bar, Pipeline }
+import ./valve { Valve }
 import ./vessel { Vessel }
 import ./water
 
@@ -14,6 +15,7 @@ pub type Route {
   pub readonly steady_heads: List<F64>,  // One for each place.
   pub readonly vessels: List<Vessel?>,   // One for each section's end.
   pub readonly last_points: List<Size>,  // Where each section ends. The next starts just after.
+  pub readonly valve: Valve?,
 }
   claim @grid.reaches.size == @line.sections.size and @last_points.size == @line.sections.size
   claim @steady_heads.size == @places.size
@@ -115,7 +117,9 @@ pub fn Route.new(line: Pipeline) -> Route {
 
   if not distance.is_finite() { fail TooLong {} }
   if not head > height { fail FlowTooLarge {} }
-  Route { line, grid: cells, places, steady_heads, vessels, last_points }
+  steady_bar = water.to_bar(head - height)
+  fitted = line.valve.map(given => Valve(given, line.flow_l_s, steady_bar))
+  Route { line, grid: cells, places, steady_heads, vessels, last_points, valve: fitted }
 }
 
 // Returns the head that a point has above its own height while the flow is steady.

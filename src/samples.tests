@@ -52,6 +52,10 @@ pub fn ValveShape.valve(self) -> GivenValve {
   with_curve(points)
 }
 
+pub fn ValveShape.fitted_to(self, line: Pipeline, closing_time: F64) -> Pipeline {
+  Pipeline { ..line, closing_times_s: [closing_time], valve: @valve() }
+}
+
 // The makings of a generated section, which may be level, rough or very short.
 pub data Shape { length: u8, diameter: u8, height: u8, wave_speed: u8, friction: u8, air: u8? }
 

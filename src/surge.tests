@@ -1,7 +1,7 @@
 import ./model
 import ./pipeline { AirVessel, Pipeline, Section }
 import ./plain { largest_gap }
-import ./samples { Shapes, drawn_main, generated, textbook, village }
+import ./samples { Shapes, ValveShape, drawn_main, gate, generated, textbook, village, with_curve }
 import ./tiling { side }
 
 fn record_after(route: Route, closing_time: F64, seconds: F64) -> Record {
@@ -53,7 +53,7 @@ test "a wave that enters a pipe of four times the area keeps two fifths of its h
 }
 
 test "nothing moves while the valve stays open" {
-  route = Route(Pipeline { ..village(), time_step_s: 0.05 })
+  route = Route(Pipeline { ..village(), time_step_s: 0.05, valve: each(none, gate()) })
   record = record_after(route, 1e300, 30.0)
   for point, head in route.steady_heads {
     expect record.highest[point].is_near(head, 1e-9)
@@ -92,9 +92,7 @@ test "a pocket of air that's quicker than the time step adds no energy" {
   expect squares.sum() <= 40.0 * joukowsky * joukowsky * 1.000001
 }
 
-test "any pipeline's pressures are those of the plain model" (shapes: Shapes, tenths: u8) {
-  route = Route(generated(shapes))
-  closing_time = F64(tenths) / 10.0
+fn expect_model_pressures(route: Route, closing_time: F64) {
   record = record_after(route, closing_time, 299.5 * route.grid.time_step)
   expected = model.pressures(route.line, closing_time, 300)
   expect expected.size == route.places.size
@@ -102,6 +100,15 @@ test "any pipeline's pressures are those of the plain model" (shapes: Shapes, te
     expect ((record.lowest[point] - place.height) * 0.0980665).is_near(expected[point].0, 1e-5)
     expect ((record.highest[point] - place.height) * 0.0980665).is_near(expected[point].1, 1e-5)
   }
+}
+
+test "any pipeline's pressures are those of the plain model" (shapes: Shapes, tenths: u8) {
+  expect_model_pressures(Route(generated(shapes)), F64(tenths) / 10.0)
+}
+
+test "so are its pressures with any real valve" (shapes: Shapes, shape: ValveShape, tenths: u8) {
+  closing_time = F64(tenths) / 10.0
+  expect_model_pressures(Route(shape.fitted_to(generated(shapes), closing_time)), closing_time)
 }
 
 // A pascal is 1e-4 m. A vessel's search stops a little short of its answer, which adds up over a
@@ -125,6 +132,11 @@ test "a whole run in the village gives the plain version's answers" {
   var line = Pipeline { ..village(), time_step_s: 0.02 }
   line.sections[2].air_vessel = each(none, AirVessel { volume_l: 900.0, air_l: 100.0 })
   expect_plain_answers(Route(line), each(2.0, 15.0, 60.0))
+}
+
+test "a real valve's rounds start at the closing time, even if it shuts off the flow sooner" {
+  valve = each(gate(), with_curve([(60.0, 0.0), (100.0, 200.0)]))
+  expect_plain_answers(Route(Pipeline { ..village(), time_step_s: 0.02, valve }), each(0.0, 300.0))
 }
 
 test "any whole run gives the plain version's answers" (shapes: Shapes, tenths: u8) {

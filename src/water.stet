@@ -5,8 +5,10 @@ pub const gravity = 9.80665
 const density = 1000.0  // Warm water is lighter, so this errs toward a larger surge.
 const meters_per_bar = 1e5 / (density * gravity)
 
+pub fn to_bar(meters: F64) -> F64 { meters / meters_per_bar }
+
 // Returns the pressure under a column of water, or none if that's too large a number.
-pub fn pressure_under(meters: F64) -> Bar? { Bar.from_float(meters / meters_per_bar, :half_even) }
+pub fn pressure_under(meters: F64) -> Bar? { Bar.from_float(to_bar(meters), :half_even) }
 
 pub fn to_float(pressure: Bar) -> F64 { F64(pressure.units) / 1e5 }
 
