@@ -19,3 +19,18 @@ pub inline fn Closing.opening(self, step: Int) -> F64 {
     none => joints.opening(time, @closing_time)
   }
 }
+
+// The opening never grows, so this can pass over any stretch in which it falls too little in all.
+fn Closing.has_fall_between(self, share: F64, from: Int, to: Int) -> Bool {
+  require 0 <= from < to
+
+  if not @opening(from) - @opening(to) > share { return false }
+  if to - from == 1 { return true }
+  middle = from + (to - from) / 2
+  @has_fall_between(share, from, middle) or @has_fall_between(share, middle, to)
+}
+
+// Whether the opening falls by more than `share` in any one step.
+pub fn Closing.has_fall_over(self, share: F64) -> Bool {
+  @has_fall_between(share, 0, Int.max_value())
+}

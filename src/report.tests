@@ -313,3 +313,28 @@ test "a vessel comes before a real valve, and smooths its closing" {
 
     """
 }
+
+test "a trickle through a large valve is cut suddenly, even in a travel of 15 s" {
+  var line = Pipeline {
+    ..village(),
+    flow_l_s: 2.0,
+    closing_times_s: [2.0, 5.0, 15.0, 30.0],
+    valve: gate(),
+  }
+
+  line.sections[0].min_pressure_bar = 0.2
+  study = Study(Route(line))
+  expect runs(study) == """
+    Closing   Highest      at    Lowest    at  Result
+        2 s  9.08 bar  2790 m  0.13 bar   0 m  too low at 0 m
+        5 s  9.08 bar  2790 m  0.17 bar  16 m  too low at 16 m
+       15 s  9.07 bar  2790 m  0.27 bar  27 m  within limits
+       30 s  9.07 bar  2790 m  0.37 bar  38 m  within limits
+
+    """
+  expect recommendation(study) == """
+    Recommended closing time: 15 s, for the valve's whole travel at one speed.
+    Caution: a closing this sudden can make brief peaks that the cells miss.
+
+    """
+}

@@ -4,12 +4,18 @@
 // wave is first felt in full at half its front's length from the section's end. If the valve shuts
 // in under two steps, that spot is inside the end's cell, and on a slope it's worse off than either
 // of the cell's points.
+import ./closing { Closing }
 import ./route { Route }
 import ./surge { Surge }
 
 // On drawn mains, six times the cells found up to 29% more of the surge from a quicker closing than
 // this, and under 3% more from a slower one.
 const steps_to_follow = 10.0
+
+// A real valve may cut most of the flow in a moment of a long travel, so it's judged by how far its
+// opening falls in one step. These match even closings of ten steps, and of two.
+const fall_to_follow = 0.1
+const fall_at_once = 0.5
 
 // A vessel smooths a front, so only the sections between the last one and the valve get it sharp.
 fn first_sharp_section(route: Route) -> Size {
@@ -20,11 +26,20 @@ fn first_sharp_section(route: Route) -> Size {
   last_vessel + 1
 }
 
+// Returns how far that spot is from the end, in cells, or none if it's past the end's own cell.
+fn spot_depth(route: Route, closing_time: F64) -> F64? {
+  if route.line.valve is not none {
+    return if Closing(route, closing_time).has_fall_over(fall_at_once) { 0.0 } else { none }
+  }
+
+  cells_in = closing_time / (2.0 * route.grid.time_step)
+  if cells_in >= 1.0 { none } else { cells_in }
+}
+
 // Has each section's end answer for that spot too, which swings as far as the end's neighbor does.
 pub fn with_spots(route: Route, closing_time: F64, followed: Surge) -> Surge {
   var widened = copy followed
-  cells_in = closing_time / (2.0 * route.grid.time_step)
-  if cells_in >= 1.0 { return widened }
+  cells_in = spot_depth(route, closing_time) else return widened
 
   for section in first_sharp_section(route)..route.last_points.size {
     last = route.last_points[section]
@@ -45,6 +60,11 @@ pub fn with_spots(route: Route, closing_time: F64, followed: Surge) -> Surge {
 // Whether a closing is too quick for the cells to follow, even with its spots. A vessel echoes its
 // front as spikes that are briefer than a step, and its spot may be between two inner points.
 pub fn outruns_cells(route: Route, closing_time: F64) -> Bool {
-  closing_time < steps_to_follow * route.grid.time_step
-    and first_sharp_section(route) < route.last_points.size
+  is_sudden = if route.line.valve is none {
+    closing_time < steps_to_follow * route.grid.time_step
+  } else {
+    Closing(route, closing_time).has_fall_over(fall_to_follow)
+  }
+
+  is_sudden and first_sharp_section(route) < route.last_points.size
 }

@@ -1,5 +1,6 @@
-import ./pipeline { Pipeline }
-import ./samples { village }
+import ./model
+import ./pipeline { AirVessel, Pipeline }
+import ./samples { ValveShape, gate, village, with_curve }
 
 test "shutting at once gives both ends of each section their neighbors' swings, and no other point" {
   route = Route(Pipeline { ..village(), time_step_s: 0.1 })
@@ -20,4 +21,51 @@ test "shutting at once gives both ends of each section their neighbors' swings, 
   }
 
   expect with_spots(route, 0.2, followed) == followed
+}
+
+// Only the point next to the tank's outlet has moved.
+fn dip_near_tank(route: Route) -> Surge {
+  steady = route.steady_heads
+  var followed = Surge { duration: 1.0, highest: steady, lowest: steady, vessels: [] }
+  followed.lowest[1] -= 5.0
+  followed
+}
+
+// Compares both rules with the largest fall that the plain model has, from a look at every step.
+fn expect_judged_by_largest_fall(line: Pipeline) {
+  route = Route(Pipeline { ..line, time_step_s: 0.1 })
+  time = line.closing_times_s[0]
+  openings = List.filled_by(302, step => model.opening(line, time, 0.1 * F64(step)))
+  var fall = 1.0 - openings[1]
+  for step in 2..openings.size { fall = max(fall, openings[step - 1] - openings[step]) }
+
+  expect outruns_cells(route, time) == (fall > 0.1)
+  followed = dip_near_tank(route)
+  at_once = with_spots(Route(Pipeline { ..route.line, valve: none }), 0.0, followed)
+  expect at_once != followed
+  expect with_spots(route, time, followed) == if fall > 0.5 { at_once } else { followed }
+}
+
+test "any real valve is judged by its largest fall in a step" (shape: ValveShape, tenths: u8) {
+  line = Pipeline { ..village(), flow_l_s: each(0.5, 15.0) }
+  expect_judged_by_largest_fall(shape.fitted_to(line, F64(tenths) / 10.0))
+}
+
+test "so is a nearly even one, on either side of a half and of a tenth" {
+  time = each(0.0, 0.15, 0.199, 0.204, 0.99, 1.02)
+  valve = with_curve([(100.0, 61.0)])
+  expect_judged_by_largest_fall(Pipeline { ..village(), closing_times_s: [time], valve })
+}
+
+test "a cliff in the curve is sudden however long the travel takes" {
+  valve = with_curve([(40.0, each(0.0, 40.0)), (40.000000000001, 900.0), (100.0, 900.0)])
+  expect outruns_cells(Route(Pipeline { ..village(), valve }), each(10.0, 1e4, 1e9))
+}
+
+test "a vessel at a real valve spares it both rules" {
+  var line = Pipeline { ..village(), valve: gate() }
+  line.sections[2].air_vessel = AirVessel { volume_l: 900.0, air_l: 300.0 }
+  route = Route(line)
+  expect not outruns_cells(route, 0.01)
+  expect with_spots(route, 0.01, dip_near_tank(route)) == dip_near_tank(route)
 }
