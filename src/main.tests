@@ -263,6 +263,34 @@ test "a curve that falls is refused by name, and --svg spares its description" w
   })
 }
 
+const two_speeds: Text = gate_curve + `, "first_stage": { "time_s": 5, "to_open_percent": 10 }`
+
+test "the village's gate valve needs only 35 s at two speeds" with scenarios {
+  results = """
+    Closing    Highest      at     Lowest      at  Result
+       20 s  14.43 bar  2790 m  -1.43 bar  1550 m  VAPORIZES at 1550 m, too high at 2790 m
+       30 s  11.38 bar  2790 m   0.38 bar  1550 m  too high at 2790 m
+       35 s  10.61 bar  2790 m   0.58 bar     0 m  within limits
+       60 s   9.08 bar  2790 m   0.58 bar     0 m  within limits
+    Where water vaporizes, the real pressures differ, and the peaks may be far higher.
+
+    """
+  with_tool(() => {
+    result = run_command("-", input: village_with_valve("[20, 30, 35, 60]", two_speeds))
+    expect result.exit_code == 0 and result.stdout.contains(results)
+    expect result.stdout.ends_with(
+      "Recommended closing time: 35 s, including 5 s to reach 10% open.\n"
+    )
+  })
+}
+
+test "a first stage that takes a whole closing time is refused by name" with scenarios {
+  with_tool(() => {
+    expect run_command("-", input: village_with_valve(each("[35, 5, 60]", "[1e9, 5]"), two_speeds))
+      == refused(`"valve.first_stage": time_s must be above 0 and below every closing time`)
+  })
+}
+
 // Each changes some text in the village to something that's refused without a run's results.
 const mistakes: List<(Str, Str)> = [
   ("900", "9"),

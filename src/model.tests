@@ -97,7 +97,14 @@ fn passed(line: Pipeline, valve: GivenValve, percent: F64, bar: F64) -> F64 {
 pub fn opening(line: Pipeline, closing_time: F64, time: F64) -> F64 {
   if time >= closing_time { return 0.0 }
   valve = line.valve else return 1.0 - time / closing_time
-  passed(line, valve, 100.0 - 100.0 * time / closing_time, steady_bar(line, 1.0))
+  percent = match valve.first_stage {
+    none => 100.0 - 100.0 * time / closing_time
+    some(first) if time <= first.time_s =>
+      100.0 - (100.0 - first.to_open_percent) * time / first.time_s
+    some(first) => first.to_open_percent * (closing_time - time) / (closing_time - first.time_s)
+  }
+
+  passed(line, valve, percent, steady_bar(line, 1.0))
 }
 
 // Returns each point's lowest and highest pressure in bar. The line has to give its time step.

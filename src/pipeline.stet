@@ -45,10 +45,13 @@ pub data AirVessel { volume_l: Positive, air_l: Positive, gas_exponent: GasExpon
   where air_l < volume_l, "needs a volume_l above its air_l"
 
 // valve.stet checks its numbers.
-pub data GivenValve { curve: List<CurvePoint> }
+pub data GivenValve { curve: List<CurvePoint>, first_stage: FirstStage? = none }
 
 // At Q m³/h, the valve loses (Q/Kv)² bar.
 pub data CurvePoint { open_percent: F64, kv_m3_h: F64 }
+
+// The valve moves evenly to here, and then evenly to 0% in what's left of the closing time.
+pub data FirstStage { time_s: F64, to_open_percent: F64 }
 
 pub Pipeline is Json
 pub Tank is Json
@@ -56,6 +59,7 @@ pub Section is Json
 pub AirVessel is Json
 pub GivenValve is Json
 pub CurvePoint is Json
+pub FirstStage is Json
 
 // An unknown name is refused, since a misspelled limit would otherwise take its default.
 pub fn parse(source: [u8]) -> Pipeline {

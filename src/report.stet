@@ -164,8 +164,9 @@ const friction_caution =
 
 // Says how the valve has to move in the recommended time.
 fn manner(line: Pipeline) -> Text {
-  if line.valve is none { return "with the valve's opening shrinking at an even rate" }
-  "for the valve's whole travel at one speed"
+  valve = line.valve else return "with the valve's opening shrinking at an even rate"
+  stage = valve.first_stage else return "for the valve's whole travel at one speed"
+  "including {seconds(stage.time_s)} to reach {stage.to_open_percent.without_exponent()}% open"
 }
 
 pub fn recommendation(study: Study) -> Text {

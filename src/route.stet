@@ -118,7 +118,7 @@ pub fn Route.new(line: Pipeline) -> Route {
   if not distance.is_finite() { fail TooLong {} }
   if not head > height { fail FlowTooLarge {} }
   steady_bar = water.to_bar(head - height)
-  fitted = line.valve.map(given => Valve(given, line.flow_l_s, steady_bar))
+  fitted = line.valve.map(given => Valve(given, line.closing_times_s, line.flow_l_s, steady_bar))
   Route { line, grid: cells, places, steady_heads, vessels, last_points, valve: fitted }
 }
 

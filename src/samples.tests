@@ -1,6 +1,6 @@
 // Descriptions that several modules' tests share.
 import random
-import ./pipeline { AirVessel, CurvePoint, GivenValve, Pipeline, Section, Tank }
+import ./pipeline { AirVessel, CurvePoint, FirstStage, GivenValve, Pipeline, Section, Tank }
 
 // A level pipe with no friction, whose answers can be worked out by hand. Water moves at 1 m/s
 // under a head of 150 m, and a wave takes 1 s to pass along its 20 cells.
@@ -35,11 +35,12 @@ pub fn gate() -> GivenValve {
 }
 
 // The makings of a generated valve, whose curve may have flat parts and cliffs anywhere.
-pub data ValveShape { pieces: Pieces }
+pub data ValveShape { pieces: Pieces, stage: StageShape? }
+pub data StageShape { time: u8, percent: u8 }
 pub data Piece { width: u8, rise: u8? }
 pub type Pieces = List<Piece> where 1 <= it.size <= 6
 
-pub fn ValveShape.valve(self) -> GivenValve {
+pub fn ValveShape.valve(self, closing_time: F64) -> GivenValve {
   whole = @pieces.sum(piece => 1 + Int(piece.width))
   var points = List<(F64, F64)>(), done = 0, kv = 0.0
   for piece in @pieces {
@@ -49,11 +50,19 @@ pub fn ValveShape.valve(self) -> GivenValve {
     points.push((F64(100 * done) / F64(whole), kv))
   }
 
-  with_curve(points)
+  var valve = with_curve(points)
+  if @stage is some(stage) and closing_time > 0.0 {
+    valve.first_stage = FirstStage {
+      time_s: closing_time * (1.0 + F64(stage.time)) / 257.0,
+      to_open_percent: 100.0 * (1.0 + F64(stage.percent)) / 257.0,
+    }
+  }
+
+  valve
 }
 
 pub fn ValveShape.fitted_to(self, line: Pipeline, closing_time: F64) -> Pipeline {
-  Pipeline { ..line, closing_times_s: [closing_time], valve: @valve() }
+  Pipeline { ..line, closing_times_s: [closing_time], valve: @valve(closing_time) }
 }
 
 // The makings of a generated section, which may be level, rough or very short.

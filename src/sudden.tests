@@ -1,5 +1,5 @@
 import ./model
-import ./pipeline { AirVessel, Pipeline }
+import ./pipeline { AirVessel, FirstStage, GivenValve, Pipeline }
 import ./samples { ValveShape, gate, village, with_curve }
 
 test "shutting at once gives both ends of each section their neighbors' swings, and no other point" {
@@ -60,6 +60,14 @@ test "so is a nearly even one, on either side of a half and of a tenth" {
 test "a cliff in the curve is sudden however long the travel takes" {
   valve = with_curve([(40.0, each(0.0, 40.0)), (40.000000000001, 900.0), (100.0, 900.0)])
   expect outruns_cells(Route(Pipeline { ..village(), valve }), each(10.0, 1e4, 1e9))
+}
+
+test "either stage of a long travel can be the sudden one" {
+  (time_s, to_open_percent, is_sudden) =
+    each((0.001, 2.0, true), (299.99, 10.0, true), (0.001, 50.0, false), (5.0, 10.0, false))
+  valve = GivenValve { ..gate(), first_stage: FirstStage { time_s, to_open_percent } }
+  route = Route(Pipeline { ..village(), closing_times_s: [300.0], valve })
+  expect outruns_cells(route, 300.0) == is_sudden
 }
 
 test "a vessel at a real valve spares it both rules" {

@@ -3,16 +3,19 @@
 // Its opening is the flow that the two would pass at the steady pressure, as a share of the steady
 // flow. Both losses go with the flow's square, so they act as one ideal valve with that opening.
 import ./joints
-import ./pipeline { CurvePoint, GivenValve }
+import ./pipeline { CurvePoint, FirstStage, GivenValve }
 
 pub type Valve {
   curve: List<CurvePoint>,  // It starts at 0%, whether or not that was listed.
   steady_kv: F64,           // That of the fully open valve and the outlet together.
+  first_stage: FirstStage?,
 }
 
 pub table Problem | message: LogLine {
   bad_percents    | "\"valve.curve\": open_percent must rise strictly, from 0 or more, to 100"
   bad_kvs         | "\"valve.curve\": kv_m3_h must be 0 at 0% open, never be negative or fall, and end above 0"
+  stage_percent   | "\"valve.first_stage\": to_open_percent must be above 0 and below 100"
+  stage_time      | "\"valve.first_stage\": time_s must be above 0 and below every closing time"
   too_small       | "the valve is too small to pass flow_l_s, even when it's fully open"
 }
 
@@ -37,12 +40,20 @@ fn whole_curve(listed: [CurvePoint]) -> List<CurvePoint> {
   curve
 }
 
+fn check_stage(stage: FirstStage, closing_times: [F64]) {
+  if not 0.0 < stage.to_open_percent < 100.0 { fail Problem.stage_percent }
+  if not (stage.time_s > 0.0 and closing_times.all(time => stage.time_s < time)) {
+    fail Problem.stage_time
+  }
+}
+
 // `pipeline.parse` mustn't make these refusals, or --svg could replace a description that gets one.
-pub fn Valve.new(given: GivenValve, flow_l_s: F64, steady_bar: F64) -> Valve {
+pub fn Valve.new(given: GivenValve, closing_times: [F64], flow_l_s: F64, steady_bar: F64) -> Valve {
   curve = whole_curve(given.curve)
+  if given.first_stage is some(stage) { check_stage(stage, closing_times) }
   steady_kv = 3.6 * flow_l_s / steady_bar.sqrt()
   if not 0.0 <= steady_kv <= curve[curve.size - 1].kv_m3_h { fail Problem.too_small }
-  Valve { curve, steady_kv }
+  Valve { curve, steady_kv, first_stage: given.first_stage }
 }
 
 // Goes a share of the way from `low` to `high`. Without the `min`, rounding could overshoot.
@@ -69,6 +80,15 @@ fn Valve.opening_with(self, kv: F64) -> F64 {
   if kv == 0.0 { 0.0 } else { 1.0 / (1.0 + (@loss(kv) - @loss(@full_kv()))).sqrt() }
 }
 
+fn Valve.percent_at(self, time: F64, closing_time: F64) -> F64 {
+  stage = @first_stage else return 100.0 * joints.opening(time, closing_time)
+  if time < stage.time_s {
+    between(stage.to_open_percent, 100.0, joints.opening(time, stage.time_s))
+  } else {
+    stage.to_open_percent * joints.opening(time - stage.time_s, closing_time - stage.time_s)
+  }
+}
+
 pub fn Valve.opening(self, time: F64, closing_time: F64) -> F64 {
-  @opening_with(@kv_at(100.0 * joints.opening(time, closing_time)))
+  @opening_with(@kv_at(@percent_at(time, closing_time)))
 }

@@ -35,6 +35,10 @@ expect_text out '15 s  10.27 bar'
 expect_exit 0 "$PROGRAM" "$examples/village_with_vessel.json"
 expect_text out 'Recommended closing time: 2 s'
 
+expect_exit 0 "$PROGRAM" "$examples/village_with_valve.json"
+expect_text out '35 s  10.61 bar'
+expect_text out 'Recommended closing time: 35 s, including 5 s to reach 10% open.'
+
 # The real vector code gives Joukowsky's surge: 14.71 bar from the tank, and 10 more or less.
 cat > sudden.json <<'END'
 { "tank": { "water_level_m": 150, "outlet_height_m": 0 },
