@@ -63,7 +63,8 @@ fn read_and_study(options: Options) -> Study {
 
 // Unless `plot_all` is set, this plots only the shortest run that passes, or else the longest.
 fn full_report(study: Study, plot_all: Bool) -> Text {
-  var parts: List<Text> = [report.cells(study.route.line, study.route.grid), report.runs(study)]
+  setup = report.cells(study.route.line, study.route.grid) + report.throttling(study.route)
+  var parts: List<Text> = [setup, report.runs(study)]
   featured = study.shortest_passing() else (study.runs.size - 1)
   for index, run in study.runs {
     if plot_all or index == featured { parts.push(text_plot.plot(study.route, run)) }

@@ -241,6 +241,26 @@ const gate_curve = """
   ]
   """
 
+test "even a rough look says where the valve throttles, under the time step" with scenarios {
+  expected = """
+    The time step is 0.05 s.
+    The valve cuts the flow by a tenth at 88.0% open, and by half at 46.0%.
+
+    Closing    Highest      at    Lowest      at  Result
+       10 s  11.84 bar  2790 m  0.07 bar  1550 m  too high at 2790 m
+       15 s  10.27 bar  2790 m  0.58 bar     0 m  within limits
+
+    """
+  description = village_with_valve(
+    `[10, 15], "time_step_s": 0.05`,
+    `"curve": [{ "open_percent": 100, "kv_m3_h": 61 }]`,
+  )
+  with_tool(() => {
+    result = run_command("-", input: description)
+    expect result.exit_code == 4 and result.stdout.contains(expected)
+  })
+}
+
 test "a valve that's too small is refused, unless the tank is too low" with scenarios {
   small = village_with_valve("[15]", `"curve": [{ "open_percent": 100, "kv_m3_h": 60 }]`)
   with_tool(() => {

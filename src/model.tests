@@ -94,6 +94,12 @@ fn passed(line: Pipeline, valve: GivenValve, percent: F64, bar: F64) -> F64 {
   (bar / (outlet_bar + (q / kv(valve, percent)).powi(2))).sqrt()
 }
 
+// Returns the share of the described flow that's left once the valve has been held at a position.
+pub fn settled_flow(line: Pipeline, percent: F64) -> F64 {
+  valve = line.valve else panic("only a real valve has positions")
+  bisect(0.0, 1.0, share => share - passed(line, valve, percent, steady_bar(line, share)))
+}
+
 pub fn opening(line: Pipeline, closing_time: F64, time: F64) -> F64 {
   if time >= closing_time { return 0.0 }
   valve = line.valve else return 1.0 - time / closing_time

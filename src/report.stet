@@ -64,6 +64,17 @@ pub fn cells(line: Pipeline, grid: Grid) -> Text {
   "{right_aligned(cell_rows(line, grid), 6)}The time step is {step} s.\n"
 }
 
+// Says where a real valve starts to throttle, or nothing if none is described.
+pub fn throttling(route: Route) -> Text {
+  valve = route.valve else return ""
+  end = route.places.size - 1
+  rise =
+    (route.line.tank.water_level_m - route.places[end].height) / route.steady_pressure_head(end)
+  tenth = valve.percent_for_flow(0.9, rise).to_fixed(1)
+  half = valve.percent_for_flow(0.5, rise).to_fixed(1)
+  "The valve cuts the flow by a tenth at {tenth}% open, and by half at {half}%.\n"
+}
+
 // Work is counted in updates of one point, and one core takes several seconds over this much.
 const notable_work = 5e10
 const work_per_joint = 10

@@ -1,5 +1,6 @@
+import ./model
 import ./pipeline { AirVessel, Section }
-import ./samples { Shapes, gate, generated, textbook, village, with_curve }
+import ./samples { Shapes, ValveShape, gate, generated, textbook, village, with_curve }
 
 expect rounded(0.0048319, 4) == "0.004832"
 expect rounded(-12.351, 3) == "-12.4"
@@ -271,6 +272,7 @@ test "a vessel that nearly empties gets a caution, and one that starts at 5% and
 test "the village's gate valve needs 300 s at one speed" {
   line = Pipeline { ..village(), closing_times_s: [15.0, 120.0, 240.0, 300.0], valve: gate() }
   study = Study(Route(line))
+  expect throttling(study.route).ends_with(" at 8.7% open, and by half at 2.4%.\n")
   expect runs(study) == """
     Closing    Highest      at      Lowest      at  Result
        15 s  24.57 bar  2790 m  -12.54 bar  1937 m  VAPORIZES at 1937 m, too high at 2790 m
@@ -300,6 +302,7 @@ test "a vessel comes before a real valve, and smooths its closing" {
   line.sections[2].air_vessel = AirVessel { volume_l: 700.0, air_l: 600.0 }
   study = Study(Route(line))
   expect printed_step(line) == 0.004739
+  expect throttling(study.route).ends_with(" at 23.7% open, and by half at 11.8%.\n")
   expect runs(study) == """
     Closing    Highest      at    Lowest   at  Result
         5 s  13.10 bar  2805 m  0.58 bar  0 m  within limits
@@ -324,6 +327,7 @@ test "a trickle through a large valve is cut suddenly, even in a travel of 15 s"
 
   line.sections[0].min_pressure_bar = 0.2
   study = Study(Route(line))
+  expect throttling(study.route).ends_with(" at 0.4% open, and by half at 0.1%.\n")
   expect runs(study) == """
     Closing   Highest      at    Lowest    at  Result
         2 s  9.08 bar  2790 m  0.13 bar   0 m  too low at 0 m
@@ -337,4 +341,30 @@ test "a trickle through a large valve is cut suddenly, even in a travel of 15 s"
     Caution: a closing this sudden can make brief peaks that the cells miss.
 
     """
+}
+
+test "the flow settles at 90% and 50% at the printed positions" (
+  shapes: Shapes,
+  shape: ValveShape,
+) {
+  line = shape.fitted_to(generated(shapes), 10.0)
+  text = throttling(Route(line))
+  percents = text.words().filter(word => word.has('%')).map(word => number_in(word.cut('%').0))
+  for index, share in [0.9, 0.5] {
+    expect model.settled_flow(line, percents[index] - 0.0501) <= share
+    expect model.settled_flow(line, percents[index] + 0.0501) > share
+  }
+}
+
+test "a tie goes to the most open, on a flat part of the curve or between two decimals" {
+  // There's no friction, and the open valve takes 1/4 of the 4 bar. At half the flow the outlet
+  // takes 3/4 of a bar, and leaves the valve 3.25.
+  var line = Pipeline { ..textbook(), flow_l_s: F64(each(1..40)) }
+  line.tank.water_level_m = 400.0 / 9.80665
+  full = 3.6 * line.flow_l_s
+  half = full / 2.0 / 3.25.sqrt()
+  line.valve = with_curve([(10.0, half), (30.0, half), (100.0, full)])
+  expect throttling(Route(line)).ends_with("by half at 30.0%.\n")
+  line.valve = with_curve([(20.15, half), (100.0, full)])
+  expect throttling(Route(line)).ends_with("by half at 20.2%.\n")
 }

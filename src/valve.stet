@@ -92,3 +92,22 @@ fn Valve.percent_at(self, time: F64, closing_time: F64) -> F64 {
 pub fn Valve.opening(self, time: F64, closing_time: F64) -> F64 {
   @opening_with(@kv_at(@percent_at(time, closing_time)))
 }
+
+// Returns the most open position whose Kv is no more than this.
+fn Valve.percent_with(self, kv: F64) -> F64 {
+  next = @curve.partition_point(point => point.kv_m3_h <= kv)
+  high = @curve.get(next) else return 100.0
+  low = @curve[next - 1]
+  between(low.open_percent, high.open_percent, share_of_way(low.kv_m3_h, high.kv_m3_h, kv))
+}
+
+// Returns where to hold the valve for the flow to settle at a share of the steady flow. `rise` is
+// the pressure here with no flow, and so no friction, divided by the steady pressure.
+pub fn Valve.percent_for_flow(self, share: F64, rise: F64) -> F64 {
+  require 0.0 < share < 1.0
+
+  loss = @loss(@full_kv()) + rise * (1.0 / (share * share) - 1.0)
+
+  // A part in a trillion more gives a tie to the most open, however the floats were rounded.
+  @percent_with(@steady_kv / loss.sqrt() * (1.0 + 1e-12))
+}
