@@ -2,13 +2,37 @@
 //
 // Its opening is the flow that the two would pass at the steady pressure, as a share of the steady
 // flow. Both losses go with the flow's square, so they act as one ideal valve with that opening.
+part proofs/valve
+
 import ./joints
-import ./pipeline { CurvePoint, FirstStage, GivenValve }
+import ./pipeline { ClosingTimes, CurvePoint, FirstStage, GivenValve }
 
 pub type Valve {
   curve: List<CurvePoint>,  // It starts at 0%, whether or not that was listed.
   steady_kv: F64,           // That of the fully open valve and the outlet together.
-  first_stage: FirstStage?,
+  pub readonly first_stage: FirstStage?,
+}
+  claim is_whole_curve(@curve)
+  claim @curve.last() is some(full) and 0.0 <= @steady_kv <= full.kv_m3_h
+  claim if @first_stage is some(stage) {
+    0.0 < stage.to_open_percent < 100.0 and 0.0 < stage.time_s < F64.infinity()
+  }
+
+pub spec fn is_whole_curve(curve: [CurvePoint]) -> Bool {
+  curve.first() is some(shut)
+    and shut.open_percent == 0.0
+    and shut.kv_m3_h == 0.0
+    and curve.last() is some(full)
+    and full.open_percent == 100.0
+    and 0.0 < full.kv_m3_h < F64.infinity()
+    and every at in 1..curve.size {
+      curve[at - 1].open_percent < curve[at].open_percent
+        and curve[at - 1].kv_m3_h <= curve[at].kv_m3_h
+    }
+}
+
+pub spec fn Valve.has_time_for(self, closing_time: F64) -> Bool {
+  if @first_stage is some(stage) { stage.time_s < closing_time } else { closing_time >= 0.0 }
 }
 
 pub table Problem | message: LogLine {
@@ -24,6 +48,8 @@ Problem is Shown {
 }
 
 fn whole_curve(listed: [CurvePoint]) -> List<CurvePoint> {
+  claim if succeeds { is_whole_curve(result) }
+
   last = listed.last() else fail Problem.bad_percents
   var curve = copy listed
   if listed[0].open_percent != 0.0 {
@@ -48,7 +74,16 @@ fn check_stage(stage: FirstStage, closing_times: [F64]) {
 }
 
 // `pipeline.parse` mustn't make these refusals, or --svg could replace a description that gets one.
-pub fn Valve.new(given: GivenValve, closing_times: [F64], flow_l_s: F64, steady_bar: F64) -> Valve {
+pub fn Valve.new(
+  given: GivenValve,
+  closing_times: ClosingTimes,
+  flow_l_s: F64,
+  steady_bar: F64,
+) -> Valve {
+  claim if succeeds {
+    every time in closing_times { result.has_time_for(time) }
+  }
+
   curve = whole_curve(given.curve)
   if given.first_stage is some(stage) { check_stage(stage, closing_times) }
   steady_kv = 3.6 * flow_l_s / steady_bar.sqrt()
@@ -56,8 +91,10 @@ pub fn Valve.new(given: GivenValve, closing_times: [F64], flow_l_s: F64, steady_
   Valve { curve, steady_kv, first_stage: given.first_stage }
 }
 
-// Goes a share of the way from `low` to `high`. Without the `min`, rounding could overshoot.
-fn between(low: F64, high: F64, share: F64) -> F64 { min(low + (high - low) * share, high) }
+// Goes a share of the way from `low` to `high`. Rounding mustn't make it miss `high`, or pass it.
+fn between(low: F64, high: F64, share: F64) -> F64 {
+  if share == 1.0 { high } else { min(low + (high - low) * share, high) }
+}
 
 fn share_of_way(low: F64, high: F64, value: F64) -> F64 { (value - low) / (high - low) }
 
@@ -91,6 +128,39 @@ fn Valve.percent_at(self, time: F64, closing_time: F64) -> F64 {
 
 pub fn Valve.opening(self, time: F64, closing_time: F64) -> F64 {
   @opening_with(@kv_at(@percent_at(time, closing_time)))
+}
+
+pub proof fn starts_at_the_steady_flow(valve: Valve, closing_time: F64) {
+  require closing_time > 0.0
+
+  claim valve.opening(0.0, closing_time) == 1.0
+
+  if valve.first_stage is some(stage) { prove joints.opening(0.0, stage.time_s) == 1.0 }
+  prove valve.percent_at(0.0, closing_time) == 100.0
+  kv_at_the_ends(valve, valve.percent_at(0.0, closing_time))
+  full_kv_passes_all(valve, valve.kv_at(valve.percent_at(0.0, closing_time)))
+}
+
+pub proof fn never_opens(valve: Valve, earlier: F64, later: F64, closing_time: F64) {
+  require valve.has_time_for(closing_time), 0.0 <= earlier <= later
+
+  claim 0.0 <= valve.opening(later, closing_time) <= valve.opening(earlier, closing_time) <= 1.0
+
+  less = valve.percent_at(later, closing_time)
+  more = valve.percent_at(earlier, closing_time)
+  percent_falls(valve, earlier, later, closing_time)
+  kv_rises(valve, less, more)
+  opening_rises(valve, valve.kv_at(less), valve.kv_at(more))
+}
+
+pub proof fn shuts_on_time(valve: Valve, time: F64, closing_time: F64) {
+  require valve.has_time_for(closing_time), time >= closing_time
+
+  claim valve.opening(time, closing_time) == 0.0
+
+  prove valve.percent_at(time, closing_time) == 0.0
+
+  kv_at_the_ends(valve, valve.percent_at(time, closing_time))
 }
 
 // Returns the most open position whose Kv is no more than this.
