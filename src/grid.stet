@@ -133,6 +133,7 @@ fn divide(section: Section, time_step: F64) -> Reach {
 // Gives the quickest section one more cell at a time, until the others fit too. They always do by
 // the time that it has 51, as none is then rounded by as much as 1%.
 fn choose_time_step(line: Pipeline) -> F64 {
+  claim if succeeds { result >= 0.0 }
   claim if succeeds {
     every section in line.sections {
       divide(section, result) returns reach and reach.adjustment.abs() <= 0.01
@@ -158,7 +159,9 @@ fn choose_time_step(line: Pipeline) -> F64 {
 }
 
 pub fn Grid.new(line: Pipeline) -> Grid {
-  claim if succeeds { result.reaches.size == line.sections.size }
+  claim if succeeds {
+    result.reaches.size == line.sections.size and result.time_step >= 0.0
+  }
 
   // Each section has a whole number of cells, and its reach has any change to its wave speed.
   claim if succeeds {

@@ -196,6 +196,15 @@ pub fn recommendation(study: Study) -> Text {
     result.contains(sudden_caution)
   }
 
+  // That includes any travel of a real valve, however long, unless a vessel there smooths it.
+  claim if study.recommended is some(chosen)
+      and study.route.line.valve is not none
+      and study.route.line.sections.last() is some(last)
+      and last.air_vessel is none
+      and sudden.falls_by_over(study.route, study.runs[chosen].closing_time, 0.1) {
+    result.contains(sudden_caution)
+  }
+
   // Nor is a time that only just passes, anywhere, or any time for a pipe with no friction.
   claim if study.recommended is some(chosen) and verdict.has_thin_margin(study.runs[chosen]) {
     result.contains(margin_caution)

@@ -1,6 +1,6 @@
 // The points along a pipeline, and their state while the flow is steady.
 import ./grid { Grid, Reach }
-import ./pipeline { Bar, Pipeline }
+import ./pipeline { Bar, Pipeline, Section }
 import ./valve { Valve }
 import ./vessel { Vessel }
 import ./water
@@ -20,6 +20,12 @@ pub type Route {
   claim @grid.reaches.size == @line.sections.size and @last_points.size == @line.sections.size
   claim @steady_heads.size == @places.size
   claim lays_out(@places, @last_points, @grid.reaches)
+  claim has_vessels_of(@vessels, @line.sections) and @vessels.size == @line.sections.size
+  claim @grid.time_step >= 0.0
+  claim (@valve is none) == (@line.valve is none)
+  claim if @valve is some(real) {
+    every time in @line.closing_times_s { real.has_time_for(time) }
+  }
 
 // The places are those of each section in turn, with one at each end of each of its cells.
 pub spec fn lays_out(places: [Place], last_points: [Size], reaches: [Reach]) -> Bool {
@@ -32,6 +38,11 @@ pub spec fn lays_out(places: [Place], last_points: [Size], reaches: [Reach]) -> 
       place.section < last_points.size
         and first_point(last_points, place.section) <= point <= last_points[place.section]
     })
+}
+
+pub spec fn has_vessels_of(vessels: [Vessel?], sections: [Section]) -> Bool {
+  vessels.size <= sections.size
+    and every at, found in vessels { (found is none) == (sections[at].air_vessel is none) }
 }
 
 pub spec fn first_point(last_points: [Size], section: Int) -> Int {
@@ -87,6 +98,7 @@ pub fn Route.new(line: Pipeline) -> Route {
   for index, section in line.sections {
     invariant last_points.size == index and steady_heads.size == places.size
     invariant lays_out(places, last_points, cells.reaches)  // So far as the sections are done.
+    invariant vessels.size == index and has_vessels_of(vessels, line.sections)
 
     spec earlier = places
     reach = cells.reaches[index]

@@ -28,6 +28,11 @@ fn first_sharp_section(route: Route) -> Size {
 
 // Returns how far that spot is from the end, in cells, or none if it's past the end's own cell.
 fn spot_depth(route: Route, closing_time: F64) -> F64? {
+  // A real valve is judged as a closing of 0 s is, just when it falls by over a half in some step.
+  claim if route.line.valve is not none and Closing(route, closing_time).is_possible() {
+    if falls_by_over(route, closing_time, 0.5) { result == 0.0 } else { result is none }
+  }
+
   if route.line.valve is not none {
     return if Closing(route, closing_time).has_fall_over(fall_at_once) { 0.0 } else { none }
   }
@@ -55,6 +60,11 @@ pub fn with_spots(route: Route, closing_time: F64, followed: Surge) -> Surge {
   }
 
   widened
+}
+
+// In some one step, the opening falls by more than this share of the steady flow.
+pub spec fn falls_by_over(route: Route, closing_time: F64, share: F64) -> Bool {
+  any step in 0..Int.max_value() { Closing(route, closing_time).fall(step, step + 1) > share }
 }
 
 // Whether a closing is too quick for the cells to follow, even with its spots. A vessel echoes its

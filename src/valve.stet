@@ -101,7 +101,7 @@ fn share_of_way(low: F64, high: F64, value: F64) -> F64 { (value - low) / (high 
 fn Valve.full_kv(self) -> F64 { @curve[@curve.size - 1].kv_m3_h }
 
 fn Valve.kv_at(self, percent: F64) -> F64 {
-  next = @curve.partition_point(point => point.open_percent <= percent)
+  next = 1 + @curve[1..].partition_point(point => point.open_percent <= percent)
   high = @curve.get(next) else return @full_kv()
   low = @curve[next - 1]
   between(low.kv_m3_h, high.kv_m3_h, share_of_way(low.open_percent, high.open_percent, percent))
@@ -127,6 +127,8 @@ fn Valve.percent_at(self, time: F64, closing_time: F64) -> F64 {
 }
 
 pub fn Valve.opening(self, time: F64, closing_time: F64) -> F64 {
+  claim never panics
+
   @opening_with(@kv_at(@percent_at(time, closing_time)))
 }
 

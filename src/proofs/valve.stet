@@ -84,8 +84,8 @@ proof fn kv_rises(valve: Valve, less: F64, more: F64) {
 
   curve = valve.curve
   curve_is_in_order(curve, curve.size)
-  first = curve.partition_point(point => point.open_percent <= less)
-  second = curve.partition_point(point => point.open_percent <= more)
+  first = 1 + curve[1..].partition_point(point => point.open_percent <= less)
+  second = 1 + curve[1..].partition_point(point => point.open_percent <= more)
   prove 1 <= first <= second
   if first < curve.size {
     kv_rises_on_a_line(
@@ -133,7 +133,7 @@ proof fn kv_at_the_ends(valve: Valve, percent: F64) {
   curve_is_in_order(curve, curve.size)
   if percent == 0.0 {
     prove curve[1].open_percent > 0.0
-    prove curve.partition_point(point => point.open_percent <= percent) == 1
+    prove 1 + curve[1..].partition_point(point => point.open_percent <= percent) == 1
     prove share_of_way(curve[0].open_percent, curve[1].open_percent, percent) == 0.0
   }
 }

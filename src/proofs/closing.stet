@@ -1,0 +1,37 @@
+// The steps of a closing's claims.
+part of closing
+
+proof fn never_opens(run: Closing, earlier: Int, later: Int) {
+  require run.is_possible(), 0 <= earlier <= later <= Int.max_value()
+
+  claim 0.0 <= run.opening(later) <= run.opening(earlier) <= 1.0
+
+  (from, to) = (F64(earlier) * run.time_step, F64(later) * run.time_step)
+  if later > 0 {
+    start = if earlier > 0 { from } else { to }
+    prove 0.0 <= start <= to
+    match run.valve {
+      some(real) => valve.never_opens(real, start, to, run.closing_time)
+      none => joints.never_opens(start, to, run.closing_time)
+    }
+  }
+}
+
+proof fn no_step_outfalls_its_stretch(run: Closing, from: Int, step: Int, to: Int) {
+  require run.is_possible(), 0 <= from <= step < to <= Int.max_value()
+
+  claim run.fall(step, step + 1) <= run.fall(from, to)
+
+  never_opens(run, from, step)
+  never_opens(run, step + 1, to)
+  inner_gap_is_less(run.opening(to), run.opening(step + 1), run.opening(step), run.opening(from))
+}
+
+proof fn inner_gap_is_less(a: F64, b: F64, c: F64, d: F64) {
+  require 0.0 <= a <= b <= 1.0, 0.0 <= c <= d <= 1.0
+
+  claim c - b <= d - a
+
+  prove c - b <= d - b
+  prove d - b <= d - a
+}
