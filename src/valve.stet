@@ -137,9 +137,8 @@ pub proof fn starts_at_the_steady_flow(valve: Valve, closing_time: F64) {
 
   claim valve.opening(0.0, closing_time) == 1.0
 
-  if valve.first_stage is some(stage) { prove joints.opening(0.0, stage.time_s) == 1.0 }
   prove valve.percent_at(0.0, closing_time) == 100.0
-  kv_at_the_ends(valve, valve.percent_at(0.0, closing_time))
+
   full_kv_passes_all(valve, valve.kv_at(valve.percent_at(0.0, closing_time)))
 }
 

@@ -31,7 +31,4 @@ proof fn inner_gap_is_less(a: F64, b: F64, c: F64, d: F64) {
   require 0.0 <= a <= b <= 1.0, 0.0 <= c <= d <= 1.0
 
   claim c - b <= d - a
-
-  prove c - b <= d - b
-  prove d - b <= d - a
 }
