@@ -1,7 +1,7 @@
 import ./model
 import ./pipeline { AirVessel, Pipeline, Section, Tank }
 import ./plain
-import ./samples { steep_main, textbook, village }
+import ./samples { gate, steep_main, textbook, village }
 
 test "each time is tried once, from the shortest" {
   study = Study(Route(Pipeline { ..textbook(), closing_times_s: [8.0, 0.0, 4.0, 8.0] }))
@@ -132,6 +132,23 @@ test "wherever finer cells find 5% more of a surge, the closing is one that gets
     expect Study(Route(line)).shortest_passing() == 0
     expect sudden.outruns_cells(Route(line), closing_time)
   }
+}
+
+test "a real valve that gets no caution has the extremes of finer cells, to 5% of a surge" {
+  set_time_limit(120s)
+  var spared = 0
+  for seed in 0..3 {
+    for closing_time in [1.0, 8.0, 15.0, 25.0] {
+      line = Pipeline { ..steep_main(u64(seed)), closing_times_s: [closing_time], valve: gate() }
+      if sudden.outruns_cells(Route(line), closing_time) { continue }
+      spared += 1
+      finer = Pipeline { ..line, time_step_s: 0.002 }
+      joukowsky = 10.0 * line.flow_l_s / 31.4  // In bar.
+      expect plain.largest_gap(section_extremes(line), section_extremes(finer)) <= 0.05 * joukowsky
+    }
+  }
+
+  expect spared >= 3
 }
 
 test "a sudden closing behind a vessel sends no dip to the tank's outlet" {
