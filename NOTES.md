@@ -1,9 +1,9 @@
 # Notes
 
 ## Open questions about the spec
-- **Is "any one time step" one of the run's own steps, or any stretch of that length?** It's taken as
-  the run's own, counted from when the valve starts to move. So a brief fall that straddles two steps
-  counts as two smaller ones, and one of up to a fifth can go without a caution.
+- **What should `--plot-top` do when a peak is above BAR?** Ending the scale at BAR would hide the
+  peak, against rule 6. So that plot's scale goes on up to its peak, with no remark. Limits above BAR
+  are still left off, even one that the taller scale has room for.
 
 ## Rules that must always hold
 1. A recommended time keeps every point of my pipe within its section's limits.
@@ -12,12 +12,14 @@
    any other step, the shortest time that passes is.
 4. The pressures are those of the water hammer equations, and no peak is missed.
 5. Each section has a whole number of cells, and I'm told of any change to its wave speed.
-6. A plot never hides a peak or a dip.
+6. A plot never hides a peak or a dip, whatever `--plot-top` says.
 7. If the recommended time only just passes, at any point of my pipe or in any vessel, I'm told.
 8. Whatever its curve and stages, the valve starts at my steady flow, its opening never grows, and
    it's shut by the closing time.
 9. A closing that's too sudden for the cells is never recommended without its caution, however long
    the whole travel takes.
+10. `--plot-top` changes only the plots. My tables, advice, cautions and exit code are the same with it
+    or without.
 
 Rules 1, 2, 4 and 7 are about the time and the points that were followed. README.md says how close
 that is.
@@ -34,6 +36,8 @@ that is.
 - A recommended time of under ten time steps gets a caution, unless there's a vessel at the valve.
 - With `valve`, those two rules go by the largest fall of its opening in one step, in either stage,
   and not by the closing time. Over a half is judged as 0 s is, and over a tenth gets the caution.
+- That step is one of the run's own, counted from when the valve starts to move. So a brief fall that
+  straddles two steps counts as two smaller ones, and one of up to a fifth can go without a caution.
 - A valve's *opening* is the flow that it and its outlet would pass at the steady pressure, as a share
   of the steady flow. The outlet loses whatever steady pressure the fully open valve doesn't.
 - A vessel only just passes if under 5% of its volume is ever water, even at the start. Exactly 5% is
@@ -53,8 +57,14 @@ that is.
   speeds. It's refused only if friction would take over half the flow in one step, which is unstable.
 - A change in wave speed of under a part in a trillion is rounding error, and is reported as "none".
   Nor is a `time_step_s` coarse if it's only that much longer than the chosen one.
-- A text plot puts each pressure in the nearest row, on a scale that also takes in every limit, so a
-  very high limit flattens it. Where marks share a cell, a breach wins, and then a highest pressure.
+- A text plot puts each pressure in the nearest row. Where marks share a cell, a breach wins, and then
+  a highest pressure.
+- Without `--plot-top`, a pressure scale takes in every limit, so a very high limit flattens the plot.
+  With it, the scale ends at BAR or at that run's own peak, whichever is higher, rounded up to a tick.
+  The vapor pressure is always drawn, so the scale reaches that too.
+- `--plot-top` leaves off a lower limit that's above BAR, as it does an upper one. A breach of a limit
+  that's left off is still marked.
+- BAR is held as any other pressure is, so one of over about 92 trillion bar is refused.
 - A description is refused if it has an unknown name, if the tank can't drive its flow out of the
   valve, if an air vessel would start in a vacuum, or if its numbers are too large to calculate with.
 - A `valve` is refused for its `curve`, then for its `first_stage`, and then for being too small to
