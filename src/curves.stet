@@ -1,5 +1,6 @@
 // What both kinds of plot draw for a run: its pressures in bar, at every point of the route.
 import ./axis { Axis }
+import ./pipeline { Bar }
 import ./route { Route }
 import ./verdict { Run }
 import ./water
@@ -58,8 +59,41 @@ pub fn axis_for(values: [F64], max_steps: Int) -> Axis {
   axis.covering(low, high, max_steps)
 }
 
-pub fn pressure_axis(run: Run, max_steps: Int) -> Axis {
-  axis_for(Curve.all.flat_map(curve => curve.values(run)), max_steps)
+// Whether this curve is left off at a point, in a plot that's asked to end at `top_bar`.
+pub fn Curve.is_left_off(self, run: Run, index: Size, top_bar: Bar?) -> Bool {
+  top = top_bar else return false
+  match self {
+    :minimum => run.limits[index].min_allowed > top
+    :maximum => run.limits[index].max_allowed > top
+    :vapor | :lowest | :highest => false
+  }
+}
+
+// Returns the sentence for a plot that leaves a limit off.
+pub fn left_off_notice(run: Run, top_bar: Bar?) -> Text? {
+  top = try top_bar
+  if not run.limits.any(limits => limits.max_allowed > top) { return none }
+  "Limits above {top.text().without_trailing_zeros()} bar aren't shown."
+}
+
+// Returns the pressure that a scale has to reach. That's `top`, unless it would hide a peak.
+fn scale_end(run: Run, top: Bar) -> Bar {
+  var end = max(top, run.vapor_pressure)
+  for point in run.points { end = max(end, point.highest) }
+  end
+}
+
+const half_a_pascal = 0.5e-5
+
+pub fn pressure_axis(run: Run, top_bar: Bar?, max_steps: Int) -> Axis {
+  values = Curve.all.flat_map(curve => curve.values(run))
+  top = top_bar else return axis_for(values, max_steps)
+  low = values.min() else panic("a route has points")
+
+  // Ticks are whole pascals, so this rounds up to the same one. Without it, a top that's exactly on
+  // a tick could get the next, since 0.14 / 0.02 is just over 7 in floats.
+  high = water.to_float(scale_end(run, top)) - half_a_pascal
+  axis.covering(low, max(low, high), max_steps)
 }
 
 pub fn length(route: Route) -> F64 { route.places[route.places.size - 1].distance }

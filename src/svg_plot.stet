@@ -132,7 +132,7 @@ fn heights_panel(route: Route) -> List<Html> {
 fn run_panel(study: Study, index: Size) -> List<Html> {
   run = study.runs[index]
   top = legend_height + (index + 1) * panel_height
-  panel = Panel { route: study.route, top, scale: curves.pressure_axis(run, 9) }
+  panel = Panel { route: study.route, top, scale: curves.pressure_axis(run, none, 9) }
   note = if study.recommended == index { " (recommended)" } else { "" }
   title = "Closing in {report.seconds(run.closing_time)}: {report.outcome(study.route, run)}{note}"
   var parts = panel.frame(title, if run.passes() { green } else { red }, "bar")

@@ -1,6 +1,7 @@
 // Plots a run's pressures along the route, in characters.
 import ./axis { Axis }
 import ./curves { Curve }
+import ./pipeline { Bar }
 import ./report
 import ./route { Route }
 import ./verdict { Run }
@@ -58,26 +59,32 @@ spec fn Canvas.shows(self, curve: Curve, run: Run, point: Size, column: Int, bar
 }
 
 // Marks every point, however many share a column, and fills any columns between two points.
-fn Canvas.draw(edit self, curve: Curve, run: Run, point_columns: [Int]) {
+fn Canvas.draw(edit self, curve: Curve, run: Run, point_columns: [Int], top_bar: Bar?) {
   require point_columns.size == run.points.size
 
   claim only_adds(old self, self, curve.symbol)
   claim every point, bar in curve.values(run) {
-    @shows(curve, run, point, point_columns[point], bar)
+    curve.is_left_off(run, point, top_bar) or @shows(curve, run, point, point_columns[point], bar)
   }
 
   values = curve.values(run)
   for point, bar in values {
     invariant only_adds(old self, self, curve.symbol)
-    invariant every done in 0..point { @shows(curve, run, done, point_columns[done], values[done]) }
+    invariant every done in 0..point {
+      curve.is_left_off(run, done, top_bar)
+        or @shows(curve, run, done, point_columns[done], values[done])
+    }
 
+    // A limit only changes at a joint, whose two points share a column, so no gap is filled.
+    if curve.is_left_off(run, point, top_bar) { continue }
     column = point_columns[point]
     @mark(column, bar, if curve.breaches(run, point) { breach } else { curve.symbol })
 
     next = point_columns.get(point + 1) else break
     for between in column + 1..next {
       invariant every done in 0..=point {
-        @shows(curve, run, done, point_columns[done], values[done])
+        curve.is_left_off(run, done, top_bar)
+          or @shows(curve, run, done, point_columns[done], values[done])
       }
 
       share = F64(between - column) / F64(next - column)
@@ -86,7 +93,7 @@ fn Canvas.draw(edit self, curve: Curve, run: Run, point_columns: [Int]) {
   }
 }
 
-fn paint(route: Route, run: Run) -> Canvas {
+fn paint(route: Route, run: Run, top_bar: Bar? = none) -> Canvas {
   require run.points.size == route.places.size
 
   // Every point's highest pressure is marked, with a breach if it's one.
@@ -101,16 +108,16 @@ fn paint(route: Route, run: Run) -> Canvas {
       and (symbol == '!' or (symbol is 'v' | '^' and not Curve.lowest.breaches(run, point)))
   }
 
-  pressures = curves.pressure_axis(run, max_rows - 1)
+  pressures = curves.pressure_axis(run, top_bar, max_rows - 1)
   blank = List.filled(columns, u8(' '))
   var canvas = Canvas { pressures, rows: List.filled(pressures.steps() + 1, blank) }
   point_columns = List.filled_by(route.places.size, point => column_of(route, point))
-  for curve in Curve.all { canvas.draw(curve, run, point_columns) }
+  for curve in Curve.all { canvas.draw(curve, run, point_columns, top_bar) }
   canvas
 }
 
-pub fn plot(route: Route, run: Run) -> Text {
-  canvas = paint(route, run)
+pub fn plot(route: Route, run: Run, top_bar: Bar? = none) -> Text {
+  canvas = paint(route, run, top_bar)
   var text =
     "Pressure in bar, closing in {report.seconds(run.closing_time)}: {report.outcome(route, run)}\n"
   for index, row in reverse canvas.rows {
@@ -124,5 +131,6 @@ pub fn plot(route: Route, run: Run) -> Text {
   text.add("{margin}+{"-".repeat(columns)}\n")
   text.add("{margin} {"tank".pad_end(columns / 2)}{valve.pad_start(columns / 2)}\n")
   text.add("{keys.join("  ")}  {Char(breach)} breach\n")
+  if curves.left_off_notice(run, top_bar) is some(notice) { text.add("{notice}\n") }
   text
 }

@@ -56,7 +56,7 @@ test "each point's peak and dip can be read off the printed plot, at any scale" 
     point.lowest -= water.pressure_under(swing * rng.float()) else panic("it's small")
   }
 
-  text = plot(route, run)
+  text = plot(route, run, each(none, 0.00001, 5, 5.3, 10, 5000))
   lines = text.lines()
   length = route.line.sections.sum(section => section.length_m)
   for index, point in run.points {
@@ -91,4 +91,49 @@ test "a few points are joined up" {
     ^ highest  v lowest  = upper limit  - lower limit  ~ vapor pressure  ! breach
 
     """
+}
+
+test "a top under a peak still shows the peak, and its breach of a limit that's left off" {
+  route = Route(Pipeline { ..textbook(), time_step_s: 0.5 })
+  var run = calm_run(route)
+  run.points[2].highest = 10.6
+  expect plot(route, run, 6) == """
+    Pressure in bar, closing in 3 s: too high at 1000 m
+        11 |                                                                   !
+        10 |                                                             ^^^^^^
+         9 |                                                       ^^^^^^
+         8 |                                                 ^^^^^^
+         7 |                                           ^^^^^^
+         6 |                                     ^^^^^^
+         5 |^^^^^^^^^^^^^^^^^^^^^^^^^^^^^^^^^^^^^vvvvvvvvvvvvvvvvvvvvvvvvvvvvvvv
+         4 |
+         3 |
+         2 |
+         1 |--------------------------------------------------------------------
+         0 |
+        -1 |~~~~~~~~~~~~~~~~~~~~~~~~~~~~~~~~~~~~~~~~~~~~~~~~~~~~~~~~~~~~~~~~~~~~
+           +--------------------------------------------------------------------
+            tank                                                   valve, 1000 m
+    ^ highest  v lowest  = upper limit  - lower limit  ~ vapor pressure  ! breach
+    Limits above 6 bar aren't shown.
+
+    """
+}
+
+test "either limit is drawn if it equals the top, and is left off a pascal above it" {
+  route = Route(textbook())
+  run = calm_run(route)
+  (top, has_lower, has_upper): (Bar, Bool, Bool) =
+    each((0.99999, false, false), (1, true, false), (9.99999, true, false), (10, true, true))
+  rows = paint(route, run, top).rows
+  expect rows.any(row => row.has('-')) == has_lower
+  expect rows.any(row => row.has('=')) == has_upper
+  expect plot(route, run, top).ends_with("! breach\n") == has_upper
+}
+
+test "a vapor pressure that's above the top and every peak is still drawn" {
+  route = Route(textbook())
+  run = Run { ..calm_run(route), vapor_pressure: each(5, 7) }
+  rows = paint(route, run, 0.5).rows
+  expect rows[rows.size - 1].has(if run.vapor_pressure == 5 { '!' } else { '~' })
 }
