@@ -3,7 +3,7 @@ import cli
 import cores
 import io
 import system
-import ./pipeline
+import ./pipeline { Bar }
 import ./report
 import ./route { Route }
 import ./study { Study }
@@ -15,14 +15,19 @@ const exit_bad_input: u8 = 2
 const exit_output_lost: u8 = 3
 const exit_rough_look: u8 = 4
 
+type PlotTop = Bar where it > 0, "must be above 0"
+
 // Finds the shortest valve closing time that keeps a pipeline within its pressure limits.
 data Options {
   file: cli.FileOrDash,  // the pipeline's description in JSON, or - for standard input
   plot_all: Bool,        // print a plot for every closing time, and not just one
+  plot_top: PlotTop?,    // end each pressure plot at BAR, or at its peak if that's higher
   svg: cli.File?,        // also save a picture of every closing time
 }
 
-Options is cli.Cli { file as "FILE", svg as "--svg OUT" }
+Options is cli.Cli {
+  file as "FILE", plot_top as "--plot-top BAR", svg as "--svg OUT"
+}
 
 fn complain(exit_code: u8, message: Str) -> u8 {
   io.report(exit_code, "hammer: {system.unquoted_line(message)}")
@@ -62,12 +67,12 @@ fn read_and_study(options: Options) -> Study {
 }
 
 // Unless `plot_all` is set, this plots only the shortest run that passes, or else the longest.
-fn full_report(study: Study, plot_all: Bool) -> Text {
+fn full_report(study: Study, plot_all: Bool, top_bar: Bar?) -> Text {
   setup = report.cells(study.route.line, study.route.grid) + report.throttling(study.route)
   var parts: List<Text> = [setup, report.runs(study)]
   featured = study.shortest_passing() else (study.runs.size - 1)
   for index, run in study.runs {
-    if plot_all or index == featured { parts.push(text_plot.plot(study.route, run)) }
+    if plot_all or index == featured { parts.push(text_plot.plot(study.route, run, top_bar)) }
   }
 
   parts.push(report.recommendation(study))
@@ -91,7 +96,7 @@ fn main() -> u8 {
 
   options = cli.read<Options>("hammer") catch e { return cli.report(e) }
   study = read_and_study(options) catch e { return complain(exit_bad_input, "{e}") }
-  io.write_stdout(full_report(study, options.plot_all)) catch e {
+  io.write_stdout(full_report(study, options.plot_all, options.plot_top)) catch e {
     return complain(exit_output_lost, "the report is incomplete: {e}")
   }
 

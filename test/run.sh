@@ -55,6 +55,7 @@ expect_text err 'no such file or folder'
 
 expect_exit 0 "$PROGRAM" --help
 expect_text out usage
+expect_text out '--plot-top BAR'
 
 # Runs that share the cores give just what they do on one.
 expect_exit 0 env STET_CORES=1 "$PROGRAM" "$examples/village.json" --plot-all
