@@ -101,7 +101,7 @@ fn main() -> u8 {
   }
 
   if options.svg is some(picture) {
-    io.save_or_print(picture.path(), add => add(svg_plot.plot(study))) catch e {
+    io.save_or_print(picture.path(), add => add(svg_plot.plot(study, options.plot_top))) catch e {
       return complain(exit_output_lost, "the picture wasn't saved: {e}")
     }
   }

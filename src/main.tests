@@ -564,3 +564,12 @@ test "a top changes no table, advice, caution or exit code" with scenarios {
     }
   })
 }
+
+test "the top applies to the picture that --svg saves" with scenarios {
+  with_tool(() => {
+    expect run_command("pipe.json --plot-top 18 --svg out.svg")
+      == run_command("pipe.json --plot-top 18")
+    expect read_file("out.svg") is some(picture)
+      and picture.contains(">Limits above 18 bar aren&#39;t shown.<")
+  })
+}

@@ -2,6 +2,7 @@
 import markup
 import ./axis { Axis }
 import ./curves { Curve }
+import ./pipeline { Bar }
 import ./report
 import ./route { Route }
 import ./study { Study }
@@ -54,6 +55,22 @@ fn polyline(points: Str, pen: Pen) -> Html {
 // Every point is drawn, so that no peak is lost between two samples.
 fn Panel.line(self, values: [F64], pen: Pen) -> Html {
   polyline(List.filled_by(values.size, point => @at(point, values[point])).join(" "), pen)
+}
+
+// Returns a line for each stretch of a curve that isn't left off, so that none bridges a gap.
+fn Panel.stretches(self, curve: Curve, run: Run, top_bar: Bar?) -> List<Html> {
+  var lines = List<Html>(), corners = List<Text>()
+  values = curve.values(run)
+  for point, value in values {
+    if curve.is_left_off(run, point, top_bar) { continue }
+    corners.push(@at(point, value))
+    if point + 1 == values.size or curve.is_left_off(run, point + 1, top_bar) {
+      lines.push(polyline(corners.join(" "), pen(curve)))
+      corners.clear()
+    }
+  }
+
+  lines
 }
 
 // Returns a thick mark over the parts of a curve that are out of bounds.
@@ -129,15 +146,15 @@ fn heights_panel(route: Route) -> List<Html> {
   parts
 }
 
-fn run_panel(study: Study, index: Size) -> List<Html> {
+fn run_panel(study: Study, index: Size, top_bar: Bar?) -> List<Html> {
   run = study.runs[index]
   top = legend_height + (index + 1) * panel_height
-  panel = Panel { route: study.route, top, scale: curves.pressure_axis(run, none, 9) }
+  panel = Panel { route: study.route, top, scale: curves.pressure_axis(run, top_bar, 9) }
   note = if study.recommended == index { " (recommended)" } else { "" }
   title = "Closing in {report.seconds(run.closing_time)}: {report.outcome(study.route, run)}{note}"
   var parts = panel.frame(title, if run.passes() { green } else { red }, "bar")
   for curve in Curve.all {
-    parts.push(panel.line(curve.values(run), pen(curve)))
+    parts.append(panel.stretches(curve, run, top_bar))
     parts.push(panel.breaches(curve, run))
   }
 
@@ -157,9 +174,16 @@ fn legend() -> List<Html> {
   parts
 }
 
-pub fn plot(study: Study) -> Text {
-  var parts = legend() + heights_panel(study.route)
-  for index in 0..study.runs.size { parts.append(run_panel(study, index)) }
+pub fn plot(study: Study, top_bar: Bar? = none) -> Text {
+  var parts = legend()
+
+  // Every run has the same limits, so this is said just once, under the legend.
+  if curves.left_off_notice(study.runs[0], top_bar) is some(notice) {
+    parts.push(label("24", "42", "start", notice))
+  }
+
+  parts.append(heights_panel(study.route))
+  for index in 0..study.runs.size { parts.append(run_panel(study, index, top_bar)) }
   height = legend_height + (study.runs.size + 1) * panel_height
   picture: Html = """
     <svg xmlns="http://www.w3.org/2000/svg" width="{width}" height="{height}" font-family="sans-serif" font-size="13">

@@ -1,5 +1,5 @@
 import ./pipeline { Bar, Pipeline, Section }
-import ./samples { Shapes, generated, textbook }
+import ./samples { Shapes, generated, textbook, village }
 
 test "each run has a panel, and only one that fails has a red mark" {
   picture = plot(Study(Route(Pipeline { ..textbook(), time_step_s: none })))
@@ -73,7 +73,7 @@ test "every run's peaks, dips and breaches can be read off its own panel" (shape
   var line = generated(shapes)
   line.sections[0] = Section { ..line.sections[0], min_pressure_bar: 12, max_pressure_bar: 16 }
   study = Study(Route(line))
-  picture = plot(study)
+  picture = plot(study, each(none, 0.5, 15, 18, 300))
   panels = picture.split_text(">Closing in ").list()
   expect panels.size == 1 + study.runs.size
   for index, run in study.runs {
@@ -90,4 +90,58 @@ test "every run's peaks, dips and breaches can be read off its own panel" (shape
 
     expect marks_in(panel).sorted() == breaches.sorted()
   }
+}
+
+// Reads each of a panel's dashed lines in this color, as the meters and bar at its two ends.
+fn read_limits(panel: Str, color: Str) -> List<Text> {
+  ticks = ticks_in(panel)
+  (bottom, top) = (ticks[0], ticks[ticks.size - 1])
+  lines = panel.lines().filter(line => line.contains(color) and line.contains(`dasharray="7 5"`))
+  lines.map(line => {
+    corners = between(line, `points="`, `"`).split(' ').map(corner => {
+      (x, some(y)) = corner.cut(',') else panic("it's a pair")
+      bar = bottom.bar + (top.bar - bottom.bar) * (number(y) - bottom.y) / (top.y - bottom.y)
+      "{bar.to_fixed(1)} at {((number(x) - 64.0) / 766.0 * 2790.0).to_fixed(0)}"
+    })
+
+    "{corners[0]} to {corners[corners.size - 1]}"
+  })
+}
+
+// The village's middle section is allowed 1 to 40 bar here, between ones of 10 and 11.
+fn strong_in_the_middle() -> Study {
+  var line = Pipeline { ..village(), closing_times_s: [15.0, 30.0], time_step_s: 0.1 }
+  line.sections[0].min_pressure_bar = 0.2
+  line.sections[1] = Section { ..line.sections[1], min_pressure_bar: 1, max_pressure_bar: 40 }
+  line.sections[2].min_pressure_bar = 0.4
+  Study(Route(line))
+}
+
+test "in every chart, a limit's line stops where it's left off" {
+  (top, upper, lower): (Bar, List<Text>, List<Text>) = each(
+    (40, ["10.0 at 0 to 11.0 at 2790"], ["0.2 at 0 to 0.4 at 2790"]),
+    (11, ["10.0 at 0 to 10.0 at 900", "11.0 at 1550 to 11.0 at 2790"], ["0.2 at 0 to 0.4 at 2790"]),
+    (10.99999, ["10.0 at 0 to 10.0 at 900"], ["0.2 at 0 to 0.4 at 2790"]),
+    (0.4, [], ["0.2 at 0 to 0.2 at 900", "0.4 at 1550 to 0.4 at 2790"]),
+  )
+  picture = plot(strong_in_the_middle(), top)
+  panel = picture.split_text(">Closing in ").list()[each(1, 2)]
+  expect read_limits(panel, "#d9730d") == upper
+  expect read_limits(panel, "#0969da") == lower
+}
+
+test "each chart's scale ends at the top, or at its own peak, rounded up to a tick" {
+  // The peaks are about 10.3 and 8.9 bar.
+  (top, ends): (Bar, List<F64>) = each((12, [12.0, 12.0]), (65, [70.0, 70.0]), (9, [12.0, 10.0]))
+  picture = plot(strong_in_the_middle(), top)
+  panels = picture.split_text(">Closing in ").list()
+  expect panels[1..].map(panel => ticks_in(panel).last()?.bar else panic("it has ticks")) == ends
+}
+
+test "above its pressure charts, a picture only gains the notice, and only if it's due" {
+  study = strong_in_the_middle()
+  (plain, cut, whole) = (plot(study), plot(study, 12.6), plot(study, 40))
+  notice = label("24", "42", "start", "Limits above 12.6 bar aren't shown.").into_text()
+  expect cut.count(notice) == 1 and whole == plain
+  expect cut.replace(notice, "").cut_text(">Closing in ").0 == plain.cut_text(">Closing in ").0
 }
