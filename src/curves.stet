@@ -71,6 +71,9 @@ pub fn Curve.is_left_off(self, run: Run, index: Size, top_bar: Bar?) -> Bool {
 
 // Returns the sentence for a plot that leaves a limit off.
 pub fn left_off_notice(run: Run, top_bar: Bar?) -> Text? {
+  claim (result is not none)
+    == any index in 0..run.limits.size { Curve.maximum.is_left_off(run, index, top_bar) }
+
   top = try top_bar
   if not run.limits.any(limits => limits.max_allowed > top) { return none }
   "Limits above {top.text().without_trailing_zeros()} bar aren't shown."
@@ -78,6 +81,15 @@ pub fn left_off_notice(run: Run, top_bar: Bar?) -> Text? {
 
 // Returns the pressure that a scale has to reach. That's `top`, unless it would hide a peak.
 fn scale_end(run: Run, top: Bar) -> Bar {
+  // However low the top is, no peak is cut off.
+  claim every point in run.points { point.highest <= result }
+
+  // It goes past the top only as far as something that has to be drawn.
+  claim result >= max(top, run.vapor_pressure)
+  claim result == top
+    or result == run.vapor_pressure
+    or any point in run.points { result == point.highest }
+
   var end = max(top, run.vapor_pressure)
   for point in run.points { end = max(end, point.highest) }
   end

@@ -68,6 +68,9 @@ fn read_and_study(options: Options) -> Study {
 
 // Unless `plot_all` is set, this plots only the shortest run that passes, or else the longest.
 fn full_report(study: Study, plot_all: Bool, top_bar: Bar?) -> Text {
+  // No option for the plots changes the advice or its cautions.
+  claim result.ends_with(report.recommendation(study))
+
   setup = report.cells(study.route.line, study.route.grid) + report.throttling(study.route)
   var parts: List<Text> = [setup, report.runs(study)]
   featured = study.shortest_passing() else (study.runs.size - 1)
