@@ -64,7 +64,9 @@ that is.
   The vapor pressure is always drawn, so the scale reaches that too.
 - `--plot-top` leaves off a lower limit that's above BAR, as it does an upper one. A breach of a limit
   that's left off is still marked.
-- BAR is held as any other pressure is, so one of over about 92 trillion bar is refused.
+- The picture says that limits are left off just once, under its legend.
+- BAR goes by its value, so 1e1 and 12.600000 will do. It's held as any other pressure is, so one of
+  over about 92 trillion bar is refused.
 - A description is refused if it has an unknown name, if the tank can't drive its flow out of the
   valve, if an air vessel would start in a vacuum, or if its numbers are too large to calculate with.
 - A `valve` is refused for its `curve`, then for its `first_stage`, and then for being too small to
