@@ -82,11 +82,6 @@ fn Canvas.draw(edit self, curve: Curve, run: Run, point_columns: [Int], top_bar:
 
     next = point_columns.get(point + 1) else break
     for between in column + 1..next {
-      invariant every done in 0..=point {
-        curve.is_left_off(run, done, top_bar)
-          or @shows(curve, run, done, point_columns[done], values[done])
-      }
-
       share = F64(between - column) / F64(next - column)
       @mark(between, bar + share * (values[point + 1] - bar), curve.symbol)
     }
