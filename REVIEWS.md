@@ -1,5 +1,78 @@
 # Reviews
 
+## 2027-01-08, of ab39db5
+One new bug. The code hasn't changed since the review below, so its three still stand. "The model" is
+a fresh method of characteristics in C, which isn't committed.
+
+### 1. A gravity main near its full flow is recommended a time that vaporizes, with no caution
+The input is a 21 km main that starts steeply, at about 1,000 m above the sea. Friction leaves 0.39 bar
+at README.md's gate valve. Unlike the earlier bugs, it needs no vessel and no `time_step_s`.
+
+    echo '{"tank": {"water_level_m": 101, "outlet_height_m": 100}, "air_pressure_bar": 0.9,
+      "sections": [
+        {"length_m": 200, "diameter_mm": 300, "end_height_m": 0, "wave_speed_m_s": 1000,
+         "friction_factor": 0.02, "max_pressure_bar": 25, "min_pressure_bar": -0.8},
+        {"length_m": 21000, "diameter_mm": 300, "end_height_m": 0, "wave_speed_m_s": 1000,
+         "friction_factor": 0.02, "max_pressure_bar": 25, "min_pressure_bar": -0.8}],
+      "flow_l_s": 82, "closing_times_s": [1.5, 10],
+      "valve": {"curve": [{"open_percent": 10, "kv_m3_h": 130}, {"open_percent": 25, "kv_m3_h": 390},
+        {"open_percent": 50, "kv_m3_h": 1100}, {"open_percent": 75, "kv_m3_h": 3100},
+        {"open_percent": 100, "kv_m3_h": 5000}]}}' | tmp/main -
+
+**Right:** 10 s, or at least the caution for a sudden closing (SPEC.md, and rule 9 of NOTES.md).
+Closing in 1.5 s reaches -0.98 bar at 32 m, where the limit is -0.8 and the water vaporizes at -0.88.
+With `"time_step_s": 0.004` or 0.002, the program itself says "VAPORIZES at 32 m", and recommends 10 s.
+The model agrees, with 10 and 40 times the cells. No wave speed is adjusted at any of those steps.
+
+**It did:** `1.5 s  20.88 bar  21200 m  -0.48 bar  40 m  within limits`, "Recommended closing time:
+1.5 s", no caution, and exit code 0. The opening never falls by over a tenth in a step, so the program
+keeps to NOTES.md's test for suddenness, and still breaks rule 9.
+
+An ideal valve breaks a limit in the same way. Leave out `valve`, `air_pressure_bar` and the first
+section's `min_pressure_bar`, and use a tank at 53 m with its outlet at 50 m, 150 mm pipe, 10.3 l/s and
+0.5 s, which is over 12 steps. That's recommended, with a lowest of 0.18 bar and no caution. Ten times
+the cells find -0.07 bar, and the model agrees.
+
+It's rare. One search had 467 such mains that were recommended with no caution, and three of them
+failed with eight times the cells.
+
+### For the owner to decide
+- **Should a wide, short pipe with friction be followed for longer, or get a caution?** README.md warns
+  of later peaks, but gives 3% as the worst with friction. Both of these are recommended with no
+  caution, and break their upper limit later. The model finds that with the same cells and with four
+  times as many, and so does the program when it's made to go on. The peaks come after hundreds of
+  swings, so a real pipe may well damp them.
+
+  | Tank's level, outlet | Sections, each ending at a height of 0 | Flow | Closing | Limit | Reported | Later |
+  |-|-|-|-|-|-|-|
+  | 82 m, 50 m | 100 m of 800 mm, at 1,150 m/s and a friction of 0.02, with a 2 l vessel that's half air | 260 l/s | 0.5 s | 10 bar | 9.73 bar | 10.14 bar, by 500 s |
+  | 80 m, 0 m | 70 m of 1,000 mm and 20 m of 995 mm, at 1,200 m/s and 0.012 | 236 l/s | 0.01 s | 15 bar | 14.24 bar | 15.25 bar, by 150 s |
+
+- **Should two short pieces of pipe cost a minute and a half?** Add sections of 0.5 m and 0.55 m to the
+  end of village.json (200 mm, level, 1,200 m/s), and it takes 92 s on four cores. It's announced, and
+  follows the 1% rule for wave speeds. But a step of 0.0004 s gives the same table to 0.01 bar in 1 s,
+  though only as a rough look.
+- **Should an air pressure in the wrong unit be refused?** Give village.json limits of -1 and 40 bar,
+  `"water_temperature_c": 80` and times of 8 s and 15 s. It flags 8 s as vaporizing. Add
+  `"air_pressure_bar": 101.3`, which is in kPa, and it recommends 8 s, as only just passing.
+- **Should a very brief fall of under a tenth get a caution?** Of 207 steep mains whose first stage cut
+  9% or 14% within a step and a half, all recommended with no caution, six times the cells found dips
+  up to 0.13 bar lower. One went from 0.05 to -0.01 bar, past its limit, after a stage of 2 ms.
+
+### Tried, with no bug found
+- The tuned calculation against the model at the same step, on 339 pipelines of up to 40 sections. They
+  mixed 80 to 600 mm pipe, plastic and steel, sections with and without friction, one-cell sections, up
+  to three vessels, and two-stage valves with flat parts and dead travel. The table missed no peak or
+  dip. It was over 0.02 bar too cautious in just four, all of them sudden closings.
+- Finer cells, for a wide main that ends in a short narrow pipe (331 runs), and for a small vessel at
+  the valve of a main near its full flow (307). No verdict changed.
+- 2,000 sections, 2,000 closing times with every plot, 50 vessels, and a curve of 100,001 points. None
+  took over 6 s.
+- Input from a process, a closed input and output, and names that aren't UTF-8. `--svg` to /dev/stdout,
+  /dev/null, a dangling link and a missing folder. Limits of 9e13, null or six decimals, and a time of -0.
+
+The SVG picture still hasn't been checked by eye, as there was nothing to draw it with.
+
 ## 2027-01-07, of d19173f
 Three bugs. The first two recommend an unsafe time, with no caution and exit code 0. "The model" is a
 textbook method of characteristics in C, which was written for this review and isn't committed.
