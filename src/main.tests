@@ -573,3 +573,40 @@ test "the top applies to the picture that --svg saves" with scenarios {
       and picture.contains(">Limits above 18 bar aren&#39;t shown.<")
   })
 }
+
+// Describes a level main by the lengths of its sections.
+fn level_main(lengths: [F64], time_step: F64) -> Text {
+  sections = lengths.map(length => """
+    \{ "length_m": {length}, "diameter_mm": 300, "end_height_m": 60, "wave_speed_m_s": 1000,
+      "friction_factor": 0.02, "max_pressure_bar": 16, "min_pressure_bar": -0.8 }
+    """)
+  """
+    \{ "tank": \{ "water_level_m": 100, "outlet_height_m": 60 }, "sections": [{sections.join(",")}],
+      "flow_l_s": 44, "closing_times_s": [5, 10, 40], "time_step_s": {time_step} }
+    """
+}
+
+test "a short step that slows every wave by a sixth gets only a rough look" with scenarios {
+  // The chosen step is 0.025 s, and finds that closing in 5 s vaporizes the water.
+  set_time_limit(120s)
+  with_tool(() => {
+    result = run_command("- --svg out.svg", input: level_main(List.filled(250, 50.0), 0.02))
+    expect result.exit_code == 4
+    expect result.stdout.count(" -16.7%\n") == 250
+    expect result.stdout.contains("5 s  8.97 bar  12500 m  -0.15 bar  12500 m  within limits\n")
+    expect result.stdout.ends_with(
+      "! breach\n\nRough look only: time_step_s is coarse, and may miss peaks. "
+        + "Leave it out for a recommendation.\n"
+    )
+    expect read_file("out.svg") is some(picture) and not picture.contains("recommended")
+  })
+}
+
+test "a short step that changes a wave speed by 1.13% gets its advice" with scenarios {
+  with_tool(() => {
+    result = run_command("-", input: level_main([12_450.0, 50.0], 0.01648))
+    expect result.exit_code == 0 and result.stdout.contains(" +1.13%\n")
+    expect result.stdout.contains("5 s  9.98 bar  12500 m  -1.11 bar  12500 m  VAPORIZES at ")
+    expect result.stdout.ends_with("40 s, with the valve's opening shrinking at an even rate.\n")
+  })
+}
