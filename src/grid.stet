@@ -112,6 +112,11 @@ pub spec fn fits(reach: Reach, section: Section, time_step: F64) -> Bool {
   }
 }
 
+// No wave speed is over 1.2% from the given one, by more than rounding.
+pub spec fn keeps_wave_speeds(reaches: [Reach]) -> Bool {
+  every reach in reaches { reach.adjustment.abs() <= 0.012 + 1e-12 }
+}
+
 fn divide(section: Section, time_step: F64) -> Reach {
   claim if succeeds { fits(result, section, time_step) }
 

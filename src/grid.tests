@@ -61,6 +61,23 @@ test "any step that's longer than the chosen one is coarse" {
   expect Grid(Pipeline { ..textbook(), time_step_s: 1.001 * chosen }).is_coarse
 }
 
+// A piece of pipe is a few cells long, give or take some thousandths of a cell for each.
+data Piece { cells: Int where 1 <= it <= 30, excess: Int where -15 <= it <= 15 }
+
+test "a short step is coarse just when some section's waves are over 1.2% too fast or slow" (
+  first: Piece,
+  last: Piece,
+) {
+  // A cell is 0.1 m, which is less than would be chosen.
+  pipe = textbook().sections[0]
+  ends = [first, last].map(piece => {
+    Section { ..pipe, length_m: F64(piece.cells * (1000 + piece.excess)) / 10_000.0 }
+  })
+
+  line = Pipeline { ..textbook(), sections: [ends[0], pipe, ends[1]], time_step_s: 0.0001 }
+  expect Grid(line).is_coarse == (first.excess.abs() > 12 or last.excess.abs() > 12)
+}
+
 test "the chosen step isn't coarse when it's written out, though floats made it a hair shorter" {
   var line = Pipeline { ..textbook(), time_step_s: none }
   line.sections[0].length_m = 60.0

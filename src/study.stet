@@ -1,4 +1,5 @@
 // Tries every closing time on a route, and holds the results for the report and the plots.
+import ./grid
 import ./pipeline { Bar, ClosingTimes }
 import ./route { Route }
 import ./schedule
@@ -16,6 +17,8 @@ pub type Study {
 }
   // A coarse step can miss any peak, so it gives only a rough look.
   claim if @route.grid.is_coarse { @recommended is none }
+  // A surge goes with the wave speed, so advice from other speeds would be for another pipe.
+  claim if @recommended is not none { grid.keeps_wave_speeds(@route.grid.reaches) }
   claim if @recommended is some(chosen) {
     chosen < @runs.size and verdict.is_acceptable(@runs[chosen])
   }
