@@ -9,7 +9,8 @@
 1. A recommended time keeps every point of my pipe within its section's limits.
 2. A run in which the water would vaporize is flagged, and is never recommended.
 3. No time is ever recommended from a coarse step, in words, in the picture or by the exit code. At
-   any other step, the shortest time that passes is.
+   any other step, the shortest time that passes is. Nor is one ever recommended from wave speeds
+   that are over 1.2% from mine.
 4. The pressures are those of the water hammer equations, and no peak is missed.
 5. Each section has a whole number of cells, and I'm told of any change to its wave speed.
 6. A plot never hides a peak or a dip, whatever `--plot-top` says.
@@ -53,10 +54,11 @@ that is.
   short enough that friction takes at most 1% of the flow in a step, and that the quickest air vessel
   takes two steps to respond. The valve doesn't affect it.
 - The report rounds a chosen step down, so that it's safe to give back, and a given one to the nearest.
-- A longer `time_step_s` is coarse. It's obeyed, as a rough look, however far it changes the wave
+- A `time_step_s` is coarse if it's longer than the chosen one, or if it changes any section's wave
+  speed by over 1.2%, up or down. It's obeyed, as a rough look, however far it changes the wave
   speeds. It's refused only if friction would take over half the flow in one step, which is unstable.
 - A change in wave speed of under a part in a trillion is rounding error, and is reported as "none".
-  Nor is a `time_step_s` coarse if it's only that much longer than the chosen one.
+  Nor is a `time_step_s` coarse if it's only that much longer than the chosen one, or past 1.2%.
 - A text plot puts each pressure in the nearest row. Where marks share a cell, a breach wins, and then
   a highest pressure.
 - Without `--plot-top`, a pressure scale takes in every limit, so a very high limit flattens the plot.

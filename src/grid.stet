@@ -12,7 +12,12 @@ const wanted_steps_per_response = 2.0
 // If friction takes a larger share of the flow than this in one step, the method is unstable.
 const max_friction_per_step = 0.5
 
-// Floats can make a chosen step of 0.00012 s a hair shorter, and giving 0.00012 isn't coarse.
+// A given step that changes a wave speed by more than this is coarse. It's above what we want,
+// since printing a chosen step rounds it down by up to 0.1%.
+const max_fine_adjustment = 0.012
+
+// Floats can make a chosen step of 0.00012 s a hair shorter, and giving 0.00012 isn't coarse. Nor
+// is a change of just 1.2%.
 const rounding_error = 1e-12
 
 pub type Cells = Size where it >= 1
@@ -29,7 +34,7 @@ pub data Reach {
 pub data Grid {
   time_step: F64,
   longest_fine_step: F64,  // The one that we'd choose, and its rounding error.
-  is_coarse: Bool,         // The description asked for a longer step than that.
+  is_coarse: Bool,         // A given step is longer than that, or changes a wave speed too much.
   slowest_swing: F64,      // In seconds.
   reaches: List<Reach>,
 }
@@ -181,10 +186,13 @@ pub fn Grid.new(line: Pipeline) -> Grid {
     }
   }
 
-  // A step is coarse just when it's given, and is longer than we'd choose by more than rounding.
+  // A step is coarse just when it's given, and is longer than we'd choose by more than rounding or
+  // changes some wave speed by over 1.2%.
   claim if succeeds {
     choose_time_step(line) returns ours
-      and result.is_coarse == (line.time_step_s is some(given) and given > ours * (1.0 + 1e-12))
+      and result.is_coarse
+        == (line.time_step_s is some(given)
+          and (given > ours * (1.0 + 1e-12) or not keeps_wave_speeds(result.reaches)))
   }
 
   chosen = choose_time_step(line)
@@ -192,10 +200,12 @@ pub fn Grid.new(line: Pipeline) -> Grid {
   time_step = line.time_step_s else chosen
   if time_step * friction_rate(line) > max_friction_per_step { fail Problem.unstable_step }
   reaches = line.sections.map(section => divide(section, time_step))
+  is_true_to_speed =
+    reaches.all(reach => reach.adjustment.abs() <= max_fine_adjustment + rounding_error)
   Grid {
     time_step,
     longest_fine_step,
-    is_coarse: line.time_step_s is some(given) and given > longest_fine_step,
+    is_coarse: time_step > longest_fine_step or not is_true_to_speed,
     slowest_swing: slowest_swing(line, reaches, time_step),
     reaches,
   }

@@ -62,20 +62,23 @@ test "any step that's longer than the chosen one is coarse" {
 }
 
 // A piece of pipe is a few cells long, give or take some thousandths of a cell for each.
-data Piece { cells: Int where 1 <= it <= 30, excess: Int where -15 <= it <= 15 }
+data Piece { cells: Int where 2 <= it <= 30, excess: Int where -15 <= it <= 15 }
 
 test "a short step is coarse just when some section's waves are over 1.2% too fast or slow" (
-  first: Piece,
-  last: Piece,
+  piece: Piece,
 ) {
-  // A cell is 0.1 m, which is less than would be chosen.
-  pipe = textbook().sections[0]
-  ends = [first, last].map(piece => {
-    Section { ..pipe, length_m: F64(piece.cells * (1000 + piece.excess)) / 10_000.0 }
-  })
+  // A cell is 0.1 m, where the chosen one would be the whole piece.
+  var sections = List.filled(3, textbook().sections[0])
+  sections[each(0..3)].length_m = F64(piece.cells * (1000 + piece.excess)) / 10_000.0
+  grid = Grid(Pipeline { ..textbook(), sections, time_step_s: 0.0001 })
+  expect grid.time_step < grid.longest_fine_step
+  expect grid.is_coarse == (piece.excess.abs() > 12)
+}
 
-  line = Pipeline { ..textbook(), sections: [ends[0], pipe, ends[1]], time_step_s: 0.0001 }
-  expect Grid(line).is_coarse == (first.excess.abs() > 12 or last.excess.abs() > 12)
+test "a change of just 1.2% isn't coarse, however the floats were rounded" {
+  var sections = List.filled(3, textbook().sections[0])
+  sections[1].length_m = F64(each(2..=30) * each(988, 1012)) / 10_000.0
+  expect not Grid(Pipeline { ..textbook(), sections, time_step_s: 0.0001 }).is_coarse
 }
 
 test "the chosen step isn't coarse when it's written out, though floats made it a hair shorter" {

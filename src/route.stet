@@ -22,6 +22,7 @@ pub type Route {
   claim lays_out(@places, @last_points, @grid.reaches)
   claim has_vessels_of(@vessels, @line.sections) and @vessels.size == @line.sections.size
   claim @grid.time_step >= 0.0
+  claim @grid.is_coarse or grid.keeps_wave_speeds(@grid.reaches)
   claim (@valve is none) == (@line.valve is none)
   claim if @valve is some(real) {
     every time in @line.closing_times_s { real.has_time_for(time) }
