@@ -1,5 +1,5 @@
 import ./model
-import ./pipeline { AirVessel, Section }
+import ./pipeline { AirVessel, Section, Tank }
 import ./samples { Shapes, ValveShape, gate, generated, textbook, village, with_curve }
 
 expect rounded(0.0048319, 4) == "0.004832"
@@ -367,4 +367,51 @@ test "a tie goes to the most open, on a flat part of the curve or between two de
   expect throttling(Route(line)).ends_with("by half at 30.0%.\n")
   line.valve = with_curve([(20.15, half), (100.0, full)])
   expect throttling(Route(line)).ends_with("by half at 20.2%.\n")
+}
+
+// A 21 km main that starts steeply, and is near its full flow. Its chosen step is 0.04 s.
+fn gravity_main() -> Pipeline {
+  pipe = Section {
+    length_m: 21_000.0,
+    diameter_mm: 300.0,
+    end_height_m: 0.0,
+    wave_speed_m_s: 1000.0,
+    friction_factor: 0.02,
+    max_pressure_bar: 25,
+    min_pressure_bar: -0.8,
+  }
+
+  Pipeline {
+    tank: Tank { water_level_m: 101.0, outlet_height_m: 100.0 },
+    sections: [Section { ..pipe, length_m: 200.0 }, pipe],
+    flow_l_s: 82.0,
+    closing_times_s: [1.5, 10.0],
+  }
+}
+
+test "a gate valve's 1.5 s gets a caution, and a quarter of the step finds that it vaporizes" {
+  set_time_limit(120s)
+  line = Pipeline { ..gravity_main(), air_pressure_bar: 0.9, valve: gate() }
+  study = Study(Route(line))
+  expect runs(study).contains("1.5 s  20.88 bar  21200 m  -0.48 bar  40 m  within limits\n")
+  expect recommendation(study) == """
+    Recommended closing time: 1.5 s, for the valve's whole travel at one speed.
+    Caution: a closing this sudden can make brief peaks that the cells miss.
+
+    """
+
+  finer = Study(Route(Pipeline { ..line, time_step_s: printed_step(line) / 4.0 }))
+  expect runs(finer).contains("1.5 s  20.88 bar  21200 m  -0.97 bar  30 m  VAPORIZES at 30 m\n")
+  expect finer.recommended == 1
+}
+
+test "a closing of just over 50 steps gets no caution" {
+  var line = Pipeline { ..gravity_main(), flow_l_s: 10.3, closing_times_s: [2.02, 10.0] }
+  line.tank = Tank { water_level_m: 53.0, outlet_height_m: 50.0 }
+  for edit section in line.sections { section.diameter_mm = 150.0 }
+  line.sections[0].min_pressure_bar = 0
+  study = Study(Route(line))
+  expect runs(study).contains("2.02 s  10.64 bar  21200 m  0.29 bar  0 m  within limits\n")
+  expect recommendation(study)
+    == "Recommended closing time: 2.02 s, with the valve's opening shrinking at an even rate.\n"
 }
