@@ -196,12 +196,11 @@ pub fn recommendation(study: Study) -> Text {
     result.contains(sudden_caution)
   }
 
-  // That includes any travel of a real valve, however long, unless a vessel there smooths it.
+  // That includes every sudden one, unless a vessel at the valve smooths it.
   claim if study.recommended is some(chosen)
-      and study.route.line.valve is not none
       and study.route.line.sections.last() is some(last)
       and last.air_vessel is none
-      and sudden.falls_by_over(study.route, study.runs[chosen].closing_time, 0.1) {
+      and sudden.is_sudden(study.route, study.runs[chosen].closing_time) {
     result.contains(sudden_caution)
   }
 

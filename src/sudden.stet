@@ -63,18 +63,28 @@ pub fn with_spots(route: Route, closing_time: F64, followed: Surge) -> Surge {
 }
 
 // In some one step, the opening falls by more than this share of the steady flow.
-pub spec fn falls_by_over(route: Route, closing_time: F64, share: F64) -> Bool {
+spec fn falls_by_over(route: Route, closing_time: F64, share: F64) -> Bool {
   any step in 0..Int.max_value() { Closing(route, closing_time).fall(step, step + 1) > share }
+}
+
+// An ideal valve takes under 50 steps, by more than rounding, or a real one's opening falls by over
+// a fiftieth in some step, however long its travel takes.
+pub spec fn is_sudden(route: Route, closing_time: F64) -> Bool {
+  if route.line.valve is none {
+    closing_time < 50.0 * (1.0 - 1e-12) * route.grid.time_step
+  } else {
+    falls_by_over(route, closing_time, 0.02)
+  }
 }
 
 // Whether a closing is too quick for the cells to follow, even with its spots. A vessel echoes its
 // front as spikes that are briefer than a step, and its spot may be between two inner points.
 pub fn outruns_cells(route: Route, closing_time: F64) -> Bool {
-  is_sudden = if route.line.valve is none {
+  is_quick = if route.line.valve is none {
     closing_time < steps_to_follow * route.grid.time_step
   } else {
     Closing(route, closing_time).has_fall_over(fall_to_follow)
   }
 
-  is_sudden and first_sharp_section(route) < route.last_points.size
+  is_quick and first_sharp_section(route) < route.last_points.size
 }

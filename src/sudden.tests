@@ -64,21 +64,21 @@ test "a cliff in the curve is sudden however long the travel takes" {
 
 test "a brief fall of 0.19 is sudden inside one step, and not if it straddles two" {
   // The travel takes 100 s, so this cliff lasts 0.02 s, and one at 50% is centered on a step's end.
-  (percent, is_sudden) = each((50.0, false), (50.05, true))
+  (percent, is_cautioned) = each((50.0, false), (50.05, true))
   valve = with_curve([(percent - 0.01, 40.0), (percent + 0.01, 51.7), (100.0, 61.0)])
   line = Pipeline { ..village(), closing_times_s: [100.0], time_step_s: 0.1, valve }
   middle = 100.0 - percent
   fall = model.opening(line, 100.0, middle - 0.01) - model.opening(line, 100.0, middle + 0.01)
   expect fall.is_near(0.19, 0.005)
-  expect outruns_cells(Route(line), 100.0) == is_sudden
+  expect outruns_cells(Route(line), 100.0) == is_cautioned
 }
 
 test "either stage of a long travel can be the sudden one" {
-  (time_s, to_open_percent, is_sudden) =
+  (time_s, to_open_percent, is_cautioned) =
     each((0.001, 2.0, true), (299.99, 10.0, true), (0.001, 50.0, false), (5.0, 10.0, false))
   valve = GivenValve { ..gate(), first_stage: FirstStage { time_s, to_open_percent } }
   route = Route(Pipeline { ..village(), closing_times_s: [300.0], valve })
-  expect outruns_cells(route, 300.0) == is_sudden
+  expect outruns_cells(route, 300.0) == is_cautioned
 }
 
 test "a vessel at a real valve spares it both rules" {
