@@ -17,8 +17,9 @@
 7. If the recommended time only just passes, at any point of my pipe or in any vessel, I'm told.
 8. Whatever its curve and stages, the valve starts at my steady flow, its opening never grows, and
    it's shut by the closing time.
-9. A closing that's too sudden for the cells is never recommended without its caution, however long
-   the whole travel takes.
+9. A sudden closing is never recommended without its caution, unless there's a vessel at the valve.
+   It's sudden if an ideal valve takes under 50 time steps, or if a real valve's opening falls by over
+   a fiftieth in one step, however long the whole travel takes.
 10. `--plot-top` changes only the plots. My tables, advice, cautions and exit code are the same with it
     or without.
 
@@ -34,11 +35,11 @@ that is.
 - If the valve shuts in under two time steps, the wave is felt in full inside the first and last cell
   of each section that has no vessel between it and the valve. Those sections' end points then also
   take the pressures from there, so a fault can be reported at the tank's own outlet.
-- A recommended time of under ten time steps gets a caution, unless there's a vessel at the valve.
+- A closing of exactly 50 time steps isn't sudden, to a part in a trillion.
 - With `valve`, those two rules go by the largest fall of its opening in one step, in either stage,
-  and not by the closing time. Over a half is judged as 0 s is, and over a tenth gets the caution.
+  and not by the closing time. Over a half is judged as 0 s is, and over a fiftieth gets the caution.
 - That step is one of the run's own, counted from when the valve starts to move. So a brief fall that
-  straddles two steps counts as two smaller ones, and one of up to a fifth can go without a caution.
+  straddles two steps counts as two smaller ones, and one of up to 4% can go without a caution.
 - A valve's *opening* is the flow that it and its outlet would pass at the steady pressure, as a share
   of the steady flow. The outlet loses whatever steady pressure the fully open valve doesn't.
 - A vessel only just passes if under 5% of its volume is ever water, even at the start. Exactly 5% is

@@ -66,6 +66,11 @@ test "a chosen step is safe to give back as it's printed" (shapes: Shapes) {
   expect Grid(Pipeline { ..line, time_step_s: 1.0011 * printed_step(line) }).is_coarse
 }
 
+test "so is a quarter of it, which checks a cautioned time" (shapes: Shapes) {
+  line = Pipeline { ..generated(shapes), time_step_s: none }
+  expect not Grid(Pipeline { ..line, time_step_s: printed_step(line) / 4.0 }).is_coarse
+}
+
 expect bar(10.00001, :ceiling) == "10.01 bar"
 expect bar(-0.00001, :floor) == "-0.01 bar"
 
@@ -159,10 +164,10 @@ test "shutting at once, past a small vessel, gets a caution, since finer cells f
     """
 }
 
-test "a closing of ten steps gets no caution, and nor does a sudden one behind a vessel" {
+test "a closing of 50 steps gets no caution, and nor does a sudden one behind a vessel" {
   var line = Pipeline { ..textbook(), flow_l_s: 5.0, time_step_s: 0.002 }
   (closing_time, has_vessel, is_cautioned) =
-    each((0.019, false, true), (0.02, false, false), (0.0, true, false))
+    each((0.019, false, true), (0.099, false, true), (0.1, false, false), (0.0, true, false))
   line.closing_times_s = [closing_time]
   if has_vessel {
     line.sections[0].air_vessel = AirVessel { volume_l: 100.0, air_l: 10.0 }

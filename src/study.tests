@@ -138,7 +138,7 @@ test "a real valve that gets no caution has the extremes of finer cells, to 5% o
   set_time_limit(120s)
   var spared = 0
   for seed in 0..3 {
-    for closing_time in [1.0, 8.0, 15.0, 25.0] {
+    for closing_time in [5.0, 40.0, 75.0, 125.0] {
       line = Pipeline { ..steep_main(u64(seed)), closing_times_s: [closing_time], valve: gate() }
       if sudden.outruns_cells(Route(line), closing_time) { continue }
       spared += 1

@@ -8,13 +8,13 @@ import ./closing { Closing }
 import ./route { Route }
 import ./surge { Surge }
 
-// On drawn mains, six times the cells found up to 29% more of the surge from a quicker closing than
-// this, and under 3% more from a slower one.
-const steps_to_follow = 10.0
+// This is the owner's rule of thumb, as no step can catch every dip. It's a hair under 50, so that
+// rounding floats never cautions a closing of just that many steps.
+const steps_to_follow = 50.0 * (1.0 - 1e-12)
 
 // A real valve may cut most of the flow in a moment of a long travel, so it's judged by how far its
-// opening falls in one step. These match even closings of ten steps, and of two.
-const fall_to_follow = 0.1
+// opening falls in one step. These match even closings of 50 steps, and of two.
+const fall_to_follow = 0.02
 const fall_at_once = 0.5
 
 // A vessel smooths a front, so only the sections between the last one and the valve get it sharp.

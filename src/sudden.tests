@@ -39,7 +39,7 @@ fn expect_judged_by_largest_fall(line: Pipeline) {
   var fall = 1.0 - openings[1]
   for step in 2..openings.size { fall = max(fall, openings[step - 1] - openings[step]) }
 
-  expect outruns_cells(route, time) == (fall > 0.1)
+  expect outruns_cells(route, time) == (fall > 0.02)
   followed = dip_near_tank(route)
   at_once = with_spots(Route(Pipeline { ..route.line, valve: none }), 0.0, followed)
   expect at_once != followed
@@ -51,10 +51,17 @@ test "any real valve is judged by its largest fall in a step" (shape: ValveShape
   expect_judged_by_largest_fall(shape.fitted_to(line, F64(tenths) / 10.0))
 }
 
-test "so is a nearly even one, on either side of a half and of a tenth" {
-  time = each(0.0, 0.15, 0.199, 0.204, 0.99, 1.02)
+test "so is a nearly even one, on either side of a half and of a fiftieth" {
+  time = each(0.0, 0.15, 0.199, 0.204, 0.99, 1.02, 4.95, 5.1)
   valve = with_curve([(100.0, 61.0)])
   expect_judged_by_largest_fall(Pipeline { ..village(), closing_times_s: [time], valve })
+}
+
+test "an ideal valve is sudden in under 50 steps, and not in just 50, however floats round them" {
+  milliseconds = each(1..=40)
+  route = Route(Pipeline { ..village(), time_step_s: F64(milliseconds) / 1000.0 })
+  expect outruns_cells(route, F64(50 * milliseconds) / 1000.0 - 1e-9)
+  expect not outruns_cells(route, F64(50 * milliseconds) / 1000.0)
 }
 
 test "a cliff in the curve is sudden however long the travel takes" {
@@ -62,14 +69,14 @@ test "a cliff in the curve is sudden however long the travel takes" {
   expect outruns_cells(Route(Pipeline { ..village(), valve }), each(10.0, 1e4, 1e9))
 }
 
-test "a brief fall of 0.19 is sudden inside one step, and not if it straddles two" {
+test "a brief fall of 0.036 is sudden inside one step, and not if it straddles two" {
   // The travel takes 100 s, so this cliff lasts 0.02 s, and one at 50% is centered on a step's end.
   (percent, is_cautioned) = each((50.0, false), (50.05, true))
-  valve = with_curve([(percent - 0.01, 40.0), (percent + 0.01, 51.7), (100.0, 61.0)])
+  valve = with_curve([(percent - 0.01, 40.0), (percent + 0.01, 42.2), (100.0, 61.0)])
   line = Pipeline { ..village(), closing_times_s: [100.0], time_step_s: 0.1, valve }
   middle = 100.0 - percent
   fall = model.opening(line, 100.0, middle - 0.01) - model.opening(line, 100.0, middle + 0.01)
-  expect fall.is_near(0.19, 0.005)
+  expect fall.is_near(0.036, 0.001)
   expect outruns_cells(Route(line), 100.0) == is_cautioned
 }
 

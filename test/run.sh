@@ -50,7 +50,7 @@ expect_exit 1 "$PROGRAM" sudden.json
 expect_text out ' 24.71 bar '
 expect_text out ' 4.70 bar '
 
-# Closing in 20 steps just past a vessel gets a caution, and a quarter of the step shows why.
+# Closing in 20 steps just past a vessel gets a caution, and slow/past_vessel.sh shows why.
 cat > past_vessel.json <<'END'
 { "tank": { "water_level_m": 21, "outlet_height_m": 16 },
   "sections": [{ "length_m": 10000, "diameter_mm": 150, "end_height_m": 0,
@@ -65,10 +65,6 @@ expect_text out 'The time step is 0.02 s.'
 expect_text out '0.41 s  2.50 bar  10020 m  0.14 bar  10020 m  within limits'
 expect_text out 'Recommended closing time: 0.41 s'
 expect_text out 'Caution: a closing this sudden'
-sed 's/"flow_l_s"/"time_step_s": 0.005, &/' past_vessel.json > quarter.json
-expect_exit 0 "$PROGRAM" quarter.json
-expect_text out '0.41 s  2.56 bar  10020 m  -0.04 bar  10020 m  too low at 10020 m'
-expect_text out 'Recommended closing time: 10 s'
 
 expect_exit 2 "$PROGRAM" missing
 expect_text err 'no such file or folder'
