@@ -118,6 +118,16 @@ test "no run replaces a description, and any run may replace a picture" with sce
   })
 }
 
+test "--svg spares a description with a misspelled name, or a missing comma" with scenarios {
+  draft = each(village_json.replace("flow_l_s", "flow_ls"), village_json.replace("42,", "42"))
+  with_tool(() => {
+    write_file("draft.json", draft)
+    result = run_command("pipe.json --svg draft.json")
+    expect result.exit_code == 2 and result.stdout == "" and result.stderr.contains("--svg")
+    expect read_file("draft.json") == draft
+  })
+}
+
 test "the village with a step of 5 s gets a rough look, and no recommendation" with scenarios {
   expected = """
     Section  Length  Cells  Wave speed       Used  Adjustment
