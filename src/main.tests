@@ -1,6 +1,7 @@
 // These tests run the real main on a simulated machine.
 import json
-import server/scenarios { CommandResult, read_file, run_command, write_file }
+import tasks
+import server/scenarios { CommandResult, read_file, read_file_bytes, run_command, write_file }
 import ./samples { textbook_json, village_json }
 
 // The textbook's own step is coarse, and so only gives a rough look.
@@ -125,6 +126,66 @@ test "--svg spares a description with a misspelled name, or a missing comma" wit
     result = run_command("pipe.json --svg draft.json")
     expect result.exit_code == 2 and result.stdout == "" and result.stderr.contains("--svg")
     expect read_file("draft.json") == draft
+  })
+}
+
+fn expect_spared(contents: [u8]) {
+  write_file("draft", contents)
+  result = run_command("pipe.json --svg draft")
+  expect result.exit_code == 2 and result.stdout == ""
+  expect result.stderr.starts_with("hammer: --svg") and result.stderr.count("\n") == 1
+  expect read_file_bytes("draft") is some(left) and left == contents
+}
+
+test "--svg spares a description, whatever is cut from it or put in after its start" (
+  at: u16,
+  cut: u8,
+  added: List<u8>,
+) with scenarios {
+  from = 1 + Int(at) % village_json.size
+  to = min(from + Int(cut), village_json.size)
+  draft = concat([village_json.bytes[..from], added, village_json.bytes[to..]])
+  with_tool(() => expect_spared(draft))
+}
+
+type Blank = Int where 0 <= it <= 3
+type OtherStart = u8 where it > ' ' and it != '<'
+data Preamble { has_mark: Bool, blanks: List<Blank>, is_long: Bool }
+
+// Returns any byte order mark, and then white space, which may be more than is read at once.
+fn Preamble.text(self) -> Text {
+  blanks = @blanks.map(blank => [" ", "\t", "\r", "\n"][blank]).join("")
+  "{if @has_mark { "\u{feff}" } else { "" }}{" ".repeat(if @is_long { 70_000 } else { 0 })}{blanks}"
+}
+
+test "--svg replaces a file just if it begins with <, after any mark and white space" (
+  preamble: Preamble,
+  first: OtherStart,
+  rest: List<u8>,
+) with scenarios {
+  with_tool(() => {
+    expect_spared(concat([preamble.text(), [first], "<", rest]))
+    write_file("old.svg", concat([preamble.text(), "<", rest]))
+    expect run_command("pipe.json --svg old.svg").exit_code == 4
+    expect read_file("old.svg") is some(picture) and picture.starts_with("<svg ")
+  })
+}
+
+test "--svg spares a blank file that isn't empty, and one in UTF-16" with scenarios {
+  contents: List<u8> = each([' '], ['\n'], [0xef, 0xbb, 0xbf], [0xff, 0xfe, '{', 0])
+  with_tool(() => expect_spared(contents))
+}
+
+test "--svg spares a description that's saved there after the command has started" with scenarios {
+  with_tool(() => {
+    command = scenarios.start_command("- --svg draft.json")
+    _ = tasks.sleep(1s)
+    write_file("draft.json", village_json)
+    command.type_text(textbook_json)
+    command.close_input()
+    expect command.wait_for_exit(10s) == 3
+    expect command.stdout().contains("Rough look only") and command.stderr().contains("--svg")
+    expect read_file("draft.json") == village_json
   })
 }
 

@@ -66,6 +66,37 @@ expect_text out '0.41 s  2.50 bar  10020 m  0.14 bar  10020 m  within limits'
 expect_text out 'Recommended closing time: 0.41 s'
 expect_text out 'Caution: a closing this sudden'
 
+# A link is judged by the file that it leads to.
+sed 's/flow_l_s/flow_ls/' "$examples/village.json" > draft.json
+ln -s draft.json draft.svg
+ln -s plot.svg picture.svg
+cat > quick.json <<'END'
+{ "tank": { "water_level_m": 150, "outlet_height_m": 0 },
+  "sections": [{ "length_m": 1000, "diameter_mm": 200, "end_height_m": 0,
+                 "wave_speed_m_s": 1000, "friction_factor": 0, "max_pressure_bar": 20 }],
+  "flow_l_s": 30, "closing_times_s": [7], "time_step_s": 0.1 }
+END
+expect_exit 2 "$PROGRAM" quick.json --svg draft.svg
+expect_text err --svg
+expect_text draft.json flow_ls
+expect_exit 4 "$PROGRAM" quick.json --svg picture.svg
+expect_text plot.svg '>Closing in 7 s'
+
+# A device or a pipe takes the picture. So does a stream that goes to a log, which loses nothing.
+expect_exit 4 "$PROGRAM" quick.json --svg /dev/null
+mkfifo pipe
+timeout 60 cat pipe > piped.svg &
+expect_exit 4 "$PROGRAM" quick.json --svg pipe
+wait
+cmp piped.svg plot.svg
+ln -s /dev/stdout stream
+for stream in /dev/stdout /dev/fd/1 /dev/stderr stream; do
+  echo earlier > log
+  "$PROGRAM" quick.json --svg "$stream" >> log 2>&1 || test $? = 4
+  expect_text log earlier
+  expect_text log '>Closing in 7 s'
+done
+
 expect_exit 2 "$PROGRAM" missing
 expect_text err 'no such file or folder'
 
