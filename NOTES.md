@@ -1,6 +1,9 @@
 # Notes
 
 ## Open questions about the spec
+- **Should `--svg` spare a description whose mistake is a `<` at its very start,** such as git's
+  `<<<<<<<` on line 1? The test that you gave takes it for a picture, against rule 11. It's replaced,
+  unless it's the one being checked.
 - **What should `--plot-top` do when a peak is above BAR?** Ending the scale at BAR would hide the
   peak, against rule 6. So that plot's scale goes on up to its peak, with no remark. Limits above BAR
   are still left off, even one that the taller scale has room for.
@@ -22,6 +25,7 @@
    a fiftieth in one step, however long the whole travel takes.
 10. `--plot-top` changes only the plots. My tables, advice, cautions and exit code are the same with it
     or without.
+11. `--svg` never replaces a description, even one with a mistake.
 
 Rules 1, 2, 4 and 7 are about the time and the points that were followed. README.md says how close
 that is.
@@ -79,5 +83,6 @@ that is.
   step that would be chosen, rounded down so that giving it isn't coarse.
 - A refusal that can be known before the runs start comes with no notice. One for a surge that grows
   too large to calculate can still follow it.
-- `--svg` may not name a file that holds a description, whether or not it's the one being checked,
-  and even if its slopes or its valve's numbers would be refused.
+- For `--svg`, a byte order mark is UTF-8's and white space is ASCII's. A file that has only those
+  isn't empty, and is spared. So is one that can't be read.
+- A standard stream, such as /dev/stdout, takes the picture even if it's being added to a file.

@@ -3,6 +3,7 @@ import cli
 import cores
 import io
 import system
+import ./picture_file
 import ./pipeline { Bar }
 import ./report
 import ./route { Route }
@@ -33,20 +34,6 @@ fn complain(exit_code: u8, message: Str) -> u8 {
   io.report(exit_code, "hammer: {system.unquoted_line(message)}")
 }
 
-data WouldOverwrite {}
-
-WouldOverwrite is Shown {
-  fn text(self) -> LogLine { "--svg would overwrite a description" }
-}
-
-// This goes by what's in the file, since input from a pipe has no name to compare.
-fn holds_description(path: Path) -> Bool {
-  if not (io.stat(path) is some(found) and found.kind is :file) { return false }
-  contents = io.read(path)
-  _ = pipeline.parse(contents) catch _ { return false }
-  true
-}
-
 fn read_and_study(options: Options) -> Study {
   // The study is of the description that was read.
   claim if succeeds {
@@ -58,7 +45,7 @@ fn read_and_study(options: Options) -> Study {
     report.slow_notice(_, _) returned none or io.print_error(_) called
   }
 
-  if options.svg is some(picture) and holds_description(picture.path()) { fail WouldOverwrite {} }
+  if options.svg is some(picture) { picture_file.check(picture.path()) }
   line = pipeline.parse(io.reader_or_stdin(options.file.path()).read_all())
   route = Route(line)
   study.check_start(route)  // A job that will be refused isn't announced.
@@ -104,7 +91,7 @@ fn main() -> u8 {
   }
 
   if options.svg is some(picture) {
-    io.save_or_print(picture.path(), add => add(svg_plot.plot(study, options.plot_top))) catch e {
+    picture_file.save(picture.path(), svg_plot.plot(study, options.plot_top)) catch e {
       return complain(exit_output_lost, "the picture wasn't saved: {e}")
     }
   }

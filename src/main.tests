@@ -92,7 +92,7 @@ test "--svg saves a picture, but never over the description" with scenarios {
     expect run_command("pipe.json --svg out.svg") == run_command("pipe.json")
     expect read_file("out.svg") is some(picture) and picture.count(">Closing in ") == 3
     expect run_command("pipe.json --svg ./pipe.json")
-      == CommandResult { exit_code: 2, stderr: "hammer: --svg would overwrite a description\n" }
+      == refused("--svg would overwrite a description, or another file that isn't a picture")
     expect read_file("pipe.json") == textbook_json
     expect run_command("pipe.json --svg missing/out.svg").exit_code == 3
   })
@@ -174,6 +174,19 @@ test "--svg replaces a file just if it begins with <, after any mark and white s
 test "--svg spares a blank file that isn't empty, and one in UTF-16" with scenarios {
   contents: List<u8> = each([' '], ['\n'], [0xef, 0xbb, 0xbf], [0xff, 0xfe, '{', 0])
   with_tool(() => expect_spared(contents))
+}
+
+test "--svg is refused before a slow job's notice, also if its file can't be read" with scenarios {
+  with_tool(() => {
+    slow = village_with_step(0.0002)
+    write_file("out.svg", "notes")
+    expect run_command("- --svg out.svg", input: slow)
+      == refused("--svg would overwrite a description, or another file that isn't a picture")
+
+    scenarios.main_host().edit_disk(disk => disk.denied.push("out.svg"))
+    expect run_command("- --svg out.svg", input: slow)
+      == refused(`--svg can't check what it would overwrite: "out.svg": access is denied`)
+  })
 }
 
 test "--svg spares a description that's saved there after the command has started" with scenarios {

@@ -73,7 +73,6 @@ TooSteep is Shown {
 // This is 1 cm, and a nanometer more so that rounding floats never refuses exactly 1 cm.
 const spare_meters = 0.01 + 1e-9
 
-// `pipeline.parse` mustn't do this, or --svg could replace a description that has this mistake.
 fn check_slopes(line: Pipeline) {
   var height = line.tank.outlet_height_m
   for index, section in line.sections {

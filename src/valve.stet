@@ -73,7 +73,6 @@ fn check_stage(stage: FirstStage, closing_times: [F64]) {
   }
 }
 
-// `pipeline.parse` mustn't make these refusals, or --svg could replace a description that gets one.
 pub fn Valve.new(
   given: GivenValve,
   closing_times: ClosingTimes,
