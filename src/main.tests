@@ -694,3 +694,17 @@ test "a short step that changes a wave speed by 1.13% gets its advice" with scen
     expect result.stdout.ends_with("40 s, with the valve's opening shrinking at an even rate.\n")
   })
 }
+
+test "an air pressure in kPa is refused, and in bar it shows the vapor" with scenarios {
+  var line = pipeline.parse(village_with_limits([40, 40, 40], "[8, 15]"))
+  line.water_temperature_c = 80.0
+  for edit section in line.sections { section.min_pressure_bar = -1 }
+  with_tool(() => {
+    expect run_command("-", input: json.encode(line).replace("1.01325", "101.3"))
+      == refused(`"air_pressure_bar": is in bar, and must be at most 2`)
+
+    result = run_command("-", input: json.encode(line).replace("1.01325", "1.013"))
+    expect result.stdout.contains(" VAPORIZES at ")
+    expect result.exit_code == 0 and result.stdout.contains("Recommended closing time: 15 s,")
+  })
+}
