@@ -30,3 +30,28 @@ test "a misspelled limit is refused" {
 test "a number that isn't finite is refused" {
   expect refusal("150", each("1e999", `"NaN"`, `"Infinity"`)).contains("water_level_m")
 }
+
+fn air_refusal(given: Str) -> Text {
+  refusal(`"flow_l_s"`, "\"air_pressure_bar\": {given}, \"flow_l_s\"")
+}
+
+// This goes from the highest summits to the deepest mines.
+type Millibars = Int where 300 <= it <= 1500
+
+test "any real air pressure is accepted in bar, and in no unit that would hide vapor" (
+  millibars: Millibars,
+) {
+  bar = F64(millibars) / 1000.0
+  expect air_refusal(bar.to_fixed(3)) == "accepted"
+
+  // These are meters of water, psi, inches of mercury, kPa, mm of mercury, hPa and Pa.
+  per_bar = each(10.2, 14.5, 29.53, 100.0, 750.06, 1000.0, 100_000.0)
+  expect air_refusal((bar * per_bar).to_fixed(3))
+    == `"air_pressure_bar": is in bar, and must be at most 2`
+}
+
+test "an air pressure may be just 2 bar, and has to be above 0" {
+  expect air_refusal(each("2", "2.00000", "0.00001")) == "accepted"
+  expect air_refusal("2.00001") == `"air_pressure_bar": is in bar, and must be at most 2`
+  expect air_refusal(each("0", "-1")) == `"air_pressure_bar": must be above 0`
+}
