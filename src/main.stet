@@ -4,7 +4,7 @@ import cores
 import io
 import system
 import ./picture_file
-import ./pipeline { Bar }
+import ./pipeline { Bar, PositiveBar }
 import ./report
 import ./route { Route }
 import ./study { Study }
@@ -16,14 +16,12 @@ const exit_bad_input: u8 = 2
 const exit_output_lost: u8 = 3
 const exit_rough_look: u8 = 4
 
-type PlotTop = Bar where it > 0, "must be above 0"
-
 // Finds the shortest valve closing time that keeps a pipeline within its pressure limits.
 data Options {
-  file: cli.FileOrDash,  // the pipeline's description in JSON, or - for standard input
-  plot_all: Bool,        // print a plot for every closing time, and not just one
-  plot_top: PlotTop?,    // end each pressure plot at BAR, or at its peak if that's higher
-  svg: cli.File?,        // also save a picture of every closing time
+  file: cli.FileOrDash,    // the pipeline's description in JSON, or - for standard input
+  plot_all: Bool,          // print a plot for every closing time, and not just one
+  plot_top: PositiveBar?,  // end each pressure plot at BAR, or at its peak if that's higher
+  svg: cli.File?,          // also save a picture of every closing time
 }
 
 Options is cli.Cli {

@@ -7,7 +7,8 @@ pub type Bar = Decimal(5)
 
 pub type Positive = F64 where it > 0.0, "must be above 0"
 pub type NotNegative = F64 where it >= 0.0, "can't be negative"
-pub type AirPressure = Bar where it > 0, "must be above 0"
+pub type PositiveBar = Bar where it > 0, "must be above 0"
+pub type AirPressure = PositiveBar where it <= 2, "is in bar, and must be at most 2"
 pub type Celsius = F64 where 0.0 <= it <= 100.0, "must be 0 to 100"
 pub type GasExponent = F64 where 1.0 <= it <= 1.4, "must be 1 to 1.4"
 pub type Sections = List<Section> where it.size > 0, "can't be empty"
