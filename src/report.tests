@@ -420,3 +420,31 @@ test "a closing of just over 50 steps gets no caution" {
   expect recommendation(study)
     == "Recommended closing time: 2.02 s, with the valve's opening shrinking at an even rate.\n"
 }
+
+test "of two vessels that empty, the one that's 11% too small is named, and not the one at 0.3%" {
+  set_time_limit(120s)
+  pipe = Section {
+    ..textbook().sections[0],
+    length_m: 500.0,
+    friction_factor: 0.02,
+    max_pressure_bar: 16,
+  }
+
+  line = Pipeline {
+    tank: Tank { water_level_m: 30.0, outlet_height_m: 0.0 },
+    sections: [
+      Section { ..pipe, air_vessel: AirVessel { volume_l: 107.0, air_l: 100.0 } },
+      Section { ..pipe, air_vessel: AirVessel { volume_l: 505.0, air_l: 500.0 } },
+    ],
+    flow_l_s: 30.0,
+    closing_times_s: [2.0],
+  }
+
+  study = Study(Route(line))
+  expect study.runs[0].vessels.all(vessel => vessel.most_air_l > vessel.volume_l)
+  expect runs(study) == """
+    Closing   Highest      at    Lowest      at  Result
+        2 s  4.70 bar  1000 m  2.02 bar  1000 m  air vessel empties at 1000 m
+
+    """
+}
