@@ -62,12 +62,37 @@ pub spec fn nearly_empties(run: Run) -> Bool {
   any vessel in run.vessels { 1.0 - vessel.most_air_l / vessel.volume_l < 0.05 - 1e-12 }
 }
 
+// This point's margin is the least, and no point nearer the tank has as little.
+spec fn is_worst(worst: Int, count: Int, margin: fn(Int) -> Int) -> Bool {
+  0 <= worst < count
+    and (every at in 0..count { margin(worst) <= margin(at) })
+    and (every at in 0..worst { margin(worst) < margin(at) })
+}
+
+// This vessel empties, and its most air is the largest share of its own volume among those that do.
+// None that's nearer the tank ties with it.
+spec fn is_emptiest(worst: Size, vessels: [VesselUse]) -> Bool {
+  vessels.get(worst) is some(named)
+    and not named.most_air_l < named.volume_l
+    and every at, other in vessels {
+      (share, named_share) = (other.most_air_l / other.volume_l, named.most_air_l / named.volume_l)
+      other.most_air_l < other.volume_l
+        or not (share > named_share or (share == named_share and at < worst))
+    }
+}
+
 // Returns the index of the first point with the least margin, if that margin is negative.
 inline fn worst_breach(count: Size, margin: fn(Int) -> i128) -> Size? {
   var worst: Size? = none, least: i128 = 0
   for at in 0..count {
     invariant (worst is none) == (least == 0) and least <= 0
     invariant (worst is none) == every earlier in 0..at { margin(earlier) >= 0 }
+    invariant every earlier in 0..at { least <= margin(earlier) }
+    invariant if worst is some(found) {
+      found < at
+        and least == margin(found)
+        and every earlier in 0..found { least < margin(earlier) }
+    }
 
     if margin(at) < least { (worst, least) = (at, margin(at)) }
   }
@@ -81,6 +106,23 @@ pub fn Run.faults(self) -> Faults {
   claim (result.vaporizes is not none) == vaporizes(self)
   claim (result.too_high is none and result.too_low is none) == is_within_limits(self)
   claim (result.empties is none) == keeps_its_air(self)
+
+  // Each fault is reported where it's worst.
+  claim if result.vaporizes is some(worst) {
+    is_worst(worst, @points.size, at => @points[at].lowest.units)
+  }
+
+  claim if result.too_high is some(worst) {
+    is_worst(worst, @points.size, at => @limits[at].max_allowed.units - @points[at].highest.units)
+  }
+
+  claim if result.too_low is some(worst) {
+    is_worst(worst, @points.size, at => @points[at].lowest.units - @limits[at].min_allowed.units)
+  }
+
+  claim if result.empties is some(point) {
+    any worst, vessel in @vessels { vessel.point == point and is_emptiest(worst, @vessels) }
+  }
 
   Faults {
     vaporizes: worst_breach(
