@@ -51,7 +51,9 @@ that is.
 - The positions at which a valve cuts the flow by a tenth and by half count the pipe's friction. On a
   tie, along a flat part of the curve or between two decimals, they're the most open.
 - A time that's listed twice is tried once, and the results go from the shortest to the longest.
-- A fault is reported at the point where it's worst. A run that vaporizes isn't also called too low.
+- A fault is reported at the point where it's worst, and on a tie at the one nearest the tank. Among
+  vessels that empty, the worst is the one whose most air is the largest share of its own volume.
+- A run that vaporizes isn't also called too low.
 - From the closing time, even if the Kv reached 0 sooner, a run goes on in rounds of 20 of the
   pipeline's slowest swings. It ends after a round in which no point's extremes moved by over 1 cm of
   water, or the water vaporized, and no sooner.

@@ -124,6 +124,7 @@ pub fn Run.faults(self) -> Faults {
     any worst, vessel in @vessels { vessel.point == point and is_emptiest(worst, @vessels) }
   }
 
+  emptied = @vessels.filter(vessel => not vessel.most_air_l < vessel.volume_l)
   Faults {
     vaporizes: worst_breach(
       @points.size,
@@ -137,7 +138,7 @@ pub fn Run.faults(self) -> Faults {
       @points.size,
       at => difference(@points[at].lowest, @limits[at].min_allowed),
     ),
-    empties: @vessels.first_where(vessel => not vessel.most_air_l < vessel.volume_l)?.point,
+    empties: emptied.max_by(vessel => vessel.most_air_l / vessel.volume_l)?.point,
   }
 }
 

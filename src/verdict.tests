@@ -49,6 +49,16 @@ test "a fault is reported where it's worst, and at the first of a tie" {
   expect high.faults().too_high == 2
 }
 
+test "the vessel that's named is the worst by share and not by liters, and the first of a tie" {
+  (last_air_l, named) = each((1100.0, 1), (1200.0, 1), (1200.001, 2))
+  vessels: List<VesselUse> = [
+    VesselUse { point: 0, most_air_l: 100.0, volume_l: 100.0 },
+    VesselUse { point: 1, most_air_l: 12.0, volume_l: 10.0 },
+    VesselUse { point: 2, most_air_l: last_air_l, volume_l: 1000.0 },
+  ]
+  expect Run { ..run(1.0, 1, 5), vessels }.faults().empties == named
+}
+
 test "a run is near a limit if a point comes within 5% of its own swing, and not at just 5%" {
   expect not run(1.0, 4.75, 9.75).is_near_a_limit()
   expect run(1.0, 4.74999, 9.75).is_near_a_limit()
