@@ -4,9 +4,6 @@
 - **Should `--svg` spare a description whose mistake is a `<` at its very start,** such as git's
   `<<<<<<<` on line 1? The test that you gave takes it for a picture, against rule 11. It's replaced,
   unless it's the one being checked.
-- **What should `--plot-top` do when a peak is above BAR?** Ending the scale at BAR would hide the
-  peak, against rule 6. So that plot's scale goes on up to its peak, with no remark. Limits above BAR
-  are still left off, even one that the taller scale has room for.
 
 ## Rules that must always hold
 1. A recommended time keeps every point of my pipe within its section's limits.
@@ -39,9 +36,9 @@ that is.
 - If the valve shuts in under two time steps, the wave is felt in full inside the first and last cell
   of each section that has no vessel between it and the valve. Those sections' end points then also
   take the pressures from there, so a fault can be reported at the tank's own outlet.
-- A closing of exactly 50 time steps isn't sudden, to a part in a trillion.
+- An ideal valve that takes exactly 50 time steps isn't sudden, to a part in a trillion.
 - With `valve`, those two rules go by the largest fall of its opening in one step, in either stage,
-  and not by the closing time. Over a half is judged as 0 s is, and over a fiftieth gets the caution.
+  and not by the closing time. Over a half is judged as 0 s is, and over a fiftieth is sudden.
 - That step is one of the run's own, counted from when the valve starts to move. So a brief fall that
   straddles two steps counts as two smaller ones, and one of up to 4% can go without a caution.
 - A valve's *opening* is the flow that it and its outlet would pass at the steady pressure, as a share
@@ -56,7 +53,7 @@ that is.
 - A run that vaporizes isn't also called too low.
 - From the closing time, even if the Kv reached 0 sooner, a run goes on in rounds of 20 of the
   pipeline's slowest swings. It ends after a round in which no point's extremes moved by over 1 cm of
-  water, or the water vaporized, and no sooner.
+  water, or the water vaporized, and no sooner. That's the same with or without friction.
 - A chosen time step gives about 500 cells or more, and changes no wave speed by over 1%. It's also
   short enough that friction takes at most 1% of the flow in a step, and that the quickest air vessel
   takes two steps to respond. The valve doesn't affect it.
@@ -70,7 +67,8 @@ that is.
   a highest pressure.
 - Without `--plot-top`, a pressure scale takes in every limit, so a very high limit flattens the plot.
   With it, the scale ends at BAR or at that run's own peak, whichever is higher, rounded up to a tick.
-  The vapor pressure is always drawn, so the scale reaches that too.
+  The vapor pressure is always drawn, so the scale reaches that too. There's no remark when a scale
+  goes past BAR, and a limit above BAR is left off even if that scale has room for it.
 - `--plot-top` leaves off a lower limit that's above BAR, as it does an upper one. A breach of a limit
   that's left off is still marked.
 - The picture says that limits are left off just once, under its legend.

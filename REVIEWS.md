@@ -1,4 +1,6 @@
 # Reviews
+Each is of the commit that it names. The bugs below have since been dealt with as the owner asked, and
+the questions settled. README.md has the limits that remain.
 
 ## 2027-01-08, of ab39db5
 One new bug. The code hasn't changed since the review below, so its three still stand. "The model" is
