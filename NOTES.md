@@ -62,7 +62,8 @@ that is.
   speed by over 1.2%, up or down. It's obeyed, as a rough look, however far it changes the wave
   speeds. It's refused only if friction would take over half the flow in one step, which is unstable.
 - A change in wave speed of under a part in a trillion is rounding error, and is reported as "none".
-  Nor is a `time_step_s` coarse if it's only that much longer than the chosen one, or past 1.2%.
+  Nor is a `time_step_s` coarse if it's only that much longer than the chosen one, or changes a
+  wave speed by only that much over 1.2%.
 - A text plot puts each pressure in the nearest row. Where marks share a cell, a breach wins, and then
   a highest pressure.
 - Without `--plot-top`, a pressure scale takes in every limit, so a very high limit flattens the plot.
