@@ -211,7 +211,8 @@ test "a peak that comes many swings after the valve has shut is caught" {
   expect largest_gap(surge.lowest, record.lowest) < 0.02
 }
 
-// With no friction the waves never die down, and a higher peak can come at any time. See NOTES.md.
+// With no friction the waves never die down, and a higher peak can come at any time. See "How close
+// it is" in README.md.
 test "on a main with friction, going on for three times as long finds no higher peak" {
   var line = Pipeline { ..drawn_main(u64(each(0..12))), time_step_s: 0.03 }
   for edit section in line.sections { section.friction_factor = 0.015 }
