@@ -2,13 +2,24 @@
 import json
 import tasks
 import server/scenarios { CommandResult, read_file, read_file_bytes, run_command, write_file }
+import ./pipeline { Pipeline }
 import ./samples { textbook_json, village_json }
 
 // The textbook's own step is coarse, and so only gives a rough look.
 const fine_json: Text = textbook_json.replace("0.05", "0.002")
 
-fn with_tool(scene: fn()) {
+// The machine starts with the textbook's pipe in pipe.json.
+pub fn with_tool(scene: fn()) {
   scenarios.run(main, autostart: false, files: [("pipe.json", textbook_json)], scene)
+}
+
+// Gives the command a description on standard input.
+pub fn run_on(line: Pipeline, options: Str = "") -> CommandResult {
+  run_command("- {options}", input: json.encode(line))
+}
+
+pub fn refused(message: Str) -> CommandResult {
+  CommandResult { exit_code: 2, stderr: "hammer: {message}\n" }
 }
 
 fn village_with_step(time_step: F64) -> Text {
@@ -87,121 +98,6 @@ test "the report has the cells, the runs, each run's own plot and the advice" wi
   })
 }
 
-test "--svg saves a picture, but never over the description" with scenarios {
-  with_tool(() => {
-    expect run_command("pipe.json --svg out.svg") == run_command("pipe.json")
-    expect read_file("out.svg") is some(picture) and picture.count(">Closing in ") == 3
-    expect run_command("pipe.json --svg ./pipe.json")
-      == refused("--svg would overwrite a description, or another file that isn't a picture")
-    expect read_file("pipe.json") == textbook_json
-    expect run_command("pipe.json --svg missing/out.svg").exit_code == 3
-  })
-}
-
-test "--svg doesn't overwrite a description that comes on standard input" with scenarios {
-  with_tool(() => {
-    expect run_command("- --svg pipe.json", input: textbook_json).exit_code == 2
-    expect read_file("pipe.json") == textbook_json
-  })
-}
-
-test "no run replaces a description, and any run may replace a picture" with scenarios {
-  source = each("pipe.json", "other.json", "-")
-  input = each(textbook_json, textbook_json.replace("[8, 0, 4]", "[9]"))
-  with_tool(() => {
-    write_file("other.json", input)
-    expect run_command("{source} --svg pipe.json", input: input).exit_code == 2
-    expect read_file("pipe.json") == textbook_json
-
-    write_file("out.svg", each("", "<svg/>"))
-    expect run_command("{source} --svg out.svg", input: input).exit_code == 4
-    expect read_file("out.svg") is some(picture) and picture.contains(">Closing in ")
-  })
-}
-
-test "--svg spares a description with a misspelled name, or a missing comma" with scenarios {
-  draft = each(village_json.replace("flow_l_s", "flow_ls"), village_json.replace("42,", "42"))
-  with_tool(() => {
-    write_file("draft.json", draft)
-    result = run_command("pipe.json --svg draft.json")
-    expect result.exit_code == 2 and result.stdout == "" and result.stderr.contains("--svg")
-    expect read_file("draft.json") == draft
-  })
-}
-
-fn expect_spared(contents: [u8]) {
-  write_file("draft", contents)
-  result = run_command("pipe.json --svg draft")
-  expect result.exit_code == 2 and result.stdout == ""
-  expect result.stderr.starts_with("hammer: --svg") and result.stderr.count("\n") == 1
-  expect read_file_bytes("draft") is some(left) and left == contents
-}
-
-test "--svg spares a description, whatever is cut from it or put in after its start" (
-  at: u16,
-  cut: u8,
-  added: List<u8>,
-) with scenarios {
-  from = 1 + Int(at) % village_json.size
-  to = min(from + Int(cut), village_json.size)
-  draft = concat([village_json.bytes[..from], added, village_json.bytes[to..]])
-  with_tool(() => expect_spared(draft))
-}
-
-type Blank = Int where 0 <= it <= 3
-type OtherStart = u8 where it > ' ' and it != '<'
-data Preamble { has_mark: Bool, blanks: List<Blank>, is_long: Bool }
-
-// Returns any byte order mark, and then white space, which may be more than is read at once.
-fn Preamble.text(self) -> Text {
-  blanks = @blanks.map(blank => [" ", "\t", "\r", "\n"][blank]).join("")
-  "{if @has_mark { "\u{feff}" } else { "" }}{" ".repeat(if @is_long { 70_000 } else { 0 })}{blanks}"
-}
-
-test "--svg replaces a file just if it begins with <, after any mark and white space" (
-  preamble: Preamble,
-  first: OtherStart,
-  rest: List<u8>,
-) with scenarios {
-  with_tool(() => {
-    expect_spared(concat([preamble.text(), [first], "<", rest]))
-    write_file("old.svg", concat([preamble.text(), "<", rest]))
-    expect run_command("pipe.json --svg old.svg").exit_code == 4
-    expect read_file("old.svg") is some(picture) and picture.starts_with("<svg ")
-  })
-}
-
-test "--svg spares a blank file that isn't empty, and one in UTF-16" with scenarios {
-  contents: List<u8> = each([' '], ['\n'], [0xef, 0xbb, 0xbf], [0xff, 0xfe, '{', 0])
-  with_tool(() => expect_spared(contents))
-}
-
-test "--svg is refused before a slow job's notice, also if its file can't be read" with scenarios {
-  with_tool(() => {
-    slow = village_with_step(0.0002)
-    write_file("out.svg", "notes")
-    expect run_command("- --svg out.svg", input: slow)
-      == refused("--svg would overwrite a description, or another file that isn't a picture")
-
-    scenarios.main_host().edit_disk(disk => disk.denied.push("out.svg"))
-    expect run_command("- --svg out.svg", input: slow)
-      == refused(`--svg can't check what it would overwrite: "out.svg": access is denied`)
-  })
-}
-
-test "--svg spares a description that's saved there after the command has started" with scenarios {
-  with_tool(() => {
-    command = scenarios.start_command("- --svg draft.json")
-    _ = tasks.sleep(1s)
-    write_file("draft.json", village_json)
-    command.type_text(textbook_json)
-    command.close_input()
-    expect command.wait_for_exit(10s) == 3
-    expect command.stdout().contains("Rough look only") and command.stderr().contains("--svg")
-    expect read_file("draft.json") == village_json
-  })
-}
-
 test "the village with a step of 5 s gets a rough look, and no recommendation" with scenarios {
   expected = """
     Section  Length  Cells  Wave speed       Used  Adjustment
@@ -269,11 +165,6 @@ test "the village with its lengths in kilometers is refused" with scenarios {
       exit_code: 2,
       stderr: "hammer: \"sections[0]\": rises or falls by more than its length_m\n",
     }
-
-    // It's still a description, which its author will want to mend.
-    write_file("km.json", description)
-    expect run_command("pipe.json --svg km.json").exit_code == 2
-    expect read_file("km.json") == description
   })
 }
 
@@ -299,10 +190,6 @@ test "a riser that's 5 mm too short gets advice, and one of 15 mm is named" with
     steep = run_command("-", input: tower_with([(30.0, 125.995), (10.0, 136.015), (970.0, 100.0)]))
     expect steep.exit_code == 2 and steep.stdout == "" and steep.stderr.contains("sections[1]")
   })
-}
-
-fn refused(message: Str) -> CommandResult {
-  CommandResult { exit_code: 2, stderr: "hammer: {message}\n" }
 }
 
 test "a closing time of 1e308, or a flow of 500 l/s, is refused with no notice" with scenarios {
@@ -356,15 +243,13 @@ test "a valve that's too small is refused, unless the tank is too low" with scen
   })
 }
 
-test "a curve that falls is refused by name, and --svg spares its description" with scenarios {
+test "a curve that falls is refused by name" with scenarios {
   description = village_with_valve("[15]", gate_curve.replace("3100", "1000"))
   with_tool(() => {
     write_file("falls.json", description)
     expect run_command("falls.json") == refused(
       `"valve.curve": kv_m3_h must be 0 at 0% open, never be negative or fall, and end above 0`
     )
-    expect run_command("pipe.json --svg falls.json").exit_code == 2
-    expect read_file("falls.json") == description
   })
 }
 

@@ -23,6 +23,16 @@ pub const village_json: Str = embed "../examples/village.json"
 
 pub fn village() -> Pipeline { pipeline.parse(village_json) }
 
+// This job is announced as slow, and is too long for a test to finish.
+pub fn slow_village() -> Pipeline { Pipeline { ..village(), time_step_s: 0.0002 } }
+
+// Its sections are too short for their heights, so it's refused.
+pub fn village_in_kilometers() -> Pipeline {
+  var line = village()
+  for edit section in line.sections { section.length_m /= 1000.0 }
+  line
+}
+
 // Each point is a percent and its Kv.
 pub fn with_curve(points: [(F64, F64)]) -> GivenValve {
   GivenValve {
@@ -32,6 +42,13 @@ pub fn with_curve(points: [(F64, F64)]) -> GivenValve {
 
 pub fn gate() -> GivenValve {
   with_curve([(10.0, 130.0), (25.0, 390.0), (50.0, 1100.0), (75.0, 3100.0), (100.0, 5000.0)])
+}
+
+// Its Kv is less at 75% open than at 50%, so it's refused.
+pub fn gate_with_falling_curve() -> GivenValve {
+  var valve = gate()
+  valve.curve[3].kv_m3_h = 1000.0
+  valve
 }
 
 // The makings of a generated valve, whose curve may have flat parts and cliffs anywhere.
