@@ -1,6 +1,6 @@
 // Descriptions that several modules' tests share.
 import random
-import ./pipeline { AirVessel, CurvePoint, FirstStage, GivenValve, Pipeline, Section, Tank }
+import ./pipeline { AirVessel, Bar, CurvePoint, FirstStage, GivenValve, Pipeline, Section, Tank }
 
 // A level pipe with no friction, whose answers can be worked out by hand. Water moves at 1 m/s
 // under a head of 150 m, and a wave takes 1 s to pass along its 20 cells.
@@ -19,9 +19,22 @@ pub const textbook_json = """
 
 pub fn textbook() -> Pipeline { pipeline.parse(textbook_json) }
 
+// The textbook's own step is coarse, and gives only a rough look. This one gets a recommendation.
+pub fn fine_textbook() -> Pipeline { Pipeline { ..textbook(), time_step_s: 0.002 } }
+
+// Under this tank, shutting the textbook's pipe at once vaporizes its water.
+pub const low_tank = Tank { water_level_m: 50.0, outlet_height_m: 0.0 }
+
 pub const village_json: Str = embed "../examples/village.json"
 
 pub fn village() -> Pipeline { pipeline.parse(village_json) }
+
+// Takes an upper limit for each of the village's three sections.
+pub fn village_with_limits(limits: [Bar]) -> Pipeline {
+  var line = village()
+  for index, limit in limits { line.sections[index].max_pressure_bar = limit }
+  line
+}
 
 // This job is announced as slow, and is too long for a test to finish.
 pub fn slow_village() -> Pipeline { Pipeline { ..village(), time_step_s: 0.0002 } }
@@ -42,6 +55,10 @@ pub fn with_curve(points: [(F64, F64)]) -> GivenValve {
 
 pub fn gate() -> GivenValve {
   with_curve([(10.0, 130.0), (25.0, 390.0), (50.0, 1100.0), (75.0, 3100.0), (100.0, 5000.0)])
+}
+
+pub fn gate_at_two_speeds() -> GivenValve {
+  GivenValve { ..gate(), first_stage: FirstStage { time_s: 5.0, to_open_percent: 10.0 } }
 }
 
 // Its Kv is less at 75% open than at 50%, so it's refused.
