@@ -35,36 +35,6 @@ test "a description comes from a file or from standard input" with scenarios {
   })
 }
 
-test "bad input exits with 2" with scenarios {
-  with_tool(() => {
-    expect run_command("x")
-      == CommandResult { exit_code: 2, stderr: "hammer: \"x\": no such file or folder\n" }
-    expect run_command("-", input: textbook_json.replace("200", "0")) == CommandResult {
-      exit_code: 2,
-      stderr: "hammer: \"sections[0].diameter_mm\": must be above 0\n",
-    }
-
-    expect run_command("").exit_code == 2
-  })
-}
-
-test "a route is plotted if its length can be added up, and is refused if not" with scenarios {
-  section = """
-    \{ "length_m": 1e308, "diameter_mm": 1e150, "end_height_m": 0,
-      "wave_speed_m_s": 1e308, "friction_factor": 0, "max_pressure_bar": 16 }
-    """
-  start = """
-    \{ "tank": \{ "water_level_m": 100, "outlet_height_m": 0 }, "flow_l_s": 1e-20,
-      "closing_times_s": [1], "sections":
-    """
-  with_tool(() => {
-    expect run_command("- --svg out.svg", input: "{start} [{section}] }").exit_code == 0
-    expect read_file("out.svg") is some(picture) and not picture.contains("Infinity")
-    expect run_command("-", input: "{start} [{section}, {section}] }")
-      == CommandResult { exit_code: 2, stderr: "hammer: the sections are too long to add up\n" }
-  })
-}
-
 test "the exit code says whether a time is recommended" with scenarios {
   with_tool(() => {
     expect run_command("-", input: fine_json).exit_code == 0
@@ -158,49 +128,6 @@ test "no coarse step recommends a time, in words, picture or exit code" (step: u
   })
 }
 
-test "the village with its lengths in kilometers is refused" with scenarios {
-  description = village_json.replace("900", "0.9").replace("650", "0.65").replace("1240", "1.24")
-  with_tool(() => {
-    expect run_command("-", input: description) == CommandResult {
-      exit_code: 2,
-      stderr: "hammer: \"sections[0]\": rises or falls by more than its length_m\n",
-    }
-  })
-}
-
-// Describes a tower's main by each section's length and end height.
-fn tower_with(sections: [(F64, F64)]) -> Text {
-  described = sections.map(((length, height)) => """
-    \{ "length_m": {length}, "diameter_mm": 200, "end_height_m": {height},
-      "wave_speed_m_s": 1000, "friction_factor": 0.02, "max_pressure_bar": 10 }
-    """)
-  """
-    \{ "tank": \{ "water_level_m": 156.5, "outlet_height_m": 156 },
-      "sections": [{described.join(",")}], "flow_l_s": 25, "closing_times_s": [10] }
-    """
-}
-
-test "a riser that's 5 mm too short gets advice, and one of 15 mm is named" with scenarios {
-  with_tool(() => {
-    upright = run_command("-", input: tower_with([(30.0, 125.995), (970.0, 100.0)]))
-    expect upright.exit_code == 0
-    expect upright.stdout.contains("10 s  6.44 bar  1000 m  0.04 bar  0 m  within limits\n")
-    expect upright.stdout.ends_with("10 s, with the valve's opening shrinking at an even rate.\n")
-
-    steep = run_command("-", input: tower_with([(30.0, 125.995), (10.0, 136.015), (970.0, 100.0)]))
-    expect steep.exit_code == 2 and steep.stdout == "" and steep.stderr.contains("sections[1]")
-  })
-}
-
-test "a closing time of 1e308, or a flow of 500 l/s, is refused with no notice" with scenarios {
-  with_tool(() => {
-    expect run_command("-", input: village_with_step(0.0002).replace("42", "500"))
-      == refused("the tank is too low to drive flow_l_s out of the valve")
-    expect run_command("-", input: village_json.replace("2, 10, 15, 20, 30, 60", "1e308"))
-      == refused("a run would take more time steps than can be counted")
-  })
-}
-
 fn village_with_valve(times: Str, valve: Str) -> Text {
   village_json.replace("[2, 10, 15, 20, 30, 60]", "{times}, \"valve\": \{ {valve} }")
 }
@@ -233,26 +160,6 @@ test "even a rough look says where the valve throttles, under the time step" wit
   })
 }
 
-test "a valve that's too small is refused, unless the tank is too low" with scenarios {
-  small = village_with_valve("[15]", `"curve": [{ "open_percent": 100, "kv_m3_h": 60 }]`)
-  with_tool(() => {
-    expect run_command("-", input: small)
-      == refused("the valve is too small to pass flow_l_s, even when it's fully open")
-    expect run_command("-", input: small.replace("42", "500"))
-      == refused("the tank is too low to drive flow_l_s out of the valve")
-  })
-}
-
-test "a curve that falls is refused by name" with scenarios {
-  description = village_with_valve("[15]", gate_curve.replace("3100", "1000"))
-  with_tool(() => {
-    write_file("falls.json", description)
-    expect run_command("falls.json") == refused(
-      `"valve.curve": kv_m3_h must be 0 at 0% open, never be negative or fall, and end above 0`
-    )
-  })
-}
-
 const two_speeds: Text = gate_curve + `, "first_stage": { "time_s": 5, "to_open_percent": 10 }`
 
 test "the village's gate valve needs only 35 s at two speeds" with scenarios {
@@ -272,44 +179,6 @@ test "the village's gate valve needs only 35 s at two speeds" with scenarios {
       "Recommended closing time: 35 s, including 5 s to reach 10% open.\n"
     )
   })
-}
-
-test "a first stage that takes a whole closing time is refused by name" with scenarios {
-  with_tool(() => {
-    expect run_command("-", input: village_with_valve(each("[35, 5, 60]", "[1e9, 5]"), two_speeds))
-      == refused(`"valve.first_stage": time_s must be above 0 and below every closing time`)
-  })
-}
-
-// Each changes some text in the village to something that's refused without a run's results.
-const mistakes: List<(Str, Str)> = [
-  ("900", "9"),
-  ("42", "500"),
-  ("162", "1e20"),
-  ("250", "1e100"),
-  ("200", "1e20"),
-  ("60]", "60, 1e20]"),
-  ("[2,", "[1e308, 2,"),
-  ("136,", `236, "air_vessel": { "volume_l": 900, "air_l": 300 },`),
-  ("84,", `84, "air_vessel": { "volume_l": 1e101, "air_l": 1e100 },`),
-  ("60]", `60], "valve": { "curve": [] }`),
-  ("60]", `60], "valve": { "curve": [{ "open_percent": 100, "kv_m3_h": 60 }] }`),
-]
-
-test "a refusal that needs no run is one line, and the same for a slow job" with scenarios {
-  (right, wrong) = each(mistakes)
-  with_tool(() => {
-    quick = run_command("-", input: village_with_step(0.1).replace(right, wrong))
-    expect quick.exit_code == 2 and quick.stderr.count("\n") == 1
-    expect run_command("-", input: village_with_step(0.0002).replace(right, wrong)) == quick
-  })
-}
-
-// Gives the village an upper limit for each section, and other closing times.
-fn village_with_limits(limits: [Bar], times: Str) -> Text {
-  var line = pipeline.parse(village_json.replace("[2, 10, 15, 20, 30, 60]", times))
-  for index, limit in limits { line.sections[index].max_pressure_bar = limit }
-  json.encode(line)
 }
 
 // Describes a level main by the lengths of its sections.
@@ -346,19 +215,5 @@ test "a short step that changes a wave speed by 1.13% gets its advice" with scen
     expect result.exit_code == 0 and result.stdout.contains(" +1.13%\n")
     expect result.stdout.contains("5 s  9.98 bar  12500 m  -1.11 bar  12500 m  VAPORIZES at ")
     expect result.stdout.ends_with("40 s, with the valve's opening shrinking at an even rate.\n")
-  })
-}
-
-test "an air pressure in kPa is refused, and in bar it shows the vapor" with scenarios {
-  var line = pipeline.parse(village_with_limits([40, 40, 40], "[8, 15]"))
-  line.water_temperature_c = 80.0
-  for edit section in line.sections { section.min_pressure_bar = -1 }
-  with_tool(() => {
-    expect run_command("-", input: json.encode(line).replace("1.01325", "101.3"))
-      == refused(`"air_pressure_bar": is in bar, and must be at most 2`)
-
-    result = run_command("-", input: json.encode(line).replace("1.01325", "1.013"))
-    expect result.stdout.contains(" VAPORIZES at ")
-    expect result.exit_code == 0 and result.stdout.contains("Recommended closing time: 15 s,")
   })
 }

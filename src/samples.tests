@@ -36,6 +36,13 @@ pub fn village_with_limits(limits: [Bar]) -> Pipeline {
   line
 }
 
+// Its water is at 80 °C, and its limits are so wide that only vapor fails a run.
+pub fn hot_village() -> Pipeline {
+  var line = Pipeline { ..village_with_limits([40, 40, 40]), water_temperature_c: 80.0 }
+  for edit section in line.sections { section.min_pressure_bar = -1 }
+  line
+}
+
 // This job is announced as slow, and is too long for a test to finish.
 pub fn slow_village() -> Pipeline { Pipeline { ..village(), time_step_s: 0.0002 } }
 
@@ -44,6 +51,25 @@ pub fn village_in_kilometers() -> Pipeline {
   var line = village()
   for edit section in line.sections { section.length_m /= 1000.0 }
   line
+}
+
+// A section of ordinary pipe, for a test that lays a main of its own.
+pub fn pipe(
+  length_m: F64,
+  end_height_m: F64 = 0.0,
+  diameter_mm: F64 = 200.0,
+  min_bar: Bar = 0,
+  max_bar: Bar = 16,
+) -> Section {
+  Section {
+    length_m,
+    diameter_mm,
+    end_height_m,
+    wave_speed_m_s: 1000.0,
+    friction_factor: 0.02,
+    max_pressure_bar: max_bar,
+    min_pressure_bar: min_bar,
+  }
 }
 
 // Each point is a percent and its Kv.
