@@ -26,6 +26,7 @@ pub fn fine_textbook() -> Pipeline { Pipeline { ..textbook(), time_step_s: 0.002
 pub const low_tank = Tank { water_level_m: 50.0, outlet_height_m: 0.0 }
 
 pub const village_json: Str = embed "../examples/village.json"
+pub const village_with_valve_json: Str = embed "../examples/village_with_valve.json"
 
 pub fn village() -> Pipeline { pipeline.parse(village_json) }
 
