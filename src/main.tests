@@ -2,9 +2,9 @@
 // and refusals.tests, with the helpers here.
 import json
 import server/scenarios { CommandResult, read_file, run_command, write_file }
-import ./pipeline { Pipeline, Tank }
+import ./pipeline { AirVessel, Pipeline, Tank }
 import ./samples {
-  fine_textbook, low_tank, pipe, textbook, textbook_json, village, village_with_limits,
+  fine_textbook, hot_village, low_tank, pipe, textbook, textbook_json, village, village_with_limits,
   village_with_valve_json, with_curve,
 }
 
@@ -68,6 +68,204 @@ test "the shortest run that passes is plotted, or else the longest, or all of th
 }
 
 // ## Worked examples
+
+// Checks the whole report of a job that gets a recommendation.
+fn expect_report(line: Pipeline, expected: Str, options: Str = "") {
+  with_tool(() => {
+    expect run_on(line, options) == CommandResult { stdout: expected }
+  })
+}
+
+test "an unsorted list with a repeat is tried in order, and a longer time fails" with scenarios {
+  var line = Pipeline { ..textbook(), flow_l_s: 31.4, time_step_s: none }
+  line.closing_times_s = [20.0, 5.0, 4.0, 6.0, 4.0]
+  line.sections[0].friction_factor = 0.004
+  line.sections[0].min_pressure_bar = 13
+  expected = """
+    Section  Length  Cells  Wave speed        Used  Adjustment
+          1  1000 m    500    1000 m/s  1000.0 m/s        none
+    The time step is 0.002 s.
+
+    Closing    Highest      at     Lowest      at  Result
+        4 s  18.95 bar  1000 m  13.27 bar  1000 m  within limits
+        5 s  17.99 bar  1000 m  12.88 bar  1000 m  too low at 1000 m
+        6 s  17.37 bar  1000 m  12.35 bar  1000 m  too low at 1000 m
+       20 s  15.39 bar  1000 m  14.21 bar  1000 m  within limits
+
+    Pressure in bar, closing in 4 s: within limits
+        20 |====================================================================
+        18 |                                  ^^^^^^^^^^^^^^^^^^^^^^^^^^^^^^^^^^
+        16 |    ^^^^^^^^^^^^^^^^^^^^^^^^^^^^^^^
+        14 |^^^^^vvvvvvvvvvvvvvvvvvvvvvvvvvvvvvvvvvvvvvvvvvvvvvvvvvvvvvvvvvvvvvv
+        12 |--------------------------------------------------------------------
+        10 |
+         8 |
+         6 |
+         4 |
+         2 |
+         0 |~~~~~~~~~~~~~~~~~~~~~~~~~~~~~~~~~~~~~~~~~~~~~~~~~~~~~~~~~~~~~~~~~~~~
+        -2 |
+           +--------------------------------------------------------------------
+            tank                                                   valve, 1000 m
+    ^ highest  v lowest  = upper limit  - lower limit  ~ vapor pressure  ! breach
+
+    Recommended closing time: 4 s, with the valve's opening shrinking at an even rate.
+    Caution: slower isn't always safer here. These fail: 5 s, 6 s.
+    Caution: this time only just passes, and a later or briefer peak could break a limit.
+
+    """
+  expect_report(line, expected)
+}
+
+test "hot water in thin air vaporizes at a dip that's within the pipe's limits" with scenarios {
+  line = Pipeline { ..hot_village(), closing_times_s: [8.0, 9.0, 15.0], air_pressure_bar: 0.9 }
+  expected = """
+    Section  Length  Cells  Wave speed        Used  Adjustment
+          1   900 m    166    1150 m/s  1151.1 m/s    +0.0927%
+          2   650 m    120    1150 m/s  1150.0 m/s        none
+          3  1240 m    218    1210 m/s  1207.6 m/s     -0.197%
+    The time step is 0.00471 s.
+
+    Closing    Highest      at     Lowest      at  Result
+        8 s  13.57 bar  2790 m  -0.97 bar  1550 m  VAPORIZES at 1550 m
+        9 s  12.54 bar  2790 m  -0.30 bar  1550 m  within limits
+       15 s  10.27 bar  2790 m   0.58 bar     0 m  within limits
+    Where water vaporizes, the real pressures differ, and the peaks may be far higher.
+
+    Pressure in bar, closing in 9 s: within limits
+        40 |====================================================================
+        35 |
+        30 |
+        25 |
+        20 |
+        15 |                                                                   ^
+        10 |                                                ^^^^^^^^^^^^^^^^^^^^
+         5 |       ^^^^^^^^^^^^^^^^^^^^^^^^^^^^^^^^^^^^^^^^^^           vvvvvvvv
+         0 |^^^^^^^vvvvvvvvvvvvvvvvvvvvvvvvvvvvvvvvvvvvvvvvvvvvvvvvvvvvvv-------
+        -5 |
+           +--------------------------------------------------------------------
+            tank                                                   valve, 2790 m
+    ^ highest  v lowest  = upper limit  - lower limit  ~ vapor pressure  ! breach
+
+    Recommended closing time: 9 s, with the valve's opening shrinking at an even rate.
+    Caution: this time only just passes, and a later or briefer peak could break a limit.
+
+    """
+  expect_report(line, expected)
+}
+
+test "a vessel may be partway along, with its own gas exponent" with scenarios {
+  set_time_limit(120s)
+  var line = Pipeline { ..village(), closing_times_s: [5.0, 10.0, 15.0, 20.0] }
+  line.sections[1].air_vessel = AirVessel { volume_l: 900.0, air_l: 300.0, gas_exponent: 1.4 }
+  expected = """
+    Section  Length  Cells  Wave speed        Used  Adjustment
+          1   900 m    166    1150 m/s  1151.1 m/s    +0.0927%
+          2   650 m    120    1150 m/s  1150.0 m/s        none
+          3  1240 m    218    1210 m/s  1207.6 m/s     -0.197%
+    The time step is 0.00471 s.
+
+    Closing    Highest      at    Lowest      at  Result
+        5 s  16.41 bar  2790 m  0.44 bar  1874 m  too high at 2790 m
+       10 s  12.48 bar  2790 m  0.58 bar     0 m  too high at 2790 m
+       15 s  11.41 bar  2790 m  0.58 bar     0 m  too high at 2790 m
+       20 s  10.04 bar  2790 m  0.58 bar     0 m  within limits
+
+    Pressure in bar, closing in 20 s: within limits
+        11 |                                     ===============================
+        10 |======================================                          ^^^^
+         9 |                                                            ^^^^^
+         8 |                                                       ^^^^^
+         7 |                                                  ^^^^^^
+         6 |                                             ^^^^^^             vvvv
+         5 |                   ^^^^^^^^^^^          ^^^^^^            vvvvvvv
+         4 |              ^^^^^^vvvvv    ^^^^^^^^^^^^          vvvvvvvv
+         3 |         ^^^^^^vvvvvv   vvvvvvvv            vvvvvvvv
+         2 |    ^^^^^^vvvv                 vvvvvvvvvvvvvv
+         1 |^^^^^vv
+         0 |--------------------------------------------------------------------
+        -1 |~~~~~~~~~~~~~~~~~~~~~~~~~~~~~~~~~~~~~~~~~~~~~~~~~~~~~~~~~~~~~~~~~~~~
+           +--------------------------------------------------------------------
+            tank                                                   valve, 2790 m
+    ^ highest  v lowest  = upper limit  - lower limit  ~ vapor pressure  ! breach
+
+    Recommended closing time: 20 s, with the valve's opening shrinking at an even rate.
+
+    """
+  expect_report(line, expected)
+}
+
+test "shutting at once below a tower vaporizes the water at its outlet" with scenarios {
+  line = Pipeline {
+    tank: Tank { water_level_m: 32.0, outlet_height_m: 30.0 },
+    sections: [pipe(30.0), pipe(15_000.0)],
+    flow_l_s: 7.0,
+    closing_times_s: [0.0, 5.0],
+  }
+
+  expected = """
+    Section   Length  Cells  Wave speed        Used  Adjustment
+          1     30 m      1    1000 m/s  1000.0 m/s        none
+          2  15000 m    500    1000 m/s  1000.0 m/s        none
+    The time step is 0.03 s.
+
+    Closing   Highest       at     Lowest   at  Result
+        0 s  5.37 bar  15030 m  -1.58 bar  0 m  VAPORIZES at 0 m
+        5 s  5.34 bar  15030 m   0.19 bar  0 m  within limits
+    Where water vaporizes, the real pressures differ, and the peaks may be far higher.
+
+    Pressure in bar, closing in 0 s: VAPORIZES at 0 m
+        16 |====================================================================
+        15 |
+        14 |
+        13 |
+        12 |
+        11 |
+        10 |
+         9 |
+         8 |
+         7 |
+         6 |
+         5 |^^^^^^^^^^^^^^^^^^^^^^^^^^^^^^^^^^^^^^^^^^^^^^^^^^^^^^^^^^^^^^^^^^^^
+         4 |
+         3 |
+         2 |^
+         1 |vvvvvvvvvvvvvvvvvvvvvvvvvvvvvvvvvvvvvvvvvvvvvvvvvvvvvvvvvvvvvvvvvvvv
+         0 |--------------------------------------------------------------------
+        -1 |~~~~~~~~~~~~~~~~~~~~~~~~~~~~~~~~~~~~~~~~~~~~~~~~~~~~~~~~~~~~~~~~~~~~
+        -2 |!
+           +--------------------------------------------------------------------
+            tank                                                  valve, 15030 m
+    ^ highest  v lowest  = upper limit  - lower limit  ~ vapor pressure  ! breach
+
+    Pressure in bar, closing in 5 s: within limits
+        16 |====================================================================
+        15 |
+        14 |
+        13 |
+        12 |
+        11 |
+        10 |
+         9 |
+         8 |
+         7 |
+         6 |
+         5 |      ^^^^^^^^^^^^^^^^^^^^^^^^^^^^^^^^^^^^^^^^^^^^^^^^^^^^^^^^^^^^^^
+         4 | ^^^^^^
+         3 |^^vv
+         2 |   vvvvvvvv
+         1 |          vvvvvvvvvvvvvvvvvvvvvvvvvvvvvvvvvvvvvvvvvvvvvvvvvvvvvvvvvv
+         0 |^-------------------------------------------------------------------
+        -1 |~~~~~~~~~~~~~~~~~~~~~~~~~~~~~~~~~~~~~~~~~~~~~~~~~~~~~~~~~~~~~~~~~~~~
+           +--------------------------------------------------------------------
+            tank                                                  valve, 15030 m
+    ^ highest  v lowest  = upper limit  - lower limit  ~ vapor pressure  ! breach
+
+    Recommended closing time: 5 s, with the valve's opening shrinking at an even rate.
+
+    """
+  expect_report(line, expected, "--plot-all")
+}
 
 test "the village's gate valve needs only 35 s at two speeds" with scenarios {
   results = """

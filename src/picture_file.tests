@@ -27,7 +27,18 @@ test "--svg saves a picture, and prints the same report" with scenarios {
   })
 }
 
-test "a picture that can't be saved exits with 3, even after a rough look" with scenarios {
+test "a picture that can't be saved exits with 3, after the whole report" with scenarios {
+  line = Pipeline { ..village(), closing_times_s: [15.0] }
+  with_tool(() => {
+    result = run_on(line, "--svg missing/plot.svg")
+    expect result.exit_code == 3 and result.stderr.starts_with("hammer: the picture wasn't saved: ")
+    expect result.stdout == run_on(line).stdout
+    expect result.stdout.ends_with("15 s, with the valve's opening shrinking at an even rate.\n")
+    expect read_file("missing/plot.svg") is none
+  })
+}
+
+test "it does so after a rough look too" with scenarios {
   with_tool(() => {
     expect run_command("pipe.json --svg missing/out.svg").exit_code == 3
   })

@@ -14,6 +14,23 @@ test "what's left out takes its default" {
   expect line.sections[0].min_pressure_bar == 0
 }
 
+// Most tests of the command encode a Pipeline, and so wouldn't notice if a name were changed.
+test "what's optional is read by the name that README.md gives it" {
+  line = parse("""
+    \{ "tank": \{ "water_level_m": 150, "outlet_height_m": 0 },
+      "sections": [
+        \{ "length_m": 1000, "diameter_mm": 200, "end_height_m": 0, "wave_speed_m_s": 1000,
+          "friction_factor": 0, "max_pressure_bar": 20, "min_pressure_bar": -0.8,
+          "air_vessel": \{ "volume_l": 900, "air_l": 300, "gas_exponent": 1.4 } }
+      ],
+      "flow_l_s": 30, "closing_times_s": [4], "water_temperature_c": 80, "air_pressure_bar": 0.9 }
+    """)
+  expect line.water_temperature_c == 80.0 and line.air_pressure_bar == 0.9
+  expect line.sections[0].min_pressure_bar == -0.8
+  expect line.sections[0].air_vessel
+    == AirVessel { volume_l: 900.0, air_l: 300.0, gas_exponent: 1.4 }
+}
+
 test "a mistake is refused by its place" {
   expect refusal("200", "0") == `"sections[0].diameter_mm": must be above 0`
   expect refusal("[8, 0, 4]", "[]") == `"closing_times_s": can't be empty`

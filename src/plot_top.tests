@@ -3,7 +3,7 @@ import server/scenarios { CommandResult, read_file, run_command }
 import ./main { run_on, with_tool }
 import ./pipeline { Pipeline }
 import ./samples {
-  fine_textbook, gate_at_two_speeds, low_tank, slow_village, textbook, village_with_limits,
+  fine_textbook, gate_at_two_speeds, low_tank, slow_village, textbook, village, village_with_limits,
 }
 
 // Checks a report from its first plot to its end.
@@ -135,6 +135,54 @@ test "a top above every limit applies to every plot, and leaves nothing off" wit
 
     """
   expect_plots(line, "--plot-top 16 --plot-all", exit_code: 0, expected: expected)
+}
+
+test "a top below the peaks gives each plot a scale that reaches its own peak" with scenarios {
+  line = Pipeline { ..village(), closing_times_s: [10.0, 15.0] }
+  expected = """
+    Pressure in bar, closing in 10 s: too high at 2790 m
+        12 |                                                                  !!
+        11 |                                                              ^^!!!
+        10 |                                                          ^^^^^
+         9 |                                                      ^^^^^
+         8 |                                                  ^^^^^
+         7 |                                              ^^^^^
+         6 |                   ^^^^^^^^^^^^^^       ^^^^^^
+         5 |               ^^^^^            ^^^^^^^^^
+         4 |           ^^^^^                                               vvvvv
+         3 |       ^^^^^        vvvv                                vvvvvvvv
+         2 |   ^^^^^    vvvvvvvvv  vvvvvv                   vvvvvvvv
+         1 |^^^^vvvvvvvv                vvvvvvvv    vvvvvvvvv
+         0 |-----------------------------------vvvvvv---------------------------
+        -1 |~~~~~~~~~~~~~~~~~~~~~~~~~~~~~~~~~~~~~~~~~~~~~~~~~~~~~~~~~~~~~~~~~~~~
+           +--------------------------------------------------------------------
+            tank                                                   valve, 2790 m
+    ^ highest  v lowest  = upper limit  - lower limit  ~ vapor pressure  ! breach
+    Limits above 6 bar aren't shown.
+
+    Pressure in bar, closing in 15 s: within limits
+        11 |
+        10 |                                                                ^^^^
+         9 |                                                           ^^^^^
+         8 |                                                      ^^^^^^
+         7 |                                                  ^^^^^
+         6 |                                             ^^^^^^
+         5 |                 ^^^^^^^^^^^^^^^^^^    ^^^^^^^               vvvvvvv
+         4 |            ^^^^^^                ^^^^^^              vvvvvvvv
+         3 |        ^^^^^   vvvvvvvvvvvv                    vvvvvvv
+         2 |    ^^^^^vvvvvvvv          vvvvvvvv      vvvvvvv
+         1 |^^^^^vvvvv                        vvvvvvvv
+         0 |--------------------------------------------------------------------
+        -1 |~~~~~~~~~~~~~~~~~~~~~~~~~~~~~~~~~~~~~~~~~~~~~~~~~~~~~~~~~~~~~~~~~~~~
+           +--------------------------------------------------------------------
+            tank                                                   valve, 2790 m
+    ^ highest  v lowest  = upper limit  - lower limit  ~ vapor pressure  ! breach
+    Limits above 6 bar aren't shown.
+
+    Recommended closing time: 15 s, with the valve's opening shrinking at an even rate.
+
+    """
+  expect_plots(line, "--plot-top 6 --plot-all", exit_code: 0, expected: expected)
 }
 
 test "a breach is marked beside limits that are left off" with scenarios {

@@ -5,7 +5,7 @@ import ./main { refused, run_on, with_tool }
 import ./pipeline { AirVessel, Pipeline, Section, Tank }
 import ./samples {
   gate_at_two_speeds, gate_with_falling_curve, hot_village, pipe, slow_village, textbook_json,
-  village, village_in_kilometers, with_curve,
+  village, village_in_kilometers, village_json, with_curve,
 }
 
 const tank_too_low = "the tank is too low to drive flow_l_s out of the valve"
@@ -24,6 +24,16 @@ test "a number that's out of its range is refused by name" with scenarios {
   with_tool(() => {
     expect run_command("-", input: description)
       == refused(`"sections[0].diameter_mm": must be above 0`)
+  })
+}
+
+test "a misspelled limit is refused by name" with scenarios {
+  summit = `"end_height_m": 136,`
+  description = village_json.replace(summit, summit + ` "min_presure_bar": 1,`)
+  with_tool(() => {
+    result = run_command("-", input: description)
+    expect result.exit_code == 2 and result.stdout == ""
+    expect result.stderr.contains("min_presure_bar")
   })
 }
 
@@ -68,6 +78,16 @@ test "a riser that's 5 mm too short gets advice, and one of 15 mm is named" with
 
     expect run_on(Pipeline { ..tower, sections: [riser, too_steep, rest] })
       == refused(`"sections[1]": rises or falls by more than its length_m`)
+  })
+}
+
+test "a vessel that would start in a vacuum is refused" with scenarios {
+  var line = Pipeline { ..village(), closing_times_s: [15.0] }
+  line.sections[1].end_height_m = 170.0
+  line.sections[1].air_vessel = AirVessel { volume_l: 900.0, air_l: 300.0 }
+  with_tool(() => {
+    expect run_on(line)
+      == refused("an air vessel is so high that the steady flow leaves it in a vacuum")
   })
 }
 
