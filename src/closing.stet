@@ -1,11 +1,10 @@
 // The valve's opening at each step of one run.
 part proofs/closing
 
-import ./joints
 import ./route { Route }
 import ./valve { Valve }
 
-// With no `valve`, the opening shrinks at an even rate.
+// `valve` is none for an ideal one.
 pub type Closing { valve: Valve?, time_step: F64, closing_time: F64 }
 
 // This is true of every time on a route's list.
@@ -27,7 +26,7 @@ pub inline fn Closing.opening(self, step: Int) -> F64 {
   time = F64(step) * @time_step
   match @valve {
     some(real) => real.opening(time, @closing_time)
-    none => joints.opening(time, @closing_time)
+    none => valve.ideal_opening(time, @closing_time)
   }
 }
 
@@ -41,7 +40,7 @@ pub proof fn every_run_closes(route: Route, index: Size, earlier: Int, later: In
   claim 0.0 <= run.opening(later) <= run.opening(earlier)
   claim if F64(later) * route.grid.time_step >= closing_time { run.opening(later) == 0.0 }
 
-  never_opens(run, earlier, later)
+  no_later_step_is_more_open(run, earlier, later)
   time = F64(later) * route.grid.time_step
   if route.valve is some(real) and time >= closing_time {
     valve.shuts_on_time(real, time, closing_time)

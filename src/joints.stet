@@ -63,17 +63,6 @@ pub inline fn Joint.linear(self) -> Linear? {
   }
 }
 
-// Returns the share of the valve's effective opening that's left at `time`.
-pub fn opening(time: F64, closing_time: F64) -> F64 {
-  if time >= closing_time { 0.0 } else { 1.0 - time / closing_time }
-}
-
-pub proof fn never_opens(earlier: F64, later: F64, closing_time: F64) {
-  require closing_time >= 0.0, 0.0 <= earlier <= later
-
-  claim 0.0 <= opening(later, closing_time) <= opening(earlier, closing_time) <= 1.0
-}
-
 test "no water is lost or made at a joint" (wave: i8, other: i8, size: u8, is_valve: Bool) {
   beyond: Beyond = if is_valve {
     :valve(F64(size) / 1000.0, F64(other))
@@ -84,7 +73,3 @@ test "no water is lost or made at a joint" (wave: i8, other: i8, size: u8, is_va
   joint = Joint { wave: F64(wave), impedance: 900.0, beyond }
   expect joint.surplus(joint.balanced_head()).is_near(0.0, 1e-10)
 }
-
-expect opening(1.0, 4.0) == 0.75
-expect opening(5.0, 4.0) == 0.0
-expect opening(0.001, 0.0) == 0.0

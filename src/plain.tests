@@ -3,6 +3,7 @@
 import ./grid
 import ./joints { Beyond, Joint }
 import ./route { Route }
+import ./valve
 import ./vessel { Vessel }
 import ./water
 
@@ -44,7 +45,8 @@ pub fn Simulation.joint_at(self, point: Size, time: F64) -> Joint {
     :pipe(@backward[point + 1], @impedance(point + 1))
   } else {
     open = grid.flow(@route.line) / @route.steady_pressure_head(point).sqrt()
-    opening = @route.valve?.opening(time, @closing_time) else joints.opening(time, @closing_time)
+    opening =
+      @route.valve?.opening(time, @closing_time) else valve.ideal_opening(time, @closing_time)
     :valve(open * opening, @route.places[point].height)
   }
 

@@ -1,12 +1,27 @@
-// A real valve, and the fixed outlet just past it.
+// How far open a valve is at any time in its closing. closing.stet has that for each step of a run.
 //
-// Its opening is the flow that the two would pass at the steady pressure, as a share of the steady
-// flow. Both losses go with the flow's square, so they act as one ideal valve with that opening.
+// An opening is the flow that would pass at the steady pressure, as a share of the steady flow. An
+// ideal valve's shrinks at an even rate. A real valve travels evenly in each stage, and its opening
+// follows from its curve and the fixed outlet just past it. Both of their losses go with the flow's
+// square, so they act as one.
 part proofs/valve
 
-import ./joints
 import ./pipeline { ClosingTimes, CurvePoint, FirstStage, GivenValve }
 
+// Returns the share of an even movement that's still to be made at `time`.
+fn share_left(time: F64, duration: F64) -> F64 {
+  if time >= duration { 0.0 } else { 1.0 - time / duration }
+}
+
+pub proof fn share_left_never_grows(earlier: F64, later: F64, duration: F64) {
+  require duration >= 0.0, 0.0 <= earlier <= later
+
+  claim 0.0 <= share_left(later, duration) <= share_left(earlier, duration) <= 1.0
+}
+
+pub fn ideal_opening(time: F64, closing_time: F64) -> F64 { share_left(time, closing_time) }
+
+// A real valve and its outlet.
 pub type Valve {
   curve: List<CurvePoint>,  // It starts at 0%, whether or not that was listed.
   steady_kv: F64,           // That of the fully open valve and the outlet together.
@@ -117,11 +132,11 @@ fn Valve.opening_with(self, kv: F64) -> F64 {
 }
 
 fn Valve.percent_at(self, time: F64, closing_time: F64) -> F64 {
-  stage = @first_stage else return 100.0 * joints.opening(time, closing_time)
+  stage = @first_stage else return 100.0 * share_left(time, closing_time)
   if time < stage.time_s {
-    between(stage.to_open_percent, 100.0, joints.opening(time, stage.time_s))
+    between(stage.to_open_percent, 100.0, share_left(time, stage.time_s))
   } else {
-    stage.to_open_percent * joints.opening(time - stage.time_s, closing_time - stage.time_s)
+    stage.to_open_percent * share_left(time - stage.time_s, closing_time - stage.time_s)
   }
 }
 
@@ -141,7 +156,7 @@ pub proof fn starts_at_the_steady_flow(valve: Valve, closing_time: F64) {
   full_kv_passes_all(valve, valve.kv_at(valve.percent_at(0.0, closing_time)))
 }
 
-pub proof fn never_opens(valve: Valve, earlier: F64, later: F64, closing_time: F64) {
+pub proof fn real_opening_never_grows(valve: Valve, earlier: F64, later: F64, closing_time: F64) {
   require valve.has_time_for(closing_time), 0.0 <= earlier <= later
 
   claim 0.0 <= valve.opening(later, closing_time) <= valve.opening(earlier, closing_time) <= 1.0

@@ -1,5 +1,9 @@
 import ./samples { ValveShape, gate, with_curve }
 
+expect ideal_opening(1.0, 4.0) == 0.75
+expect ideal_opening(5.0, 4.0) == 0.0
+expect ideal_opening(0.001, 0.0) == 0.0
+
 // 10 l/s is 36 m³/h, so a Kv of 18 takes all 4 bar.
 fn fitted(given: GivenValve) -> Valve { Valve(given, [35.0, 10.0, 60.0], 10.0, 4.0) }
 

@@ -1,7 +1,7 @@
 // The steps of a closing's claims.
 part of closing
 
-proof fn never_opens(run: Closing, earlier: Int, later: Int) {
+proof fn no_later_step_is_more_open(run: Closing, earlier: Int, later: Int) {
   require run.is_possible(), 0 <= earlier <= later <= Int.max_value()
 
   claim 0.0 <= run.opening(later) <= run.opening(earlier) <= 1.0
@@ -11,8 +11,8 @@ proof fn never_opens(run: Closing, earlier: Int, later: Int) {
     start = if earlier > 0 { from } else { to }
     prove 0.0 <= start <= to
     match run.valve {
-      some(real) => valve.never_opens(real, start, to, run.closing_time)
-      none => joints.never_opens(start, to, run.closing_time)
+      some(real) => valve.real_opening_never_grows(real, start, to, run.closing_time)
+      none => valve.share_left_never_grows(start, to, run.closing_time)
     }
   }
 }
@@ -22,8 +22,8 @@ proof fn no_step_outfalls_its_stretch(run: Closing, from: Int, step: Int, to: In
 
   claim run.fall(step, step + 1) <= run.fall(from, to)
 
-  never_opens(run, from, step)
-  never_opens(run, step + 1, to)
+  no_later_step_is_more_open(run, from, step)
+  no_later_step_is_more_open(run, step + 1, to)
   inner_gap_is_less(run.opening(to), run.opening(step + 1), run.opening(step), run.opening(from))
 }
 

@@ -30,22 +30,22 @@ proof fn percent_falls(valve: Valve, earlier: F64, later: F64, closing_time: F64
   if valve.first_stage is some(stage) {
     turn = stage.time_s
     if later < turn {
-      joints.never_opens(earlier, later, turn)
+      share_left_never_grows(earlier, later, turn)
       between_rises(
         stage.to_open_percent,
         100.0,
-        joints.opening(later, turn),
-        joints.opening(earlier, turn),
+        share_left(later, turn),
+        share_left(earlier, turn),
       )
     } else if earlier < turn {
-      joints.never_opens(earlier, earlier, turn)
-      between_rises(stage.to_open_percent, 100.0, joints.opening(earlier, turn), 1.0)
-      joints.never_opens(0.0, later - turn, closing_time - turn)
+      share_left_never_grows(earlier, earlier, turn)
+      between_rises(stage.to_open_percent, 100.0, share_left(earlier, turn), 1.0)
+      share_left_never_grows(0.0, later - turn, closing_time - turn)
     } else {
-      joints.never_opens(earlier - turn, later - turn, closing_time - turn)
+      share_left_never_grows(earlier - turn, later - turn, closing_time - turn)
     }
   } else {
-    joints.never_opens(earlier, later, closing_time)
+    share_left_never_grows(earlier, later, closing_time)
   }
 }
 
