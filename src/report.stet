@@ -192,7 +192,7 @@ pub fn recommendation(study: Study) -> Text {
 
   // A closing that the cells can't follow is never recommended without saying so.
   claim if study.recommended is some(chosen)
-      and sudden.outruns_cells(study.route, study.runs[chosen].closing_time) {
+      and sudden.needs_caution(study.route, study.runs[chosen].closing_time) {
     result.contains(sudden_caution)
   }
 
@@ -200,7 +200,7 @@ pub fn recommendation(study: Study) -> Text {
   claim if study.recommended is some(chosen)
       and study.route.line.sections.last() is some(last)
       and last.air_vessel is none
-      and sudden.is_sudden(study.route, study.runs[chosen].closing_time) {
+      and sudden.is_sudden_by_definition(study.route, study.runs[chosen].closing_time) {
     result.contains(sudden_caution)
   }
 
@@ -229,7 +229,7 @@ pub fn recommendation(study: Study) -> Text {
     text.add("Caution: slower isn't always safer here. These fail: {failures.join(", ")}.\n")
   }
 
-  if sudden.outruns_cells(study.route, run.closing_time) { text.add(sudden_caution) }
+  if sudden.needs_caution(study.route, run.closing_time) { text.add(sudden_caution) }
   if run.is_near_a_limit() { text.add(margin_caution) }
   if study.route.line.sections.all(section => section.friction_factor == 0.0) {
     text.add(friction_caution)

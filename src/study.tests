@@ -130,7 +130,7 @@ test "wherever finer cells find 5% more of a surge, the closing is one that gets
   joukowsky = 10.0 * line.flow_l_s / 31.4  // In bar.
   if plain.largest_gap(section_extremes(line), section_extremes(finer)) > 0.05 * joukowsky {
     expect Study(Route(line)).shortest_passing() == 0
-    expect sudden.outruns_cells(Route(line), closing_time)
+    expect sudden.needs_caution(Route(line), closing_time)
   }
 }
 
@@ -140,7 +140,7 @@ test "a real valve that gets no caution has the extremes of finer cells, to 5% o
   for seed in 0..3 {
     for closing_time in [5.0, 40.0, 75.0, 125.0] {
       line = Pipeline { ..steep_main(u64(seed)), closing_times_s: [closing_time], valve: gate() }
-      if sudden.outruns_cells(Route(line), closing_time) { continue }
+      if sudden.needs_caution(Route(line), closing_time) { continue }
       spared += 1
       finer = Pipeline { ..line, time_step_s: 0.002 }
       joukowsky = 10.0 * line.flow_l_s / 31.4  // In bar.

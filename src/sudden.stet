@@ -3,7 +3,10 @@
 // A tank, a vessel or a joint echoes a wave, and near it the echo cancels some of that wave. So the
 // wave is first felt in full at half its front's length from the section's end. If the valve shuts
 // in under two steps, that spot is inside the end's cell, and on a slope it's worse off than either
-// of the cell's points.
+// of the cell's points. `with_spots` makes up for that.
+//
+// A closing can be far slower than two steps, and still too sudden for the cells to follow. Nothing
+// makes up for that, so `needs_caution` says when the user has to be told.
 import ./closing { Closing }
 import ./route { Route }
 import ./surge { Surge }
@@ -69,7 +72,7 @@ spec fn falls_by_over(route: Route, closing_time: F64, share: F64) -> Bool {
 
 // An ideal valve takes under 50 steps, by more than rounding, or a real one's opening falls by over
 // a fiftieth in some step, however long its travel takes.
-pub spec fn is_sudden(route: Route, closing_time: F64) -> Bool {
+pub spec fn is_sudden_by_definition(route: Route, closing_time: F64) -> Bool {
   if route.line.valve is none {
     closing_time < 50.0 * (1.0 - 1e-12) * route.grid.time_step
   } else {
@@ -79,12 +82,21 @@ pub spec fn is_sudden(route: Route, closing_time: F64) -> Bool {
 
 // Whether a closing is too quick for the cells to follow, even with its spots. A vessel echoes its
 // front as spikes that are briefer than a step, and its spot may be between two inner points.
-pub fn outruns_cells(route: Route, closing_time: F64) -> Bool {
-  is_quick = if route.line.valve is none {
+fn is_sudden(route: Route, closing_time: F64) -> Bool {
+  claim if Closing(route, closing_time).is_possible() {
+    result == is_sudden_by_definition(route, closing_time)
+  }
+
+  if route.line.valve is none {
     closing_time < steps_to_follow * route.grid.time_step
   } else {
     Closing(route, closing_time).has_fall_over(fall_to_follow)
   }
+}
 
-  is_quick and first_sharp_section(route) < route.last_points.size
+fn has_vessel_at_valve(route: Route) -> Bool { route.vessels[route.vessels.size - 1] is not none }
+
+// A vessel at the valve smooths the front before it enters any section, so the cells can follow it.
+pub fn needs_caution(route: Route, closing_time: F64) -> Bool {
+  is_sudden(route, closing_time) and not has_vessel_at_valve(route)
 }

@@ -39,7 +39,7 @@ fn expect_judged_by_largest_fall(line: Pipeline) {
   var fall = 1.0 - openings[1]
   for step in 2..openings.size { fall = max(fall, openings[step - 1] - openings[step]) }
 
-  expect outruns_cells(route, time) == (fall > 0.02)
+  expect needs_caution(route, time) == (fall > 0.02)
   followed = dip_near_tank(route)
   at_once = with_spots(Route(Pipeline { ..route.line, valve: none }), 0.0, followed)
   expect at_once != followed
@@ -60,13 +60,13 @@ test "so is a nearly even one, on either side of a half and of a fiftieth" {
 test "an ideal valve is sudden in under 50 steps, and not in just 50, however floats round them" {
   milliseconds = each(1..=40)
   route = Route(Pipeline { ..village(), time_step_s: F64(milliseconds) / 1000.0 })
-  expect outruns_cells(route, F64(50 * milliseconds) / 1000.0 - 1e-9)
-  expect not outruns_cells(route, F64(50 * milliseconds) / 1000.0)
+  expect needs_caution(route, F64(50 * milliseconds) / 1000.0 - 1e-9)
+  expect not needs_caution(route, F64(50 * milliseconds) / 1000.0)
 }
 
 test "a cliff in the curve is sudden however long the travel takes" {
   valve = with_curve([(40.0, each(0.0, 40.0)), (40.000000000001, 900.0), (100.0, 900.0)])
-  expect outruns_cells(Route(Pipeline { ..village(), valve }), each(10.0, 1e4, 1e9))
+  expect needs_caution(Route(Pipeline { ..village(), valve }), each(10.0, 1e4, 1e9))
 }
 
 test "a brief fall of 0.036 is sudden inside one step, and not if it straddles two" {
@@ -77,7 +77,7 @@ test "a brief fall of 0.036 is sudden inside one step, and not if it straddles t
   middle = 100.0 - percent
   fall = model.opening(line, 100.0, middle - 0.01) - model.opening(line, 100.0, middle + 0.01)
   expect fall.is_near(0.036, 0.001)
-  expect outruns_cells(Route(line), 100.0) == is_cautioned
+  expect needs_caution(Route(line), 100.0) == is_cautioned
 }
 
 test "either stage of a long travel can be the sudden one" {
@@ -85,13 +85,13 @@ test "either stage of a long travel can be the sudden one" {
     each((0.001, 2.0, true), (299.99, 10.0, true), (0.001, 50.0, false), (5.0, 10.0, false))
   valve = GivenValve { ..gate(), first_stage: FirstStage { time_s, to_open_percent } }
   route = Route(Pipeline { ..village(), closing_times_s: [300.0], valve })
-  expect outruns_cells(route, 300.0) == is_cautioned
+  expect needs_caution(route, 300.0) == is_cautioned
 }
 
 test "a vessel at a real valve spares it both rules" {
   var line = Pipeline { ..village(), valve: gate() }
   line.sections[2].air_vessel = AirVessel { volume_l: 900.0, air_l: 300.0 }
   route = Route(line)
-  expect not outruns_cells(route, 0.01)
+  expect not needs_caution(route, 0.01)
   expect with_spots(route, 0.01, dip_near_tank(route)) == dip_near_tank(route)
 }
