@@ -1,7 +1,6 @@
 // What both kinds of plot draw for a run: its pressures in bar, at every point of the route.
 import ./axis { Axis }
 import ./pipeline { Bar }
-import ./route { Route }
 import ./verdict { Run }
 import ./water
 
@@ -107,5 +106,3 @@ pub fn pressure_axis(run: Run, top_bar: Bar?, max_steps: Int) -> Axis {
   high = water.to_float(scale_end(run, top)) - half_a_pascal
   axis.covering(low, max(low, high), max_steps)
 }
-
-pub fn length(route: Route) -> F64 { route.places[route.places.size - 1].distance }

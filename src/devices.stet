@@ -16,13 +16,13 @@ pub type Devices {
 }
 
 pub fn Devices.new(route: Route, closing_time: F64) -> Devices {
-  valve = route.places.size - 1
+  valve_point = route.valve_point()
   Devices {
     tank_level: route.line.tank.water_level_m,
-    valve_height: route.places[valve].height,
+    valve_height: route.places[valve_point].height,
     time_step: route.grid.time_step,
     closing: Closing(route, closing_time),
-    open_coefficient: grid.flow(route.line) / route.steady_pressure_head(valve).sqrt(),
+    open_coefficient: grid.flow(route.line) / route.steady_pressure_head(valve_point).sqrt(),
     vessels: route.vessels,
   }
 }

@@ -67,7 +67,7 @@ pub fn cells(line: Pipeline, grid: Grid) -> Text {
 // Says where a real valve starts to throttle, or nothing if none is described.
 pub fn throttling(route: Route) -> Text {
   valve = route.valve else return ""
-  end = route.places.size - 1
+  end = route.valve_point()
   rise =
     (route.line.tank.water_level_m - route.places[end].height) / route.steady_pressure_head(end)
   tenth = valve.percent_for_flow(0.9, rise).to_fixed(1)

@@ -134,6 +134,16 @@ pub fn Route.new(line: Pipeline) -> Route {
   Route { line, grid: cells, places, steady_heads, vessels, last_points, valve: fitted }
 }
 
+pub fn Route.valve_point(self) -> Size { @places.size - 1 }
+
+// Returns a section's first and last points, which are at its two ends.
+pub fn Route.end_points(self, section: Size) -> (Size, Size) {
+  last = @last_points[section]
+  (last - @grid.reaches[section].cells, last)
+}
+
+pub fn Route.length(self) -> F64 { @places[@valve_point()].distance }
+
 // Returns the head that a point has above its own height while the flow is steady.
 pub fn Route.steady_pressure_head(self, point: Size) -> F64 {
   @steady_heads[point] - @places[point].height

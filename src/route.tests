@@ -10,6 +10,16 @@ test "a joint has a point on each side, at the height that was given" {
   expect route.places.last() == Place { section: 2, distance: 2790.0, height: 84.0 }
 }
 
+test "each section's end points are at its ends, and the last of them is the valve's" {
+  route = Route(village())
+  (section, from, to) = each((0, 0.0, 900.0), (1, 900.0, 1550.0), (2, 1550.0, 2790.0))
+  (first, last) = route.end_points(section)
+  expect route.places[first].section == section and route.places[first].distance == from
+  expect route.places[last].section == section and route.places[last].distance == to
+  expect (last == route.valve_point()) == (section == 2)
+  expect route.length() == 2790.0
+}
+
 test "the steady heads follow Darcy and Weisbach" {
   // By hand, f L/D V²/2g is 2.419 m, 1.747 m and 10.735 m for the three sections.
   route = Route(village())

@@ -97,8 +97,9 @@ test "shutting at once vaporizes the water just below a tower, though its riser 
 fn section_extremes(line: Pipeline) -> List<F64> {
   study = Study(Route(line))
   var extremes = List<F64>()
-  for section, last in study.route.last_points {
-    points = study.runs[0].points[last - study.route.grid.reaches[section].cells..=last]
+  for section in 0..line.sections.size {
+    (first, last) = study.route.end_points(section)
+    points = study.runs[0].points[first..=last]
     pressures = points.flat_map(point => [point.lowest, point.highest].map(water.to_float))
     extremes.push(pressures.min() else panic("a section has points"))
     extremes.push(pressures.max() else panic("a section has points"))

@@ -50,8 +50,7 @@ pub fn with_spots(route: Route, closing_time: F64, followed: Surge) -> Surge {
   cells_in = spot_depth(route, closing_time) else return widened
 
   for section in first_sharp_section(route)..route.last_points.size {
-    last = route.last_points[section]
-    first = last - route.grid.reaches[section].cells
+    (first, last) = route.end_points(section)
     for (end, neighbor) in [(first, first + 1), (last, last - 1)] {
       // This turns the neighbor's head into one that gives the spot's pressure at the end's height.
       steady_gap = route.steady_pressure_head(end) - route.steady_pressure_head(neighbor)

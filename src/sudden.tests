@@ -5,8 +5,7 @@ import ./samples { ValveShape, gate, village, with_curve }
 test "shutting at once gives both ends of each section their neighbors' swings, and no other point" {
   route = Route(Pipeline { ..village(), time_step_s: 0.1 })
   section = each(0..3)
-  last = route.last_points[section]
-  first = last - route.grid.reaches[section].cells
+  (first, last) = route.end_points(section)
   (end, neighbor) = each((first, first + 1), (last, last - 1))
   steady = route.steady_heads
   var followed = Surge { duration: 1.0, highest: steady, lowest: steady, vessels: [] }

@@ -34,7 +34,7 @@ table pen(curve: Curve) -> Pen {
 type Panel { route: read Route, top: Int, scale: Axis }
 
 fn Panel.x(self, distance: F64) -> Text {
-  (F64(left) + F64(right - left) * (distance / curves.length(@route))).to_fixed(1)
+  (F64(left) + F64(right - left) * (distance / @route.length())).to_fixed(1)
 }
 
 fn Panel.y(self, value: F64) -> Text {
@@ -111,9 +111,9 @@ fn Panel.frame(self, title: Str, color: Str, unit: Str) -> List<Html> {
     parts.push(label("{left - 6}", y, "end", "{@scale.label(tick)} {unit}"))
   }
 
-  distances = axis.covering(0.0, curves.length(@route), 10)
+  distances = axis.covering(0.0, @route.length(), 10)
   for tick in 0..=distances.last {
-    if distances.value(tick) > curves.length(@route) { break }
+    if distances.value(tick) > @route.length() { break }
     x = @x(distances.value(tick))
     parts.push(rule(x, "{@top + plot_top}", x, "{@top + plot_bottom}"))
     parts.push(label(x, "{@top + plot_bottom + 14}", "middle", "{distances.label(tick)} m"))

@@ -22,7 +22,7 @@ fn row_of(pressures: Axis, bar: F64) -> Int? {
 }
 
 fn column_of(route: Route, point: Size) -> Int {
-  nearest(route.places[point].distance / curves.length(route) * F64(columns - 1))
+  nearest(route.places[point].distance / route.length() * F64(columns - 1))
 }
 
 // Returns what's drawn where a pressure belongs.
@@ -121,7 +121,7 @@ pub fn plot(route: Route, run: Run, top_bar: Bar? = none) -> Text {
   }
 
   margin = " ".repeat(7)
-  valve = "valve, {curves.length(route).to_fixed(0)} m"
+  valve = "valve, {route.length().to_fixed(0)} m"
   keys = Curve.all.reversed().map(curve => "{Char(curve.symbol)} {curve.title}")
   text.add("{margin}+{"-".repeat(columns)}\n")
   text.add("{margin} {"tank".pad_end(columns / 2)}{valve.pad_start(columns / 2)}\n")

@@ -73,6 +73,11 @@ pub fn Tile.node(self, column: Int, lane: Int) -> Int {
   @first_node + column + lane / 2 * diamond_pitch
 }
 
+// Returns the route's point for a node of this section. Each earlier joint puts it one further on.
+pub fn point_of(node: Int, section: Size) -> Int { node + section }
+
+fn node_of(point: Size, section: Size) -> Int { point - section }
+
 // The tiles reach past both ends of the pipe, where the waves are always 0.
 pub type Tiling {
   pub readonly route: read Route,
@@ -87,9 +92,10 @@ pub fn Tiling.new(route: Route) -> Tiling {
     impedance: reach.impedance,
   })
 
-  end_nodes = List.filled_by(media.size, section => route.last_points[section] - section)
+  end_nodes = List.filled_by(media.size, section => node_of(route.last_points[section], section))
   var tiling = Tiling { route, media, end_nodes, sweeps: [[], []] }
-  count = (route.places.size - media.size + side).ceil_div(tile_pitch)
+  valve_node = node_of(route.valve_point(), media.size - 1)
+  count = (valve_node + side).ceil_div(tile_pitch)
   for turn in 0..2 {
     tiles = List.filled_by(count, index => tiling.tile(index * tile_pitch + turn * side - middle))
     tiling.sweeps[turn] = tiles

@@ -5,7 +5,7 @@ import ./devices { Devices }
 import ./forecast { Forecast }
 import ./grid
 import ./span { Span }
-import ./tiling { Row, Tile, Tiling, columns, lanes, middle, side }
+import ./tiling { Row, Tile, Tiling, columns, lanes, middle, point_of, side }
 import ./vessel { Vessel }
 
 const still = [[0.0; lanes]; side]  // The waves outside the pipe.
@@ -36,7 +36,7 @@ pub data NotFinite {}
 fn steady_wave(tiling: Tiling, node: Int, direction: F64) -> F64 {
   section = tiling.section_before(if direction > 0.0 { node } else { node + 1 }) else return 0.0
   route = tiling.route
-  head = route.steady_heads[node + section] - route.line.tank.water_level_m
+  head = route.steady_heads[point_of(node, section)] - route.line.tank.water_level_m
   tiling.scale(section)
     * (head + direction * route.grid.reaches[section].impedance * grid.flow(route.line))
 }
@@ -163,8 +163,10 @@ fn Record.add(edit self, tiling: Tiling, tile: Tile, seen: [Span]) {
       unit = 0.5 / tiling.scale(section)
       highest = level + unit * max(sums.high[lane], sums.high[lane + 1])
       lowest = level + unit * min(sums.low[lane], sums.low[lane + 1])
-      @widen(node + section, highest, lowest)
-      if tiling.section_before(node + 1) is some(next) { @widen(node + next, highest, lowest) }
+      @widen(point_of(node, section), highest, lowest)
+      if tiling.section_before(node + 1) is some(next) {
+        @widen(point_of(node, next), highest, lowest)
+      }
     }
   }
 }
