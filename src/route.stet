@@ -82,29 +82,25 @@ fn check_slopes(line: Pipeline) {
   }
 }
 
-pub fn Route.new(line: Pipeline) -> Route {
-  claim if succeeds {
-    identical(result.line, line) and identical(result.grid, Grid(line))
-  }
+// Returns every point's place, and each section's last point.
+fn lay_out_points(line: Pipeline, cells: Grid) -> (List<Place>, List<Size>) {
+  require cells.reaches.size == line.sections.size
 
-  check_slopes(line)
-  cells = Grid(line)
-  flow = grid.flow(line)
-  var places = List<Place>(), steady_heads = List<F64>(), last_points = List<Size>()
-  var vessels = List<Vessel?>()
-  var distance = 0.0, height = line.tank.outlet_height_m, head = line.tank.water_level_m
+  claim lays_out(result.0, result.1, cells.reaches) and result.1.size == line.sections.size
+  claim result.0.size == cells.point_count()
+
+  var places = List<Place>(), last_points = List<Size>()
+  var distance = 0.0, height = line.tank.outlet_height_m
   places.reserve(cells.point_count())  // If they can't fit in memory, this says so at once.
-  steady_heads.reserve(cells.point_count())
   for index, section in line.sections {
-    invariant last_points.size == index and steady_heads.size == places.size
+    invariant last_points.size == index
+    invariant places.size == cells.reaches[..index].sum(done => done.cells + 1)
     invariant lays_out(places, last_points, cells.reaches)  // So far as the sections are done.
-    invariant vessels.size == index and has_vessels_of(vessels, line.sections)
 
     spec earlier = places
     reach = cells.reaches[index]
-    section_loss = F64(reach.cells) * reach.resistance * flow * flow
     for point in 0..reach.cells + 1 {
-      invariant places.size == earlier.size + point and steady_heads.size == places.size
+      invariant places.size == earlier.size + point
       invariant every at, place in places {
         place.section == if at < earlier.size { earlier[at].section } else { index }
       }
@@ -115,22 +111,81 @@ pub fn Route.new(line: Pipeline) -> Route {
         distance: distance + share * section.length_m,
         height: height + share * (section.end_height_m - height),
       })
-
-      steady_heads.push(head - share * section_loss)
     }
 
     last_points.push(places.size - 1)
     distance += section.length_m
     height = section.end_height_m
-    head -= section_loss
-    vacuum_head = height - water.to_meters(line.air_pressure_bar)
-    vessels.push(section.air_vessel.map(given => Vessel(given, head, vacuum_head)))
   }
 
-  if not distance.is_finite() { fail TooLong {} }
+  (places, last_points)
+}
+
+// Returns every point's head, which friction lowers evenly along each section.
+fn find_steady_heads(line: Pipeline, cells: Grid) -> List<F64> {
+  claim result.size == cells.point_count()
+
+  flow = grid.flow(line)
+  var heads = List<F64>(), head = line.tank.water_level_m
+  heads.reserve(cells.point_count())
+  for index, reach in cells.reaches {
+    invariant heads.size == cells.reaches[..index].sum(done => done.cells + 1)
+
+    spec earlier = heads.size
+    section_loss = F64(reach.cells) * reach.resistance * flow * flow
+    for point in 0..reach.cells + 1 {
+      invariant heads.size == earlier + point
+
+      share = F64(point) / F64(reach.cells)
+      heads.push(head - share * section_loss)
+    }
+
+    head -= section_loss
+  }
+
+  heads
+}
+
+// Returns any vessel at each section's end, or fails if one would start in a vacuum.
+fn fit_vessels(line: Pipeline, end_heads: [F64]) -> List<Vessel?> {
+  claim if succeeds {
+    result.size == line.sections.size and has_vessels_of(result, line.sections)
+  }
+
+  List.filled_by(line.sections.size, index => {
+    section = line.sections[index]
+    vacuum_head = section.end_height_m - water.to_meters(line.air_pressure_bar)
+    section.air_vessel.map(given => Vessel(given, end_heads[index], vacuum_head))
+  })
+}
+
+fn check_length(places: [Place]) {
+  if places.last() is some(end) and not end.distance.is_finite() { fail TooLong {} }
+}
+
+// Returns any real valve. Real or ideal, it fails unless there's pressure left to drive the flow.
+fn fit_valve(line: Pipeline, end_heads: [F64]) -> Valve? {
+  last = line.sections.size - 1
+  (head, height) = (end_heads[last], line.sections[last].end_height_m)
   if not head > height { fail FlowTooLarge {} }
   steady_bar = water.to_bar(head - height)
-  fitted = line.valve.map(given => Valve(given, line.closing_times_s, line.flow_l_s, steady_bar))
+  line.valve.map(given => Valve(given, line.closing_times_s, line.flow_l_s, steady_bar))
+}
+
+pub fn Route.new(line: Pipeline) -> Route {
+  claim if succeeds {
+    identical(result.line, line) and identical(result.grid, Grid(line))
+  }
+
+  // A description with several mistakes is refused for the first, in this order.
+  check_slopes(line)
+  cells = Grid(line)
+  (places, last_points) = lay_out_points(line, cells)
+  steady_heads = find_steady_heads(line, cells)
+  end_heads = last_points.map(point => steady_heads[point])
+  vessels = fit_vessels(line, end_heads)
+  check_length(places)
+  fitted = fit_valve(line, end_heads)
   Route { line, grid: cells, places, steady_heads, vessels, last_points, valve: fitted }
 }
 

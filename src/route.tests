@@ -1,4 +1,4 @@
-import ./pipeline { Section, Tank }
+import ./pipeline { AirVessel, Section, Tank }
 import ./samples { textbook, village }
 
 test "a joint has a point on each side, at the height that was given" {
@@ -31,6 +31,12 @@ test "a flow that the tank can't drive is refused" {
   // The 78 m between the tank's level and the valve are used up at 96.1 l/s.
   expect Route(Pipeline { ..village(), flow_l_s: 96.0 }).places.size > 0
   expect Route(Pipeline { ..village(), flow_l_s: 96.2 }) fails FlowTooLarge {}
+}
+
+test "a vessel in a vacuum is refused before a flow that the tank can't drive" {
+  var line = Pipeline { ..village(), flow_l_s: 500.0 }
+  line.sections[2].air_vessel = AirVessel { volume_l: 900.0, air_l: 300.0 }
+  expect Route(line) fails vessel.InVacuum {}
 }
 
 // A section that's about upright. It's measured in whole millimeters, so that the rule is exact.
