@@ -5,8 +5,8 @@ import ./pipeline { Bar, Pipeline }
 import ./route { Route }
 import ./study { Study }
 import ./sudden
-import ./surge
 import ./verdict { Run }
+import ./workload { Workload }
 
 // Writes a number to a few significant digits, with no exponent.
 fn rounded(number: F64, digits: Int, rounding: Round = :half_up) -> Text {
@@ -66,29 +66,18 @@ pub fn cells(line: Pipeline, grid: Grid) -> Text {
 
 // Says where a real valve starts to throttle, or nothing if none is described.
 pub fn throttling(route: Route) -> Text {
-  valve = route.valve else return ""
-  end = route.valve_point()
-  rise =
-    (route.line.tank.water_level_m - route.places[end].height) / route.steady_pressure_head(end)
-  tenth = valve.percent_for_flow(0.9, rise).to_fixed(1)
-  half = valve.percent_for_flow(0.5, rise).to_fixed(1)
+  tenth = route.valve_percent_for_flow(0.9)?.to_fixed(1) else return ""
+  half = route.valve_percent_for_flow(0.5)?.to_fixed(1) else return ""
   "The valve cuts the flow by a tenth at {tenth}% open, and by half at {half}%.\n"
 }
 
-// Work is counted in updates of one point, and one core takes several seconds over this much.
-const notable_work = 5e10
-const work_per_joint = 10
-const work_per_vessel = 300
-
-// One very short section or tiny air vessel can make every run slow, so say so before they start.
+// Says that a job will be slow, or returns none if it won't.
 pub fn slow_notice(line: Pipeline, grid: Grid) -> Text? {
-  steps = study.times_to_try(line.closing_times_s).sum(time => surge.expected_steps(grid, time))
-  vessels = line.sections.count(section => section.air_vessel is not none)
-  work_per_step =
-    grid.point_count() + work_per_joint * line.sections.size + work_per_vessel * vessels
-  if not steps * F64(work_per_step) > notable_work { return none }
+  work = Workload(line, grid)
+  if not work.is_slow() { return none }
 
-  "this will take a while: about {rounded(steps / 1e6, 2)} million steps of {grid.point_count()} points. "
+  millions = rounded(work.steps / 1e6, 2)
+  "this will take a while: about {millions} million steps of {grid.point_count()} points. "
     + "A time_step_s above {chosen_step(grid)} is quicker, but gives only a rough look."
 }
 

@@ -204,6 +204,15 @@ pub fn Route.steady_pressure_head(self, point: Size) -> F64 {
   @steady_heads[point] - @places[point].height
 }
 
+// Returns where to hold a real valve for the flow to settle at a share of the steady flow. An ideal
+// valve has no positions.
+pub fn Route.valve_percent_for_flow(self, share: F64) -> F64? {
+  real = try @valve
+  point = @valve_point()
+  still_pressure_head = @line.tank.water_level_m - @places[point].height
+  real.percent_for_flow(share, still_pressure_head / @steady_pressure_head(point))
+}
+
 // Returns the pressure at which the water vaporizes, which is negative unless the water is boiling.
 pub fn Route.vapor_pressure(self) -> Bar {
   water.vapor_pressure(@line.water_temperature_c) - @line.air_pressure_bar
