@@ -219,7 +219,7 @@ pub fn recommendation(study: Study) -> Text {
   }
 
   if sudden.needs_caution(study.route, run.closing_time) { text.add(sudden_caution) }
-  if run.is_near_a_limit() { text.add(margin_caution) }
+  if run.only_just_passes() { text.add(margin_caution) }
   if study.route.line.sections.all(section => section.friction_factor == 0.0) {
     text.add(friction_caution)
   }

@@ -100,6 +100,7 @@ inline fn worst_breach(count: Size, margin: fn(Int) -> i128) -> Size? {
   worst
 }
 
+// Returns how far `a` is above `b`, in pascals.
 fn difference(a: Bar, b: Bar) -> i128 { i128(a.units) - i128(b.units) }
 
 pub fn Run.faults(self) -> Faults {
@@ -124,11 +125,14 @@ pub fn Run.faults(self) -> Faults {
     any worst, vessel in @vessels { vessel.point == point and is_emptiest(worst, @vessels) }
   }
 
+  // A pressure may equal a limit, but water boils at the vapor pressure itself. So that margin is
+  // measured from a pascal higher.
+  one_pascal = 1
   emptied = @vessels.filter(vessel => not vessel.most_air_l < vessel.volume_l)
   Faults {
     vaporizes: worst_breach(
       @points.size,
-      at => difference(@points[at].lowest, @vapor_pressure) - 1,
+      at => difference(@points[at].lowest, @vapor_pressure) - one_pascal,
     ),
     too_high: worst_breach(
       @points.size,
@@ -155,7 +159,8 @@ const margin_percent = 5
 // that.
 const least_water_share = 0.05 - 1e-12
 
-pub fn Run.is_near_a_limit(self) -> Bool {
+// Whether a run that passes comes close to a limit, to the vapor pressure or to emptying a vessel.
+pub fn Run.only_just_passes(self) -> Bool {
   claim result == (has_thin_margin(self) or nearly_empties(self))
 
   for at, point in @points {
@@ -169,16 +174,8 @@ pub fn Run.is_near_a_limit(self) -> Bool {
 
 // Returns the index of the shortest run that passes. The runs may be in any order.
 pub fn shortest_passing(runs: [Run]) -> Size? {
-  // The chosen run never bursts the pipe, falls below its limit or vaporizes the water.
-  claim if result is some(chosen) {
-    chosen < runs.size and every at in 0..runs[chosen].points.size {
-      runs[chosen].points[at].highest <= runs[chosen].limits[at].max_allowed
-        and runs[chosen].points[at].lowest >= runs[chosen].limits[at].min_allowed
-        and runs[chosen].points[at].lowest > runs[chosen].vapor_pressure
-    }
-  }
-
-  // Nor does it empty an air vessel.
+  // The chosen run never bursts the pipe, falls below its limit, vaporizes the water or empties an
+  // air vessel.
   claim if result is some(chosen) { chosen < runs.size and is_acceptable(runs[chosen]) }
 
   // No shorter time would have done, and none is chosen only if none would do.

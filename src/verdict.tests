@@ -59,22 +59,22 @@ test "the vessel that's named is the worst by share and not by liters, and the f
   expect Run { ..run(1.0, 1, 5), vessels }.faults().empties == named
 }
 
-test "a run is near a limit if a point comes within 5% of its own swing, and not at just 5%" {
-  expect not run(1.0, 4.75, 9.75).is_near_a_limit()
-  expect run(1.0, 4.74999, 9.75).is_near_a_limit()
-  expect not run(1.0, 0.25, 5.25).is_near_a_limit()
-  expect run(1.0, 0.25, 5.25001).is_near_a_limit()
-  expect not run(1.0, -0.74, 4.26, min_allowed: -5).is_near_a_limit()
-  expect run(1.0, -0.74, 4.26001, min_allowed: -5).is_near_a_limit()
+test "a run only just passes if a point comes within 5% of its own swing, and not at just 5%" {
+  expect not run(1.0, 4.75, 9.75).only_just_passes()
+  expect run(1.0, 4.74999, 9.75).only_just_passes()
+  expect not run(1.0, 0.25, 5.25).only_just_passes()
+  expect run(1.0, 0.25, 5.25001).only_just_passes()
+  expect not run(1.0, -0.74, 4.26, min_allowed: -5).only_just_passes()
+  expect run(1.0, -0.74, 4.26001, min_allowed: -5).only_just_passes()
 }
 
 test "a point that never moves may rest on its limit, as a tank's outlet can" {
-  expect not run(1.0, 0, 0).is_near_a_limit()
+  expect not run(1.0, 0, 0).only_just_passes()
 }
 
-test "a run is near a limit if any vessel's water falls below 5%, and not at just 5%" {
-  (most_air_l, is_near) = each((665.0, false), (665.001, true))
+test "a run only just passes if any vessel's water falls below 5%, and not at just 5%" {
+  (most_air_l, is_close) = each((665.0, false), (665.001, true))
   var vessels = List.filled(2, VesselUse { point: 2, most_air_l: 10.0, volume_l: 700.0 })
   vessels[each(0, 1)].most_air_l = most_air_l
-  expect Run { ..run(1.0, 1, 5), vessels }.is_near_a_limit() == is_near
+  expect Run { ..run(1.0, 1, 5), vessels }.only_just_passes() == is_close
 }
