@@ -1,6 +1,7 @@
 // Divides a pipeline into cells that a wave crosses in exactly one time step.
 import math { pi, tau }
 import ./pipeline { Pipeline, Section }
+import ./roundoff
 import ./water { gravity }
 
 // What a time step that we choose has to achieve.
@@ -15,10 +16,6 @@ const max_friction_per_step = 0.5
 // A given step that changes a wave speed by more than this is coarse. It's above what we want,
 // since printing a chosen step rounds it down by up to 0.1%.
 const max_fine_adjustment = 0.012
-
-// Floats can make a chosen step of 0.00012 s a hair shorter, and giving 0.00012 isn't coarse. Nor
-// is a change of just 1.2%.
-const rounding_error = 1e-12
 
 pub type Cells = Size where it >= 1
 
@@ -196,12 +193,14 @@ pub fn Grid.new(line: Pipeline) -> Grid {
   }
 
   chosen = choose_time_step(line)
-  longest_fine_step = chosen * (1.0 + rounding_error)
+
+  // Floats can make a chosen step of 0.00012 s a hair shorter, and giving 0.00012 isn't coarse.
+  longest_fine_step = roundoff.just_over(chosen)
   time_step = line.time_step_s else chosen
   if time_step * friction_rate(line) > max_friction_per_step { fail Problem.unstable_step }
   reaches = line.sections.map(section => divide(section, time_step))
   is_true_to_speed =
-    reaches.all(reach => reach.adjustment.abs() <= max_fine_adjustment + rounding_error)
+    reaches.all(reach => reach.adjustment.abs() <= max_fine_adjustment + roundoff.share)
   Grid {
     time_step,
     longest_fine_step,

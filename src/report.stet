@@ -2,6 +2,7 @@
 import unicode
 import ./grid { Grid }
 import ./pipeline { Bar, Pipeline }
+import ./roundoff
 import ./route { Route }
 import ./study { Study }
 import ./sudden
@@ -16,11 +17,10 @@ fn rounded(number: F64, digits: Int, rounding: Round = :half_up) -> Text {
   F64.from_decimal(kept, exponent + extra).without_exponent()
 }
 
-// Anything below a part in a trillion comes from rounding floats, and not from the cells.
 fn adjustment_text(fraction: F64) -> Text {
   claim if fraction.abs() < 1e-12 { result == "none" } else { result.ends_with("%") }
 
-  if fraction.abs() < 1e-12 { return "none" }
+  if fraction.abs() < roundoff.share { return "none" }
   "{if fraction > 0.0 { "+" } else { "" }}{rounded(100.0 * fraction, 3)}%"
 }
 

@@ -8,12 +8,12 @@
 // A closing can be far slower than two steps, and still too sudden for the cells to follow. Nothing
 // makes up for that, so `needs_caution` says when the user has to be told.
 import ./closing { Closing }
+import ./roundoff
 import ./route { Route }
 import ./surge { Surge }
 
-// This is the owner's rule of thumb, as no step can catch every dip. It's a hair under 50, so that
-// rounding floats never cautions a closing of just that many steps.
-const steps_to_follow = 50.0 * (1.0 - 1e-12)
+// This is the owner's rule of thumb, as no step can catch every dip.
+const steps_to_follow = 50.0
 
 // A real valve may cut most of the flow in a moment of a long travel, so it's judged by how far its
 // opening falls in one step. These match even closings of 50 steps, and of two.
@@ -87,7 +87,7 @@ fn is_sudden(route: Route, closing_time: F64) -> Bool {
   }
 
   if route.line.valve is none {
-    closing_time < steps_to_follow * route.grid.time_step
+    closing_time < roundoff.just_under(steps_to_follow) * route.grid.time_step
   } else {
     Closing(route, closing_time).has_fall_over(fall_to_follow)
   }

@@ -7,6 +7,7 @@
 part proofs/valve
 
 import ./pipeline { ClosingTimes, CurvePoint, FirstStage, GivenValve }
+import ./roundoff
 
 // Returns the share of an even movement that's still to be made at `time`.
 fn share_left(time: F64, duration: F64) -> F64 {
@@ -193,6 +194,6 @@ pub fn Valve.percent_for_flow(self, share: F64, rise: F64) -> F64 {
 
   loss = @loss(@full_kv()) + rise * (1.0 / (share * share) - 1.0)
 
-  // A part in a trillion more gives a tie to the most open, however the floats were rounded.
-  @percent_with(@steady_kv / loss.sqrt() * (1.0 + 1e-12))
+  // A tie goes to the most open, however the floats were rounded.
+  @percent_with(roundoff.just_over(@steady_kv / loss.sqrt()))
 }

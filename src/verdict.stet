@@ -1,5 +1,6 @@
 // Judges each run, and finds the shortest closing time that passes.
 import ./pipeline { Bar }
+import ./roundoff
 
 // The pressures that one point had during a run.
 pub data Point { lowest: Bar, highest: Bar }
@@ -155,9 +156,8 @@ pub fn Run.passes(self) -> Bool {
 // A rule of thumb for how much of a point's swing a run can miss. README.md has the figures.
 const margin_percent = 5
 
-// This is a hair under 5%, so that rounding floats never cautions a vessel that starts at just
-// that.
-const least_water_share = 0.05 - 1e-12
+// Another, for how much of a vessel should always be water.
+const least_water_share = 0.05
 
 // Whether a run that passes comes close to a limit, to the vapor pressure or to emptying a vessel.
 pub fn Run.only_just_passes(self) -> Bool {
@@ -169,7 +169,8 @@ pub fn Run.only_just_passes(self) -> Bool {
     if 100 * room < margin_percent * difference(point.highest, point.lowest) { return true }
   }
 
-  @vessels.any(vessel => 1.0 - vessel.most_air_l / vessel.volume_l < least_water_share)
+  enough_water = least_water_share - roundoff.share
+  @vessels.any(vessel => 1.0 - vessel.most_air_l / vessel.volume_l < enough_water)
 }
 
 // Returns the index of the shortest run that passes. The runs may be in any order.
