@@ -1,7 +1,7 @@
 import ./model
 import ./pipeline { AirVessel, Pipeline, Section, Tank }
 import ./plain
-import ./samples { gate, steep_main, textbook, village }
+import ./samples { gate, pipe, steep_main, textbook, village }
 
 test "each time is tried once, from the shortest" {
   study = Study(Route(Pipeline { ..textbook(), closing_times_s: [8.0, 0.0, 4.0, 8.0] }))
@@ -79,10 +79,9 @@ test "water vaporizes at a summit sooner when it's hot, or the air is thin" {
 
 test "shutting at once vaporizes the water just below a tower, though its riser is one cell" {
   // Stopping 0.22 m/s sends a dip of about 16 m up the riser, and the tank holds only 2 m.
-  pipe = Section { ..textbook().sections[0], friction_factor: 0.02 }
   line = Pipeline {
     tank: Tank { water_level_m: 32.0, outlet_height_m: 30.0 },
-    sections: [Section { ..pipe, length_m: 30.0 }, Section { ..pipe, length_m: 15_000.0 }],
+    sections: [pipe(30.0), pipe(15_000.0)],
     flow_l_s: 7.0,
     closing_times_s: [0.0, 5.0],
   }
@@ -108,14 +107,21 @@ fn section_extremes(line: Pipeline) -> List<F64> {
   extremes
 }
 
+// Returns the most that a steep main's extremes change with a finer step, as a share of its surge.
+fn miss_against_finer_cells(line: Pipeline, finer_step: F64) -> F64 {
+  // In its pipe of about 200 mm, 1 m/s is 31.4 l/s. By Joukowsky, stopping that adds 10 bar.
+  speed_m_s = line.flow_l_s / 31.4
+  surge_bar = 10.0 * speed_m_s
+  finer = Pipeline { ..line, time_step_s: finer_step }
+  plain.largest_gap(section_extremes(line), section_extremes(finer)) / surge_bar
+}
+
 // Whatever is between two points is still pipe. Too low a peak could burst it, and too high a one
 // would fail a time that's safe.
 test "a section's extremes are those of far finer cells, however suddenly the valve shuts" {
   closing_time = each(0.0, 0.005, 0.015, 0.2)
   line = Pipeline { ..steep_main(u64(each(0..8))), closing_times_s: [closing_time] }
-  finer = Pipeline { ..line, time_step_s: 0.001 }
-  joukowsky = 10.0 * line.flow_l_s / 31.4  // In bar.
-  expect plain.largest_gap(section_extremes(line), section_extremes(finer)) <= 0.1 * joukowsky
+  expect miss_against_finer_cells(line, 0.001) <= 0.1
 }
 
 // These cells are coarse, to be quick. `report.recommendation` claims that advice has the caution.
@@ -127,9 +133,7 @@ test "wherever finer cells find 5% more of a surge, the closing is one that gets
     line.sections[index].air_vessel = AirVessel { volume_l: 100.0, air_l: 10.0 }
   }
 
-  finer = Pipeline { ..line, time_step_s: 0.002 }
-  joukowsky = 10.0 * line.flow_l_s / 31.4  // In bar.
-  if plain.largest_gap(section_extremes(line), section_extremes(finer)) > 0.05 * joukowsky {
+  if miss_against_finer_cells(line, 0.002) > 0.05 {
     expect Study(Route(line)).shortest_passing() == 0
     expect sudden.needs_caution(Route(line), closing_time)
   }
@@ -143,9 +147,7 @@ test "a real valve that gets no caution has the extremes of finer cells, to 5% o
       line = Pipeline { ..steep_main(u64(seed)), closing_times_s: [closing_time], valve: gate() }
       if sudden.needs_caution(Route(line), closing_time) { continue }
       spared += 1
-      finer = Pipeline { ..line, time_step_s: 0.002 }
-      joukowsky = 10.0 * line.flow_l_s / 31.4  // In bar.
-      expect plain.largest_gap(section_extremes(line), section_extremes(finer)) <= 0.05 * joukowsky
+      expect miss_against_finer_cells(line, 0.002) <= 0.05
     }
   }
 
