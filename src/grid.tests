@@ -109,7 +109,7 @@ test "the slowest swing is a little over the true one" {
   expect 51.6 <= Grid(line).slowest_swing <= 52.0
 }
 
-// A swing that came out too short would shorten every round, in the plain version too.
+// A swing that came out too short would shorten every round, in the plain simulation too.
 test "cutting a pipe into sections doesn't change its slowest swing" {
   vessel: AirVessel? = each(none, AirVessel { volume_l: 9000.0, air_l: 4000.0 })
   swings = [1, 2, 5, 20].map(count => {

@@ -1,5 +1,5 @@
-// A slow, plain version of the whole calculation, in the textbook's heads and flows. It shares no
-// code with the program, and solves every joint by bisection.
+// The independent model, which checks the physics. It does the whole calculation slowly, in the
+// textbook's heads and flows. It shares no code with the program, and solves joints by bisection.
 import math { pi }
 import ./pipeline { GivenValve, Pipeline, Section }
 

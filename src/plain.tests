@@ -1,5 +1,6 @@
-// The calculation as it was before it was tuned: a step at a time, recording every point's head at
-// every step. It's quick enough to follow whole runs, so the tuned one is compared with it.
+// The plain simulation, which checks the tuning. It takes a step at a time and records every head,
+// as the program did before it was tuned. Unlike model.tests, it uses the program's own route,
+// joints, valve and vessels, and is quick enough to follow whole runs.
 import ./grid
 import ./joints { Beyond, Joint }
 import ./route { Route }

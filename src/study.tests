@@ -13,7 +13,7 @@ test "each time is tried once, from the shortest" {
   expect study.shortest_passing() == 1
 }
 
-test "the pressures that are judged are the plain model's, at every point of a hilly route" {
+test "the judged pressures are the independent model's, at every point of a hilly route" {
   var line = Pipeline { ..village(), closing_times_s: [6.0], time_step_s: 0.1 }
   line.sections[1].air_vessel = each(none, AirVessel { volume_l: 900.0, air_l: 300.0 })
   points = Study(Route(line)).runs[0].points

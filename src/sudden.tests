@@ -30,7 +30,8 @@ fn dip_near_tank(route: Route) -> Surge {
   followed
 }
 
-// Compares both rules with the largest fall that the plain model has, from a look at every step.
+// Compares both rules with the largest fall that the independent model has, from a look at every
+// step.
 fn expect_judged_by_largest_fall(line: Pipeline) {
   route = Route(Pipeline { ..line, time_step_s: 0.1 })
   time = line.closing_times_s[0]

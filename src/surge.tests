@@ -102,7 +102,7 @@ fn expect_model_pressures(route: Route, closing_time: F64) {
   }
 }
 
-test "any pipeline's pressures are those of the plain model" (shapes: Shapes, tenths: u8) {
+test "any pipeline's pressures are those of the independent model" (shapes: Shapes, tenths: u8) {
   expect_model_pressures(Route(generated(shapes)), F64(tenths) / 10.0)
 }
 
@@ -128,7 +128,7 @@ fn expect_plain_answers(route: Route, closing_time: F64) {
   }
 }
 
-test "a whole run in the village gives the plain version's answers" {
+test "a whole run in the village gives the plain simulation's answers" {
   var line = Pipeline { ..village(), time_step_s: 0.02 }
   line.sections[2].air_vessel = each(none, AirVessel { volume_l: 900.0, air_l: 100.0 })
   expect_plain_answers(Route(line), each(2.0, 15.0, 60.0))
@@ -139,11 +139,11 @@ test "a real valve's rounds start at the closing time, even if it shuts off the 
   expect_plain_answers(Route(Pipeline { ..village(), time_step_s: 0.02, valve }), each(0.0, 300.0))
 }
 
-test "any whole run gives the plain version's answers" (shapes: Shapes, tenths: u8) {
+test "any whole run gives the plain simulation's answers" (shapes: Shapes, tenths: u8) {
   expect_plain_answers(Route(generated(shapes)), F64(tenths) / 10.0)
 }
 
-test "a whole run on a main of a real job's size gives the plain version's answers" {
+test "a whole run on a main of a real job's size gives the plain simulation's answers" {
   line = drawn_main(u64(each(0..4)))
   expect_plain_answers(Route(line), line.closing_times_s[0])
 }

@@ -16,7 +16,7 @@ fn route_of(cells: [Int], vessels: [Int] = []) -> Route {
   Route(Pipeline { ..textbook(), sections })
 }
 
-// Stops at each of these steps, and compares the record with the plain version's.
+// Stops at each of these steps, and compares the record with the plain simulation's.
 fn expect_plain_records(route: Route, closing_time: F64, stops: [Int]) {
   tiles = Tiling(route)
   var waves = Waves(tiles, closing_time), expected = plain.Simulation(route, closing_time), step = 0
@@ -56,7 +56,7 @@ test "a long pipe's late peaks are recorded, though most of its tiles are skippe
   expect_plain_records(route, each(0.0, 40.0, 400.0), [5000, 30_000])
 }
 
-test "a main of a real job's size has the plain version's record" (seed: u64) {
+test "a main of a real job's size has the plain simulation's record" (seed: u64) {
   line = drawn_main(seed)
   expect_plain_records(Route(line), line.closing_times_s[0], [700, 6000])
 }
