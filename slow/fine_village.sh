@@ -2,15 +2,10 @@
 # Runs the village with a step of 0.0002 s, which is announced as slow and then gets its advice.
 # From the project's top: stet build && PROGRAM=tmp/main slow/fine_village.sh
 set -e
+. "$(dirname "$0")/../test/helpers.sh"
 
-village=$(dirname "$0")/../examples/village.json
-output=$(sed 's/2, 10, //; s/"flow_l_s"/"time_step_s": 0.0002, &/' "$village" | "$PROGRAM" - 2>&1)
-results=$(echo "$output" | grep -E '^hammer|^Recommended|^Caution| s .* bar .* bar ')
-
-expect_results() {
-  [ "$results" = "$(cat)" ] || { echo "unexpected results:"; echo "$results"; exit 1; }
-}
-
+slow_village > slow.json
+expect_exit 0 "$PROGRAM" - < slow.json
 expect_results <<'END'
 hammer: this will take a while: about 8.2 million steps of 11866 points. A time_step_s above 0.00471 is quicker, but gives only a rough look.
    15 s  10.27 bar  2790 m  0.58 bar  0 m  within limits

@@ -3,16 +3,11 @@
 # This is the load that the program is tuned on, and these results are from before it was tuned.
 # From the project's top: stet build && PROGRAM=tmp/main slow/surveyed_main.sh
 set -e
+. "$(dirname "$0")/../test/helpers.sh"
 
-main=$(dirname "$0")/../examples/surveyed_main.json
-
-# Compares the table of results for the description in $1 with standard input.
-expect_results() {
-  results=$(echo "$1" | "$PROGRAM" - | grep ' s .* bar .* bar ')
-  [ "$results" = "$(cat)" ] || { echo "unexpected results:"; echo "$results"; exit 1; }
-}
-
-expect_results "$(cat "$main")" <<'END'
+expect_exit 0 "$PROGRAM" "$examples/surveyed_main.json"
+expect_results <<'END'
+hammer: this will take a while: about 16 million steps of 4239 points. A time_step_s above 0.004898 is quicker, but gives only a rough look.
    10 s  20.22 bar  21976 m  0.98 bar  0 m  too high at 21976 m
    20 s  19.99 bar  21976 m  0.98 bar  0 m  too high at 21976 m
    30 s  19.37 bar  21976 m  0.98 bar  0 m  too high at 21976 m
@@ -25,9 +20,12 @@ expect_results "$(cat "$main")" <<'END'
   300 s  12.79 bar  21976 m  0.98 bar  0 m  within limits
   450 s  12.44 bar  21492 m  0.98 bar  0 m  within limits
   600 s  12.28 bar  21492 m  0.98 bar  0 m  within limits
+Recommended closing time: 120 s, with the valve's opening shrinking at an even rate.
 END
 
-expect_results "$(grep -v air_vessel "$main")" <<'END'
+grep -v air_vessel "$examples/surveyed_main.json" > no_vessels.json
+expect_exit 0 "$PROGRAM" no_vessels.json
+expect_results <<'END'
    10 s  22.26 bar  21672 m  -2.90 bar  6675 m  VAPORIZES at 6675 m, too high at 21672 m
    20 s  21.60 bar  21806 m  -1.11 bar  7181 m  VAPORIZES at 7181 m, too high at 21806 m
    30 s  20.91 bar  21976 m  -0.39 bar  7181 m  too low at 7181 m, too high at 21976 m
@@ -40,4 +38,5 @@ expect_results "$(grep -v air_vessel "$main")" <<'END'
   300 s  12.74 bar  21976 m   0.98 bar     0 m  within limits
   450 s  12.43 bar  21492 m   0.98 bar     0 m  within limits
   600 s  12.27 bar  21492 m   0.98 bar     0 m  within limits
+Recommended closing time: 90 s, with the valve's opening shrinking at an even rate.
 END

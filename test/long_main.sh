@@ -1,6 +1,7 @@
 #!/bin/sh
 # Runs the built program on a 60 km main of 200 sections, with 4,000 cells and two air vessels.
 set -e
+. "$(dirname "$0")/helpers.sh"
 
 awk 'BEGIN {
   printf "{\"tank\": {\"water_level_m\": 260, \"outlet_height_m\": 250}, \"sections\": ["
@@ -14,22 +15,19 @@ awk 'BEGIN {
 }' > main.json
 
 # That step is coarse, so this is a rough look.
-code=0
-"$PROGRAM" main.json --svg main.svg > out || code=$?
-test "$code" = 4
+expect_exit 4 "$PROGRAM" main.json --svg main.svg
 grep -q '^ *200 ' out
 
 # These results are from before the program was tuned. Each run is paused many times in a round, and
 # the runs share the real cores, which they don't in a test.
-grep ' s .* bar .* bar ' out > results
-diff - results <<'END'
+expect_results <<'END'
     5 s  24.22 bar  54561 m  0.98 bar  0 m  too high at 54561 m
    60 s  23.84 bar  54561 m  0.98 bar  0 m  too high at 54561 m
   300 s  19.16 bar  54561 m  0.98 bar  0 m  within limits
   600 s  17.29 bar  54561 m  0.98 bar  0 m  within limits
+Rough look only: time_step_s is coarse, and may miss peaks. Leave it out for a recommendation.
 END
 
 # The time that's plotted is chosen just as a recommended one is.
 grep -q '^Pressure in bar, closing in 300 s: within limits' out
-grep -q '^Rough look only: ' out
 test "$(grep -c '>Closing in ' main.svg)" = 4

@@ -1,24 +1,7 @@
 #!/bin/sh
-# Tests the output and exit codes of the built program, $PROGRAM. It runs in an empty folder.
+# Tests the output and exit codes of the built program, $PROGRAM.
 set -e
-
-# Runs a command, saves what it prints in the files out and err, and checks its exit code.
-expect_exit() {
-  expected_code=$1
-  shift
-  code=0
-  "$@" > out 2> err || code=$?
-  if [ "$code" != "$expected_code" ]; then
-    echo "$*: expected exit code $expected_code, but got $code: $(cat err)"
-    exit 1
-  fi
-}
-
-expect_text() {
-  grep -qF -- "$2" "$1" || { echo "expected '$2' in $1, but got: $(cat "$1")"; exit 1; }
-}
-
-examples=$(dirname "$0")/../examples
+. "$(dirname "$0")/helpers.sh"
 
 echo '<svg/>' > plot.svg
 expect_exit 0 "$PROGRAM" "$examples/village.json" --svg plot.svg
@@ -28,7 +11,7 @@ if grep Caution out; then exit 1; fi
 
 # The chosen cells are fine enough: nearly five times as many give the same peak.
 expect_text out '15 s  10.27 bar'
-sed 's/"flow_l_s"/"time_step_s": 0.001, &/' "$examples/village.json" > fine.json
+with_step 0.001 < "$examples/village.json" > fine.json
 expect_exit 0 "$PROGRAM" fine.json
 expect_text out '15 s  10.27 bar'
 
@@ -40,26 +23,13 @@ expect_text out '35 s  10.61 bar'
 expect_text out 'Recommended closing time: 35 s, including 5 s to reach 10% open.'
 
 # The real vector code gives Joukowsky's surge: 14.71 bar from the tank, and 10 more or less.
-cat > sudden.json <<'END'
-{ "tank": { "water_level_m": 150, "outlet_height_m": 0 },
-  "sections": [{ "length_m": 1000, "diameter_mm": 200, "end_height_m": 0,
-                 "wave_speed_m_s": 1000, "friction_factor": 0, "max_pressure_bar": 20 }],
-  "flow_l_s": 31.41592654, "closing_times_s": [0] }
-END
+textbook_closing_in 0 > sudden.json
 expect_exit 1 "$PROGRAM" sudden.json
 expect_text out ' 24.71 bar '
 expect_text out ' 4.70 bar '
 
 # Closing in 20 steps just past a vessel gets a caution, and slow/past_vessel.sh shows why.
-cat > past_vessel.json <<'END'
-{ "tank": { "water_level_m": 21, "outlet_height_m": 16 },
-  "sections": [{ "length_m": 10000, "diameter_mm": 150, "end_height_m": 0,
-                 "wave_speed_m_s": 1000, "friction_factor": 0.02, "max_pressure_bar": 16,
-                 "air_vessel": { "volume_l": 8000, "air_l": 4000 } },
-               { "length_m": 20, "diameter_mm": 150, "end_height_m": 0,
-                 "wave_speed_m_s": 1000, "friction_factor": 0.02, "max_pressure_bar": 16 }],
-  "flow_l_s": 9, "closing_times_s": [0.41, 10] }
-END
+past_vessel > past_vessel.json
 expect_exit 0 "$PROGRAM" past_vessel.json
 expect_text out 'The time step is 0.02 s.'
 expect_text out '0.41 s  2.50 bar  10020 m  0.14 bar  10020 m  within limits'
@@ -70,12 +40,7 @@ expect_text out 'Caution: a closing this sudden'
 sed 's/flow_l_s/flow_ls/' "$examples/village.json" > draft.json
 ln -s draft.json draft.svg
 ln -s plot.svg picture.svg
-cat > quick.json <<'END'
-{ "tank": { "water_level_m": 150, "outlet_height_m": 0 },
-  "sections": [{ "length_m": 1000, "diameter_mm": 200, "end_height_m": 0,
-                 "wave_speed_m_s": 1000, "friction_factor": 0, "max_pressure_bar": 20 }],
-  "flow_l_s": 30, "closing_times_s": [7], "time_step_s": 0.1 }
-END
+textbook_closing_in 7 | with_step 0.1 > quick.json
 expect_exit 2 "$PROGRAM" quick.json --svg draft.svg
 expect_text err --svg
 expect_text draft.json flow_ls
@@ -113,7 +78,7 @@ cmp alone out
 # A quick job isn't announced, and a slow one is. It's stopped once it has been, and
 # slow/fine_village.sh runs it to its end.
 test ! -s err
-sed 's/2, 10, //; s/"flow_l_s"/"time_step_s": 0.0002, &/' "$examples/village.json" > slow.json
+slow_village > slow.json
 "$PROGRAM" slow.json > out 2> err &
 job=$!
 for _ in $(seq 300); do
