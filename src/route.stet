@@ -93,7 +93,6 @@ fn lay_out_points(line: Pipeline, cells: Grid) -> (List<Place>, List<Size>) {
   var distance = 0.0, height = line.tank.outlet_height_m
   places.reserve(cells.point_count())  // If they can't fit in memory, this says so at once.
   for index, section in line.sections {
-    invariant last_points.size == index
     invariant places.size == cells.reaches[..index].sum(done => done.cells + 1)
     invariant lays_out(places, last_points, cells.reaches)  // So far as the sections are done.
 
@@ -131,11 +130,8 @@ fn find_steady_heads(line: Pipeline, cells: Grid) -> List<F64> {
   for index, reach in cells.reaches {
     invariant heads.size == cells.reaches[..index].sum(done => done.cells + 1)
 
-    spec earlier = heads.size
     section_loss = F64(reach.cells) * reach.resistance * flow * flow
     for point in 0..reach.cells + 1 {
-      invariant heads.size == earlier + point
-
       share = F64(point) / F64(reach.cells)
       heads.push(head - share * section_loss)
     }

@@ -69,7 +69,7 @@ fn Canvas.draw(edit self, curve: Curve, run: Run, point_columns: [Int], top_bar:
 
   values = curve.values(run)
   for point, bar in values {
-    invariant only_adds(old self, self, curve.symbol)
+    invariant only_adds(old self, self, curve.symbol)  // So no earlier breach is drawn over.
     invariant every done in 0..point {
       curve.is_left_off(run, done, top_bar)
         or @shows(curve, run, done, point_columns[done], values[done])
